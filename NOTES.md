@@ -1,0 +1,17 @@
+# Notes
+
+## Open questions
+- **What makes two units identical?** Here, having the same weighted area, in any phase. A new unit
+  needn't match a registered twin.
+- **How far may rounding go?** Here, to the whole number just below or just above a unit's exact
+  share. Going further would hit more totals, and be less fair.
+- **What if two registered units of a phase are already out of order?** They can't change, so the
+  schedule is printed with a warning. Every pair that includes a new unit is kept in order.
+
+## Rules that must always hold
+1. The assigned and reserved shares add up to exactly the total that I stated.
+2. My new unit gets the same shares as every identical new unit.
+3. Nobody in my phase gets more shares than I do for a smaller weighted area.
+4. My registered shares never change.
+5. Nobody is left without a share, and rounding never costs a unit or an unbuilt phase a whole share.
+6. A total that's suggested to me works, and mine is refused only if no rounding hits it.
