@@ -1,0 +1,38 @@
+// The things that hold shares, and how their areas are weighted.
+
+// These limits are far beyond any city, and let all of the arithmetic be exact.
+pub const max_shares = 1_000_000_000_000
+
+pub type Shares = Int where 1 <= it <= max_shares
+pub type Measure = Decimal(3)
+pub type Area = Measure where 0 <= it <= 100_000_000
+pub type Factor = Decimal(4)
+pub type Weight = Factor where 0 <= it <= 100
+
+// This has the places of an Area and a Weight together, so weighting never rounds.
+pub type WeightedArea = Decimal(7)
+
+pub type Status = new | registered(Shares) | unbuilt(planned_units: Shares)
+
+// A built unit, or all that's still unbuilt of one phase.
+pub data Lot { phase: Text, name: Text, area: WeightedArea, status: Status } where area > 0
+
+pub fn Lot.is_new(self) -> Bool { @status is :new }
+pub fn Lot.is_built(self) -> Bool { @status is not :unbuilt(_) }
+
+pub fn weighted_area(
+  floor: Area,
+  floor_weight: Weight,
+  balcony: Area,
+  balcony_weight: Weight,
+) -> WeightedArea {
+  claim never panics
+  claim if floor > 0 and floor_weight > 0 { result > 0 }
+
+  WeightedArea.units(floor.units * floor_weight.units + balcony.units * balcony_weight.units)
+}
+
+expect weighted_area(80, 1, 10, 0.5) == 85
+expect weighted_area(100.25, 1.2, 8, 0) == 120.3
+expect weighted_area(0.001, 0.0001, 0, 0) == 0.0000001
+expect weighted_area(100_000_000, 100, 100_000_000, 100) == 20_000_000_000

@@ -1,0 +1,138 @@
+// The rules of SPEC.md, and a quick check that's proved to enforce them.
+// Throughout, `shares[i]` is what `lots[i]` gets.
+import ./lots { Lot, Shares, WeightedArea }
+
+pub spec fn follows_rules(lots: [Lot], shares: [Shares], total: Int) -> Bool {
+  shares.size == lots.size
+    and shares.sum() == total
+    and registered_are_kept(lots, shares)
+    and twins_are_equal(lots, shares)
+    and larger_never_get_fewer(lots, shares)
+}
+
+spec fn registered_are_kept(lots: [Lot], shares: [Shares]) -> Bool {
+  every i, lot in lots {
+    if lot.status is :registered(held) { shares.get(i) == held }
+  }
+}
+
+spec fn twins_are_equal(lots: [Lot], shares: [Shares]) -> Bool {
+  require shares.size == lots.size
+
+  every i in 0..lots.size {
+    every j in 0..lots.size {
+      if lots[i].status is :new and lots[j].status is :new and lots[i].area == lots[j].area {
+        shares[i] == shares[j]
+      }
+    }
+  }
+}
+
+spec fn larger_never_get_fewer(lots: [Lot], shares: [Shares]) -> Bool {
+  require shares.size == lots.size
+
+  every i in 0..lots.size {
+    every j in 0..lots.size {
+      if are_compared(lots[i], lots[j]) and lots[i].area > lots[j].area { shares[i] >= shares[j] }
+    }
+  }
+}
+
+// Two registered units aren't compared, since neither can change.
+spec fn are_compared(a: Lot, b: Lot) -> Bool {
+  a.phase == b.phase
+    and (a.status, b.status) is (:new, :new) | (:new, :registered(_)) | (:registered(_), :new)
+}
+
+pub fn check(lots: [Lot], shares: [Shares], total: Shares) -> Bool {
+  claim if result { follows_rules(lots, shares, total) }
+
+  shares.size == lots.size
+    and shares.sum() == total
+    and check_registered(lots, shares)
+    and check_twins(lots, shares)
+    and check_order(lots, shares)
+}
+
+fn check_registered(lots: [Lot], shares: [Shares]) -> Bool {
+  require shares.size == lots.size
+  claim result == registered_are_kept(lots, shares)
+
+  for i, lot in lots {
+    if lot.status is :registered(held) and shares[i] != held { return false }
+  }
+
+  true
+}
+
+fn check_twins(lots: [Lot], shares: [Shares]) -> Bool {
+  require shares.size == lots.size
+  claim if result { twins_are_equal(lots, shares) }
+
+  var by_area = Map<WeightedArea, Shares>()
+  for at, lot in lots {
+    invariant every i in 0..at {
+      if lots[i].is_new() { by_area.get(lots[i].area) == shares[i] }
+    }
+
+    if lot.is_new() and by_area.get_or_insert(lot.area, shares[at]) != shares[at] { return false }
+  }
+
+  true
+}
+
+fn check_order(lots: [Lot], shares: [Shares]) -> Bool {
+  require shares.size == lots.size
+  claim if result { larger_never_get_fewer(lots, shares) }
+
+  // Equal areas may have different shares, so those have to be in rising order too.
+  holdings = List.filled_by(lots.size, i => Holding { lot: lots[i], shares: shares[i] })
+  spec unsorted = holdings
+  ranked = holdings.sorted_by(holding => (holding.lot.area.units, holding.shares))
+  prove every i in 0..lots.size { ranked.has(unsorted[i]) }
+  never_falls(ranked)
+}
+
+data Holding { lot: Lot, shares: Shares }
+
+fn never_falls(ranked: [Holding]) -> Bool {
+  claim if result {
+    every j in 0..ranked.size {
+      every i in 0..j { is_no_fall(ranked[i], ranked[j]) }
+    }
+  }
+
+  // The most shares so far in each phase.
+  var most_built = Map<Text, Int>(), most_new = Map<Text, Int>()
+  for at, holding in ranked {
+    invariant every j in 0..at {
+      every i in 0..j { is_no_fall(ranked[i], ranked[j]) }
+    }
+
+    invariant every i in 0..at {
+      if ranked[i].lot.is_built() { covers(most_built, ranked[i]) }
+    }
+
+    invariant every i in 0..at {
+      if ranked[i].lot.is_new() { covers(most_new, ranked[i]) }
+    }
+
+    Holding { lot, shares } = holding
+    if not lot.is_built() { continue }
+    built = most_built.get(lot.phase) else 0
+    new = most_new.get(lot.phase) else 0
+    if shares < new or (lot.is_new() and shares < built) { return false }
+    most_built[lot.phase] = max(built, shares)
+    if lot.is_new() { most_new[lot.phase] = shares }
+  }
+
+  true
+}
+
+spec fn is_no_fall(earlier: Holding, later: Holding) -> Bool {
+  if are_compared(earlier.lot, later.lot) { earlier.shares <= later.shares }
+}
+
+spec fn covers(most: Map<Text, Int>, holding: Holding) -> Bool {
+  holding.shares <= (most.get(holding.lot.phase) else 0)
+}

@@ -1,0 +1,18 @@
+// Short ways to make lots in tests. Each is named after its area.
+import ./lots { Lot, Shares, Status, WeightedArea }
+
+pub fn lot(phase: Str, area: Int, status: Status) -> Lot {
+  Lot { phase, name: "{area}", area: WeightedArea.units(area * 10_000_000), status }
+}
+
+pub fn new(phase: Str, area: Int, count: Size = 1) -> List<Lot> {
+  List.filled(count, lot(phase, area, :new))
+}
+
+pub fn registered(phase: Str, area: Int, shares: Shares) -> List<Lot> {
+  [lot(phase, area, :registered(shares))]
+}
+
+pub fn unbuilt(phase: Str, area: Int, planned_units: Shares = 1) -> List<Lot> {
+  [lot(phase, area, :unbuilt(planned_units))]
+}
