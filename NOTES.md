@@ -7,6 +7,12 @@
   share. Going further would hit more totals, and be less fair.
 - **What if two registered units of a phase are already out of order?** They can't change, so the
   schedule is printed with a warning. Every pair that includes a new unit is kept in order.
+- **May a smaller unit be rounded past a larger one of another phase?** Yes, with one exception.
+  Among the units whose exact shares lie between the same two whole numbers, phases that have
+  identical units in common are ranked as one phase. That's stricter than SPEC.md, and can refuse a
+  total that it would allow. Without it the search is exponential in the number of phases.
+- **Must a reserve divide evenly when its phase is built?** Here, no: it's one block, sized by the
+  planned area, since plans change. So the last phase may still need another total.
 
 ## Rules that must always hold
 1. The assigned and reserved shares add up to exactly the total that I stated.
@@ -15,3 +21,9 @@
 4. My registered shares never change.
 5. Nobody is left without a share, and rounding never costs a unit or an unbuilt phase a whole share.
 6. A total that's suggested to me works, and mine is refused only if no rounding hits it.
+
+## Other rules
+- Between equally fair roundings, larger units are favored. The order of the rows never decides.
+- A unit or a reserve that's held at a limit isn't rounded away from it.
+- A limit that a registered unit puts on a new one also binds that unit's twins in other phases.
+- Shares that no rounding can place are split among the unbuilt phases by their weighted areas.

@@ -78,7 +78,7 @@ fn inherited_limits(
     limits.push(limit)
     for i in tier {
       edit so_far = by_phase.get_or_insert(lots[i].phase, loosest)
-      so_far = tighter(so_far, if lots[i].status is :registered(held) { held } else { limit })
+      so_far = tighter(so_far, lots[i].registered_shares() else limit)
     }
   }
 

@@ -20,6 +20,10 @@ pub data Lot { phase: Text, name: Text, area: WeightedArea, status: Status } whe
 pub fn Lot.is_new(self) -> Bool { @status is :new }
 pub fn Lot.is_built(self) -> Bool { @status is not :unbuilt(_) }
 
+pub fn Lot.registered_shares(self) -> Shares? {
+  if @status is :registered(held) { held } else { none }
+}
+
 pub fn weighted_area(
   floor: Area,
   floor_weight: Weight,

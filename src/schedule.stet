@@ -1,0 +1,72 @@
+// Divides a total among a development's lots.
+import ./groups { Group }
+import ./lots { Lot, Shares }
+import ./quotas { Quota }
+import ./rounding { Rounding }
+import ./rules
+
+// `shares[i]` is what `lots[i]` gets. Its exact share is `quotas[i]`, unless it's registered.
+pub type Schedule {
+  pub readonly total: Shares,
+  pub readonly lots: List<Lot>,
+  pub readonly shares: List<Shares>,
+  pub readonly quotas: List<Quota?>,
+}
+  claim rules.follows_rules(@lots, @shares, @total)
+
+// The two harms of an unfair division: an owner has no say, or holds more than there is.
+pub proof fn everyone_owns_a_part(schedule: Schedule) {
+  claim every i in 0..schedule.lots.size { 0 < schedule.shares[i] <= schedule.total }
+}
+
+pub type Development { lots: List<Lot>, groups: List<Group>, registered: i128 }
+
+pub fn Development.new(take lots: List<Lot>) -> Development {
+  registered = lots.sum(lot => i128(lot.registered_shares() else 0))
+  Development { groups: groups.gather(lots), lots, registered }
+}
+
+// Returns none if no rounding hits the total.
+pub fn Development.divide(self, total: Shares) -> Schedule? {
+  claim if result is some(schedule) { schedule.lots == @lots and schedule.total == total }
+
+  (shares, exact) = @hand_out(try @rounding(total))
+  if not rules.check(@lots, shares, total) { panic("a rounding follows the rules") }
+  Schedule { total, lots: @lots, shares, quotas: exact }
+}
+
+// Shares may be left over only if there's an unbuilt phase to keep them for.
+fn Development.rounding(self, total: Shares) -> Rounding? {
+  if total < @registered { return none }
+  closest = try Rounding.of(@groups, Int(total - @registered))
+  if closest.leftover() > 0 and @lots.all(lot => lot.is_built()) { return none }
+  closest
+}
+
+fn Development.hand_out(self, chosen: Rounding) -> (List<Shares>, List<Quota?>) {
+  var given = @lots.map(lot => lot.registered_shares())
+  var exact: List<Quota?> = List.filled(@lots.size, none)
+  for at, each in chosen.shares() {
+    for i in @groups[at].members {
+      given[i] = each
+      exact[i] = chosen.quotas[at]
+    }
+  }
+
+  var shares = given.map(each => each else panic("a lot is registered or in a group"))
+  add_to_reserves(@lots, edit shares, chosen.leftover())
+  (shares, exact)
+}
+
+type Whole = Decimal(0)
+
+fn add_to_reserves(lots: [Lot], edit shares: [Shares], leftover: Size) {
+  if leftover == 0 { return }
+  reserves = List
+    .filled_by(lots.size, i => i)
+    .filter(i => not lots[i].is_built())
+    .sorted_by(i => lots[i].phase[..])
+  parts = Whole.units(leftover).split_by_weights(reserves.map(i => lots[i].area.units))
+    else panic("some lot is unbuilt")
+  for at, i in reserves { shares[i] += parts[at].units }
+}
