@@ -1,6 +1,6 @@
 // Divides a total among a development's lots.
 import ./groups { Group }
-import ./lots { Lot, Shares }
+import ./lots { Lot, Shares, max_shares }
 import ./quotas { Quota }
 import ./rounding { Rounding }
 import ./rules
@@ -29,6 +29,7 @@ pub fn Development.new(take lots: List<Lot>) -> Development {
 // Returns none if no rounding hits the total.
 pub fn Development.divide(self, total: Shares) -> Schedule? {
   claim if result is some(schedule) { schedule.lots == @lots and schedule.total == total }
+  claim (result is not none) == @can_divide(total)
 
   (shares, exact) = @hand_out(try @rounding(total))
   if not rules.check(@lots, shares, total) { panic("a rounding follows the rules") }
@@ -70,3 +71,34 @@ fn add_to_reserves(lots: [Lot], edit shares: [Shares], leftover: Size) {
     else panic("some lot is unbuilt")
   for at, i in reserves { shares[i] += parts[at].units }
 }
+
+const suggestions_each_way = 2
+
+// Returns the closest totals below and above this one that can be divided, in rising order.
+pub fn Development.nearby_totals(self, total: Shares) -> List<Shares> {
+  claim every other in result { @can_divide(other) }
+
+  if @least_total() > max_shares { return [] }
+  (least, most) = (Int(@least_total()), Int(min(@most_total(), max_shares)))
+
+  // If all the units are identical, the totals that work are as far apart as there are units.
+  reach = max(1000, suggestions_each_way * @lots.size)
+  center = total.clamp(least, most)
+  var below = List<Shares>(), above = List<Shares>()
+  for other in reverse max(center - reach, least)..min(total, most + 1) {
+    if below.size == suggestions_each_way { break }
+    if @can_divide(other) { below.push(other) }
+  }
+
+  for other in max(total + 1, least)..min(center + reach, most) + 1 {
+    if above.size == suggestions_each_way { break }
+    if @can_divide(other) { above.push(other) }
+  }
+
+  below.reversed() + above
+}
+
+fn Development.can_divide(self, total: Shares) -> Bool { @rounding(total) is not none }
+
+pub fn Development.least_total(self) -> i128 { @registered + quotas.least_pool(@groups) }
+pub fn Development.most_total(self) -> i128 { @registered + quotas.most_pool(@groups) }

@@ -42,3 +42,16 @@ test "the largest areas and total don't overflow" {
   expect divided(new("A", 1, 2) + [vast, Lot { ..vast, phase: "D" }], max_shares)
     == "[1, 1, 499999999999, 499999999999]"
 }
+
+test "two totals are suggested on each side" {
+  expect Development(new("A", 50, 7)).nearby_totals(100) == [91, 98, 105, 112]
+  expect Development(new("A", 50, 900)).nearby_totals(9001) == [8100, 9000, 9900, 10_800]
+}
+
+test "suggestions start from the nearest total that the limits allow" {
+  expect Development(registered("A", 50, 90_000) + new("B", 50, 3)).nearby_totals(10)
+    == [90_003, 90_006]
+  expect Development(registered("A", 60, 10) + new("A", 50, 3)).nearby_totals(90_000) == [37, 40]
+  expect Development(new("A", 50, 3)).nearby_totals(max_shares) == [max_shares - 4, max_shares - 1]
+  expect Development(registered("A", 50, max_shares) + new("B", 50)).nearby_totals(10) == []
+}
