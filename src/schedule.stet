@@ -78,7 +78,7 @@ const suggestions_each_way = 2
 pub fn Development.nearby_totals(self, total: Shares) -> List<Shares> {
   claim every other in result { @can_divide(other) }
 
-  if @least_total() > max_shares { return [] }
+  if @lots.is_empty() or @least_total() > max_shares { return [] }
   (least, most) = (Int(@least_total()), Int(min(@most_total(), max_shares)))
 
   // If all the units are identical, the totals that work are as far apart as there are units.

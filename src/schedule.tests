@@ -55,3 +55,5 @@ test "suggestions start from the nearest total that the limits allow" {
   expect Development(new("A", 50, 3)).nearby_totals(max_shares) == [max_shares - 4, max_shares - 1]
   expect Development(registered("A", 50, max_shares) + new("B", 50)).nearby_totals(10) == []
 }
+
+test "no total suits an empty development" { expect Development([]).nearby_totals(10) == [] }
