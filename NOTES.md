@@ -27,3 +27,6 @@
 - A unit or a reserve that's held at a limit isn't rounded away from it.
 - A limit that a registered unit puts on a new one also binds that unit's twins in other phases.
 - Shares that no rounding can place are split among the unbuilt phases by their weighted areas.
+- Headings, words and names match whatever their case and outer spaces. Empty rows are skipped.
+- An unknown column, a value with no heading and a unit named twice in a phase are all refused.
+- A phase may have both built and unbuilt rows. Its reserve isn't ranked against its units.

@@ -1,0 +1,79 @@
+const usual = Weights { balcony: 0.5, shop: 1.2 }
+const header = "phase,unit,kind,area,balcony,status,shares\n"
+
+fn problem(text: Str, weights: Weights = usual) -> Text {
+  _ = read_lots(text, weights) catch e { return "{e.line}: {e.reason}" }
+  "no problem"
+}
+
+const sample = header + """
+  Later,,,1000,100,unbuilt,
+  Marina,101,apartment,80,10,,7
+  ,,,,,,
+   marina , S1 ,Shop,100.25,8,NEW,
+  later,mall,shop,500,,unbuilt,
+  Other,101,,80,0,registered,9
+  """
+
+test "areas are weighted, and each phase's unbuilt rows are pooled" {
+  expect read_lots(sample, usual) == [
+    Lot { phase: "Marina", name: "101", area: 85, status: :registered(7) },
+    Lot { phase: "Marina", name: "S1", area: 124.3, status: :new },
+    Lot { phase: "Other", name: "101", area: 80, status: :registered(9) },
+    Lot { phase: "Later", name: "", area: 1650, status: :unbuilt(2) },
+  ]
+}
+
+test "three columns are enough, as a spreadsheet saves them" {
+  expect read_lots("\u{feff}Area,Unit,Phase,\r\n50,شقة,1,\r\n", Weights {
+    balcony: none,
+    shop: none,
+  }) == [Lot { phase: "1", name: "شقة", area: 50, status: :new }]
+}
+
+test "a wrong header is refused" {
+  expect problem("") == "1: the column 'phase' is missing"
+  expect problem(header) == "1: there are no units below the header"
+  expect problem("phase,unit,area,\nA,1,50,7") == "2: column 4 has a value but no heading"
+  expect problem("phase,unit,area,share")
+    == "1: the column 'share' isn't one of phase, unit, area, kind, balcony, status, shares"
+}
+
+test "a wrong row is refused" {
+  expect problem(header + ",1,,50,,,") == "2: phase is blank"
+  expect problem(header + "A,,,50,,,") == "2: unit is blank"
+  expect problem(header + "A,1,,0,5,,") == "2: area has to be above 0"
+  expect problem(header + "A,1,villa,50,,,") == "2: kind 'villa' isn't apartment or shop"
+  expect problem(header + "A,1,,50,,sold,") == "2: status 'sold' isn't new, registered or unbuilt"
+  expect problem(header + "A,1,,50,,registered,") == "2: shares is blank"
+  expect problem(header + "A,1,,50,,new,4") == "2: only a registered unit can have shares"
+  expect problem(header + "A,1,,50,,unbuilt,4") == "2: only a registered unit can have shares"
+  expect problem(header + "A,x,,50,,,\na,X,,60,,,") == "3: unit X is already on line 2"
+  expect problem(header + "A,\"1,,50,,,") == "2: a quote isn't closed"
+}
+
+test "a number out of range is refused" {
+  bad = each("-1", "1.0001", "1000000000001", "many")
+  expect problem(header + "A,1,,{bad},,,")
+    == "2: area '{bad}' isn't a number from 0 to 100000000 with up to 3 decimals"
+  expect problem(header + "A,1,,50,,,{bad}")
+    == "2: shares '{bad}' isn't a whole number from 1 to 1000000000000"
+}
+
+test "a phase's unbuilt area can't overflow" {
+  expect problem(header + "A,,shop,1e8,,unbuilt,\n".repeat(99), Weights { ..usual, shop: 100 })
+    == "94: the unbuilt area of phase A is too large"
+}
+
+test "a weight that's needed has to be given" {
+  expect problem(sample, Weights { ..usual, balcony: none })
+    == "2: a balcony needs --balcony-weight"
+  expect problem(sample, Weights { ..usual, shop: none }) == "5: a shop needs --shop-weight"
+  expect problem(sample, Weights { ..usual, shop: 0 }) == "5: a shop needs a --shop-weight above 0"
+}
+
+test "a damaged file causes no panic" (position: u16, byte: u8) {
+  var bytes = copy sample.bytes
+  bytes[Int(position) % bytes.size] = byte
+  _ = problem(bytes.utf8_lossy())
+}
