@@ -19,7 +19,7 @@ pub proof fn everyone_owns_a_part(schedule: Schedule) {
   claim every i in 0..schedule.lots.size { 0 < schedule.shares[i] <= schedule.total }
 }
 
-pub type Development { lots: List<Lot>, groups: List<Group>, registered: i128 }
+pub type Development { lots: List<Lot>, groups: List<Group>, pub readonly registered: i128 }
 
 pub fn Development.new(take lots: List<Lot>) -> Development {
   registered = lots.sum(lot => i128(lot.registered_shares() else 0))

@@ -1,0 +1,95 @@
+// These tests run the real main on a simulated machine.
+import server/scenarios { CommandResult, run_command }
+
+const estate = """
+  phase,unit,kind,area,balcony,status,shares
+  A,1,,50,,registered,20
+  B,1,,45,10,,
+  B,2,,45,10,,
+  B,S,shop,50,,,
+  C,,,140,,unbuilt,
+  """
+
+const estate_options = "estate.csv --total 100 --balcony-weight 0.5 --shop-weight 1.2"
+
+fn with_tool(scene: fn()) {
+  scenarios.run(main, autostart: false, files: [("estate.csv", estate)], scene)
+}
+
+fn stopped(exit_code: u8, lines: [Str]) -> CommandResult {
+  CommandResult { exit_code, stderr: lines.join("\n") + "\n" }
+}
+
+const header = "phase,unit,area,shares\n"
+
+test "prints the schedule, and each phase's subtotals" with scenarios {
+  stdout = """
+    Phase  Unit  Status      Weighted area  Exact share  Shares
+    A      1     registered             50                   20
+    B      1     new                    50        13.33      13
+    B      2     new                    50        13.33      13
+    B      S     new                    60        16.00      16
+    C            reserved              140        37.33      38
+
+    Phase  Registered  New  Reserved  Shares
+    A              20    0         0      20
+    B               0   42         0      42
+    C               0    0        38      38
+    Total          20   42        38     100
+
+    """
+  with_tool(() => {
+    expect run_command(estate_options) == CommandResult { stdout }
+  })
+}
+
+test "suggests totals if no rounding works" with scenarios {
+  with_tool(() => {
+    expect run_command("- --total 100", input: header + "A,1,50,\nA,2,50,\nA,3,50,") == stopped(1, [
+      "No schedule totals 100: no rounding keeps identical units equal and each phase in order.",
+      "Nearby totals that work: 96, 99, 102, 105",
+    ])
+  })
+}
+
+test "says when the registered shares rule a total out" with scenarios {
+  caution = "Registered units would keep their shares, but as a part of a different total."
+  input = header + "A,1,60,30\nA,2,50,"
+  with_tool(() => {
+    expect run_command("- --total 30", input: input) == stopped(1, [
+      "No schedule totals 30: the units need at least 31 shares.",
+      "Nearby totals that work: 31, 32",
+      caution,
+    ])
+    expect run_command("- --total 61", input: input) == stopped(1, [
+      "No schedule totals 61: the registered shares allow at most 60.",
+      "Nearby totals that work: 59, 60",
+      caution,
+    ])
+    expect run_command("- --total 9", input: header + "A,1,60,1000000000000\nB,1,50,")
+      == stopped(1, [
+        "No schedule totals 9: the units need at least 1000000000001 shares.",
+        "No nearby total works either.",
+      ])
+  })
+}
+
+test "names a unit that no share fits" with scenarios {
+  message = "shares: no total works: unit 2 of phase A would need at least 20 and at most 10 "
+    + "shares to stay in order with the registered units"
+  with_tool(() => {
+    expect run_command("- --total 45", input: header + "A,1,40,20\nA,2,50,\nA,3,60,10")
+      == stopped(1, [message])
+  })
+}
+
+test "wrong input exits with 2" with scenarios {
+  with_tool(() => {
+    expect run_command("x --total 9") == stopped(2, ["shares: \"x\": no such file or folder"])
+    expect run_command("estate.csv --total 9")
+      == stopped(2, ["shares: line 3: a balcony needs --balcony-weight"])
+    for options in ["", "--total 0", "--total 1000000000001", "--total 9 --shop-weight -1"] {
+      expect run_command("- {options}", input: header + "A,1,50,").exit_code == 2
+    }
+  })
+}
