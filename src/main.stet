@@ -15,6 +15,7 @@ data Options {
   total: Shares,            // the number of shares in the whole development
   balcony_weight: Weight?,  // what balcony area counts for, such as 0.5
   shop_weight: Weight?,     // what a shop's floor area counts for, such as 1.2
+  csv: Bool,                // print the schedule as CSV, for a spreadsheet
 }
 
 Options is cli.Cli { file as "FILE" }
@@ -41,7 +42,7 @@ fn main() -> u8 {
     return no_schedule
   }
 
-  output = report.as_table(divided)
+  output = if options.csv { report.as_csv(divided) } else { report.as_table(divided) }
   io.write_stdout(output) catch e { return stop(output_lost, "the schedule is incomplete: {e}") }
   0
 }

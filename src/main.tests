@@ -93,3 +93,15 @@ test "wrong input exits with 2" with scenarios {
     }
   })
 }
+
+test "CSV keeps a spreadsheet from running or converting a name" with scenarios {
+  stdout = "\u{feff}Phase,Unit,Status,Weighted area,Exact share,Shares\r\n"
+    + `"A","'3-4","new","50.5","3.33","3"`
+    + "\r\n"
+    + `"A","'=B1","new","101","6.67","7"`
+    + "\r\n"
+  with_tool(() => {
+    expect run_command("- --total 10 --csv", input: header + "A,3-4,50.5,\nA,=B1,101,")
+      == CommandResult { stdout }
+  })
+}

@@ -1,14 +1,24 @@
 // Puts schedules, and the reasons that there isn't one, into words and tables.
+import csv
 import unicode
 import ./groups { Conflict }
 import ./lots { Lot, Shares }
 import ./quotas { Quota }
 import ./schedule { Development, Schedule }
 
+const header: List<Text> = ["Phase", "Unit", "Status", "Weighted area", "Exact share", "Shares"]
+
 pub fn as_table(schedule: Schedule) -> Text {
-  header: List<Text> = ["Phase", "Unit", "Status", "Weighted area", "Exact share", "Shares"]
   alignments: List<unicode.Align> = [:left, :left, :left, :right, :right, :right]
   unicode.format_table([header] + lot_rows(schedule), alignments) + "\n" + summary(schedule)
+}
+
+// The byte-order mark lets a spreadsheet show Arabic names.
+pub fn as_csv(schedule: Schedule) -> Text {
+  var writer = csv.Writer.for_people(',', [:words, :words])
+  writer.write_row(header)
+  for row in lot_rows(schedule) { writer.write_row(row) }
+  "\u{feff}" + writer.take_text()
 }
 
 fn lot_rows(schedule: Schedule) -> List<List<Text>> {
