@@ -36,6 +36,8 @@ fn main() -> u8 {
     return stop(bad_input, "line {e.line}: {e.reason}")
   }
 
+  for inversion in lots.registered_inversions(all) { io.print_error(report.warning(inversion)) }
+
   development = Development(all) catch e { return stop(no_schedule, report.conflict(e)) }
   divided = development.divide(options.total) else {
     io.print_error(report.refusal(development, options.total))

@@ -79,7 +79,7 @@ test "names a unit that no share fits" with scenarios {
     + "shares to stay in order with the registered units"
   with_tool(() => {
     expect run_command("- --total 45", input: header + "A,1,40,20\nA,2,50,\nA,3,60,10")
-      == stopped(1, [message])
+      == stopped(1, [warning("3", "1"), message])
   })
 }
 
@@ -103,5 +103,19 @@ test "CSV keeps a spreadsheet from running or converting a name" with scenarios 
   with_tool(() => {
     expect run_command("- --total 10 --csv", input: header + "A,3-4,50.5,\nA,=B1,101,")
       == CommandResult { stdout }
+  })
+}
+
+fn warning(larger: Str, smaller: Str) -> Text {
+  "Warning: in phase A, unit {larger} is larger than unit {smaller} but is registered with fewer "
+    + "shares. Check the areas and weights."
+}
+
+test "registered units that are out of order are kept, with one warning a phase" with scenarios {
+  input = header + "A,1,40,30\nA,2,50,20\nA,3,60,10\nB,1,70,3\nB,2,70,2\nB,3,80,"
+  with_tool(() => {
+    result = run_command("- --total 100", input: input)
+    expect result.exit_code == 0 and result.stderr == warning("2", "1") + "\n"
+    expect result.stdout.ends_with("Total          65   35         0     100\n")
   })
 }

@@ -2,7 +2,7 @@
 import csv
 import unicode
 import ./groups { Conflict }
-import ./lots { Lot, Shares }
+import ./lots { Inversion, Lot, Shares }
 import ./quotas { Quota }
 import ./schedule { Development, Schedule }
 
@@ -96,4 +96,10 @@ pub fn refusal(development: Development, total: Shares) -> Text {
 pub fn conflict(found: Conflict) -> Text {
   "no total works: unit {found.lot.name} of phase {found.lot.phase} would need at least "
     + "{found.least} and at most {found.most} shares to stay in order with the registered units"
+}
+
+pub fn warning(inversion: Inversion) -> Text {
+  Inversion { smaller, larger } = inversion
+  "Warning: in phase {larger.phase}, unit {larger.name} is larger than unit {smaller.name} but is "
+    + "registered with fewer shares. Check the areas and weights."
 }
