@@ -19,11 +19,17 @@ pub proof fn everyone_owns_a_part(schedule: Schedule) {
   claim every i in 0..schedule.lots.size { 0 < schedule.shares[i] <= schedule.total }
 }
 
-pub type Development { lots: List<Lot>, groups: List<Group>, pub readonly registered: i128 }
+pub type Development {
+  lots: List<Lot>,
+  groups: List<Group>,
+  pub readonly registered: i128,
+  has_reserve: Bool,
+}
 
 pub fn Development.new(take lots: List<Lot>) -> Development {
   registered = lots.sum(lot => i128(lot.registered_shares() else 0))
-  Development { groups: groups.gather(lots), lots, registered }
+  has_reserve = lots.any(lot => not lot.is_built())
+  Development { groups: groups.gather(lots), lots, registered, has_reserve }
 }
 
 // Returns none if no rounding hits the total.
@@ -40,7 +46,7 @@ pub fn Development.divide(self, total: Shares) -> Schedule? {
 fn Development.rounding(self, total: Shares) -> Rounding? {
   if total < @registered { return none }
   closest = try Rounding.of(@groups, Int(total - @registered))
-  if closest.leftover() > 0 and @lots.all(lot => lot.is_built()) { return none }
+  if closest.leftover() > 0 and not @has_reserve { return none }
   closest
 }
 

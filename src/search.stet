@@ -9,24 +9,29 @@ pub type Ladder = List<Step>
 
 // Returns the largest size of a combination that doesn't exceed `limit`.
 pub fn largest_fit(ladders: [Ladder], limit: Size) -> Size {
-  sizes = reachable_sizes(ladders)
-  var size = limit
-  while not sizes.has(size) { size -= 1 }
-  size
+  var words = reachable_sizes(ladders)
+  words.truncate(limit / 64 + 1)
+  if edit words.get(limit / 64) is some(word) { word &= u64.max_value() >> (63 - limit % 64) }
+  BitSet.of_words(words).last() else panic("taking no steps always fits")
 }
 
-fn reachable_sizes(ladders: [Ladder]) -> BitSet {
+fn full_size(ladder: Ladder) -> Int { ladder.sum(step => step.size) }
+
+// Returns a bit for each size, which is set if some combination has that size.
+fn reachable_sizes(ladders: [Ladder]) -> List<u64> {
+  // Starting with the short ladders keeps the list short for as long as possible.
+  order = List.filled_by(ladders.size, i => (full_size(ladders[i]), i)).sorted()
   var words: List<u64> = [1], largest = 0
-  for ladder in ladders {
+  for (size, i) in order {
     words_before = largest / 64 + 1
-    largest += ladder.sum(step => step.size)
+    largest += size
     words.grow_to(largest / 64 + 2, 0)
 
     // Going downward keeps a ladder from being climbed twice.
     for from in reverse 0..words_before {
       word = words[from]
       var to = from * 64
-      for step in ladder {
+      for step in ladders[i] {
         to += step.size
         words[to / 64] |= word <<% (to % 64)
         if to % 64 > 0 { words[to / 64 + 1] |= word >> (64 - to % 64) }
@@ -34,7 +39,7 @@ fn reachable_sizes(ladders: [Ladder]) -> BitSet {
     }
   }
 
-  BitSet.of_words(words)
+  words
 }
 
 // Returns how many steps to take on each ladder, for the most gain with exactly this size.
@@ -82,7 +87,7 @@ fn best_gains(ladders: [Ladder], limit: Size) -> List<i128> {
   var gains: List<i128> = [0]
   for ladder in ladders {
     sizes_before = gains.size
-    gains.grow_to(min(sizes_before + ladder.sum(step => step.size), limit + 1), unreachable)
+    gains.grow_to(min(sizes_before + full_size(ladder), limit + 1), unreachable)
     for from in reverse 0..sizes_before {
       var to = from, gain = gains[from]
       if gain == unreachable { continue }

@@ -1,0 +1,58 @@
+#!/usr/bin/env python3
+"""Runs the built program on cities of 100,000 units, and checks the rules on what it prints."""
+import csv
+import os
+import random
+import subprocess
+from fractions import Fraction
+
+UNITS = 100_000
+
+
+def run(units, total):
+    """Each unit is (phase, area in hundredths, status, registered shares or "")."""
+    lines = ["phase,unit,area,status,shares"]
+    for name, (phase, area, status, held) in enumerate(units):
+        lines.append(f"{phase},{name},{area / 100:.2f},{status},{held}")
+    command = [os.environ["PROGRAM"], "-", "--csv", "--total", str(total)]
+    return subprocess.run(command, input="\n".join(lines), capture_output=True, encoding="utf-8")
+
+
+def check_schedule(units, total):
+    result = run(units, total)
+    assert (result.returncode, result.stderr) == (0, ""), result.stderr
+    shares = [int(row["Shares"]) for row in csv.DictReader(result.stdout.splitlines())]
+    assert len(shares) == len(units) and sum(shares) == total
+
+    pool = total - sum(held for _, _, _, held in units if held)
+    rate = Fraction(pool, sum(area for _, area, _, held in units if not held))
+    twins, previous = {}, {}
+    for (phase, area, status, held), share in sorted(zip(units, shares)):
+        if held:
+            assert share == held
+        else:
+            assert abs(share - area * rate) < 1
+        if status == "new":
+            assert twins.setdefault(area, share) == share
+        assert share >= previous.get(phase, 1)
+        previous[phase] = share
+
+
+def surveyed_city():
+    rng = random.Random(1)
+    areas = [rng.randrange(4000, 25000) for _ in range(UNITS)]
+    units = [(0, area, "registered", area // 150) for area in areas[:5000]]
+    units += [(rng.randrange(1, 10), area, "new", "") for area in areas[5000:]]
+    check_schedule(units + [(10, 90_000_000, "unbuilt", "")], 10_000_000)
+
+
+def identical_city():
+    units = [(1, 5000, "new", "")] * UNITS
+    result = run(units, 10_050_000)
+    assert (result.returncode, result.stdout) == (1, "")
+    assert result.stderr.endswith("work: 9900000, 10000000, 10100000, 10200000\n"), result.stderr
+    check_schedule(units, 10_100_000)
+
+
+surveyed_city()
+identical_city()
