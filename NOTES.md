@@ -30,3 +30,5 @@
 - Headings, words and names match whatever their case and outer spaces. Empty rows are skipped.
 - An unknown column, a value with no heading and a unit named twice in a phase are all refused.
 - A phase may have both built and unbuilt rows. Its reserve isn't ranked against its units.
+- "Nearby" is within 1,000 shares, or twice the number of units and reserves if that's more. It's
+  counted from the stated total, or from the nearest one that the units' limits allow.
