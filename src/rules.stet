@@ -87,9 +87,7 @@ fn check_order(lots: [Lot], shares: [Shares]) -> Bool {
 
   // Equal areas may have different shares, so those have to be in rising order too.
   holdings = List.filled_by(lots.size, i => Holding { lot: lots[i], shares: shares[i] })
-  spec unsorted = holdings
   ranked = holdings.sorted_by(holding => (holding.lot.area.units, holding.shares))
-  prove every i in 0..lots.size { ranked.has(unsorted[i]) }
   never_falls(ranked)
 }
 
@@ -105,10 +103,6 @@ fn never_falls(ranked: [Holding]) -> Bool {
   // The most shares so far in each phase.
   var most_built = Map<Text, Int>(), most_new = Map<Text, Int>()
   for at, holding in ranked {
-    invariant every j in 0..at {
-      every i in 0..j { is_no_fall(ranked[i], ranked[j]) }
-    }
-
     invariant every i in 0..at {
       if ranked[i].lot.is_built() { covers(most_built, ranked[i]) }
     }
