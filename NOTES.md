@@ -20,7 +20,8 @@
 3. Nobody in my phase gets more shares than I do for a smaller weighted area.
 4. My registered shares never change.
 5. Nobody is left without a share, and rounding never costs a unit or an unbuilt phase a whole share.
-6. A total that's suggested to me works, and mine is refused only if no rounding hits it.
+6. A total that's suggested to me works, and mine is refused only if no rounding hits it
+   (see the question on phases above).
 
 ## Other rules
 - Between equally fair roundings, larger units are favored. The order of the rows never decides.
