@@ -1,5 +1,5 @@
 // These tests run the real main on a simulated machine.
-import server/scenarios { CommandResult, run_command }
+import server/scenarios { CommandResult, run_command, start_command }
 
 const estate = """
   phase,unit,kind,area,balcony,status,shares
@@ -90,6 +90,31 @@ test "wrong input exits with 2" with scenarios {
       == stopped(2, ["shares: line 3: a balcony needs --balcony-weight"])
     for options in ["", "--total 0", "--total 1000000000001", "--total 9 --shop-weight -1"] {
       expect run_command("- {options}", input: header + "A,1,50,").exit_code == 2
+    }
+  })
+}
+
+test "a file that isn't UTF-8 is refused" with scenarios {
+  windows_arabic = concat([header, "A,", [0xd4, 0xde, 0xc9], ",50,"])
+  utf16 = concat([[0xff, 0xfe], "{header}A,1,50,".bytes.flat_map(byte => [byte, 0])])
+  with_tool(() => {
+    for input in [windows_arabic, utf16] {
+      expect run_command("- --total 9", input: input)
+        == stopped(2, ["shares: the file isn't UTF-8: save it as CSV UTF-8"])
+    }
+  })
+}
+
+test "lost output exits with 3" with scenarios {
+  with_tool(() => {
+    for format in ["", " --csv"] {
+      tool = start_command("- --total 9{format}")
+      tool.close_output()
+      tool.type_text(header + "A,1,50,")
+      tool.close_input()
+      expect tool.wait_for_exit(1s) == 3
+      expect tool.stderr()
+        == "shares: the schedule is incomplete: \"standard output\": it's closed\n"
     }
   })
 }
