@@ -1,25 +1,81 @@
-// Compares the schedules with a slow model that tries every way to round every lot.
+// Compares the schedules with a slow model that tries every way to round every lot. It's written
+// from README.md and NOTES.md, and shares no code with the program.
 import random
 import ./lots { Lot, Shares }
 import ./samples { new, registered, unbuilt }
 import ./schedule { Development }
 
+data Limits { least: Int, most: Int }
+
+const no_limit = 1_000_000
+
+// Tightens the new units' limits until no pair changes them. Returns none if no share fits a unit.
+fn limits_of(all: [Lot]) -> List<Limits>? {
+  var limits = all.map(lot => match lot.status {
+    :new => Limits { least: 1, most: no_limit }
+    :registered(held) => Limits { least: held, most: held }
+    :unbuilt(planned) => Limits { least: planned, most: no_limit }
+  })
+
+  for _ in all {
+    for i, a in all {
+      if a.status is not :new { continue }
+      for j, b in all {
+        if not is_fair_pair(a, 1, b, 2) { limits[i].least = max(limits[i].least, limits[j].least) }
+        if not is_fair_pair(a, 2, b, 1) { limits[i].most = min(limits[i].most, limits[j].most) }
+      }
+    }
+  }
+
+  if limits.any(it => it.least > it.most) { none } else { limits }
+}
+
 // Each lot's exact share is `dues[i] / scale`.
 data Exact { dues: List<Int>, scale: Int }
 
-fn exact_shares(all: [Lot], total: Int) -> Exact {
-  pool = total - all.sum(lot => if lot.status is :registered(held) { held } else { 0 })
-  scale = all.sum(lot => if lot.status is :registered(_) { 0 } else { lot.area.units })
-  dues = all.map(lot => match lot.status {
-    :registered(held) => held * scale
-    else => pool * lot.area.units
+// The samples' areas are whole numbers.
+fn area_of(lot: Lot) -> Int { lot.area.units / 10_000_000 }
+
+fn at_rate(all: [Lot], limits: [Limits], shares: Int, per_area: Int) -> Exact {
+  dues = List.filled_by(all.size, i => {
+    (shares * area_of(all[i])).clamp(limits[i].least * per_area, limits[i].most * per_area)
   })
 
-  Exact { dues, scale }
+  Exact { dues, scale: per_area }
+}
+
+// Finds the rate at which the shares add up. They rise evenly between the rates at which some lot
+// meets a limit, so it tries going on from each of those.
+fn exact_shares(all: [Lot], limits: [Limits], total: Int) -> Exact? {
+  for i, lot in all {
+    for limit in [limits[i].least, limits[i].most] {
+      start = at_rate(all, limits, limit, area_of(lot))
+      if start.dues.sum() == total * start.scale { return start }
+      var pool = total, rising_area = 0
+      for j, other in all {
+        due = start.dues[j]
+        if due == limit * area_of(other) and due < limits[j].most * start.scale {
+          rising_area += area_of(other)
+        } else {
+          pool -= due / start.scale
+        }
+      }
+
+      if rising_area == 0 { continue }
+      exact = at_rate(all, limits, pool, rising_area)
+      if exact.dues.sum() == total * exact.scale { return exact }
+    }
+  }
+
+  none
 }
 
 fn Exact.error(self, shares: [Int]) -> Int {
   List.filled_by(shares.size, i => (shares[i] * @scale - @dues[i]).abs()).sum()
+}
+
+fn Exact.lie_together(self, i: Size, j: Size) -> Bool {
+  @dues[i] % @scale > 0 and @dues[j] % @scale > 0 and @dues[i] / @scale == @dues[j] / @scale
 }
 
 fn is_fair_pair(a: Lot, a_shares: Int, b: Lot, b_shares: Int) -> Bool {
@@ -29,13 +85,37 @@ fn is_fair_pair(a: Lot, a_shares: Int, b: Lot, b_shares: Int) -> Bool {
   a.phase != b.phase or (a.area.units - b.area.units) * (a_shares - b_shares) >= 0
 }
 
-fn fair_roundings(all: [Lot], exact: Exact) -> List<List<Int>> {
+// Returns the phase that each lot is ranked in by NOTES.md's stricter order, as a number.
+fn linked_phases(all: [Lot], exact: Exact) -> List<Int> {
+  var labels = List.filled_by(all.size, i => i)
+  for j, b in all {
+    for i, a in all[..j] {
+      if a.status is not :new or b.status is not :new or not exact.lie_together(i, j) { continue }
+      if a.phase != b.phase and a.area != b.area { continue }
+      (kept, merged) = (labels[i], labels[j])
+      labels = labels.map(label => if label == merged { kept } else { label })
+    }
+  }
+
+  labels
+}
+
+// SPEC.md orders each phase, and NOTES.md also orders the phases that twins link.
+type Order = by_phase | by_linked_phases
+
+fn fair_roundings(all: [Lot], exact: Exact, order: Order) -> List<List<Int>> {
+  linked = linked_phases(all, exact)
   var ways: List<List<Int>> = [[]]
   for i, due in exact.dues {
     var longer = List<List<Int>>()
     for way in ways {
       for share in due / exact.scale..=due.ceil_div(exact.scale) {
-        fair = List.filled_by(i, j => is_fair_pair(all[i], share, all[j], way[j]))
+        fair = List.filled_by(i, j => {
+          is_ranked = order is :by_linked_phases and linked[i] == linked[j]
+          is_fair_pair(all[i], share, all[j], way[j])
+            and not (is_ranked and (area_of(all[i]) - area_of(all[j])) * (share - way[j]) < 0)
+        })
+
         if not fair.has(false) { longer.push(way + [share]) }
       }
     }
@@ -46,8 +126,92 @@ fn fair_roundings(all: [Lot], exact: Exact) -> List<List<Int>> {
   ways
 }
 
-// The model has no limits and no exception for linked phases, so these lots meet neither: the
-// registered unit has its own phase, A's areas are even and B's are odd.
+fn is_reserve(lot: Lot) -> Bool { lot.status is :unbuilt(_) }
+
+// Gives each share that's left to the reserve that's furthest behind its part of them.
+fn with_rest_reserved(all: [Lot], way: [Int], total: Int) -> List<Int> {
+  reserves = List.filled_by(all.size, i => i).filter(i => is_reserve(all[i]))
+  (rest, whole) = (total - way.sum(), reserves.sum(i => area_of(all[i])))
+  var shares = copy way
+  for _ in 0..rest {
+    next = reserves.min_by(
+      i => ((shares[i] - way[i]) * whole - rest * area_of(all[i]), all[i].phase[..])
+    ) else panic("something is unbuilt")
+    shares[next] += 1
+  }
+
+  shares
+}
+
+// Returns every schedule that ties for the fairest, which is none of them if the total is refused.
+fn fairest(all: [Lot], exact: Exact, total: Int, order: Order) -> List<List<Int>> {
+  ways = fair_roundings(all, exact, order)
+    .filter(way => way.sum() == total or (way.sum() < total and all.any(lot => is_reserve(lot))))
+  best = ways.min_by(way => (-way.sum(), exact.error(way))) else return []
+  ways
+    .filter(way => way.sum() == best.sum() and exact.error(way) == exact.error(best))
+    .map(way => with_rest_reserved(all, way, total))
+}
+
+// What the comparisons have met, so that a test can tell that its developments are varied.
+data Met { refusals: Int = 0, limits: Int = 0, stricter_order: Int = 0, leftovers: Int = 0 }
+
+fn compare_schedule(all: [Lot], total: Shares, edit met: Met) {
+  limits = limits_of(all) else {
+    expect Development(all) fails _
+    return
+  }
+
+  found = Development(all).divide(total)
+  exact = exact_shares(all, limits, total) else {
+    expect found is none
+    return
+  }
+
+  best = fairest(all, exact, total, :by_linked_phases)
+  if best != fairest(all, exact, total, :by_phase) { met.stricter_order += 1 }
+  expect (found is none) == best.is_empty()
+  divided = found else {
+    met.refusals += 1
+    return
+  }
+
+  expect best.has(divided.shares.map(share => Int(share)))
+  for i, due in exact.dues {
+    expect (divided.quotas[i] is none) == (all[i].status is :registered(_))
+    quota = divided.quotas[i] else continue
+    expect (quota.denominator * quota.whole + quota.remainder) * exact.scale
+      == quota.denominator * due
+    if due == limits[i].least * exact.scale or due == limits[i].most * exact.scale {
+      met.limits += 1
+    }
+
+    if divided.shares[i] > due.ceil_div(exact.scale) { met.leftovers += 1 }
+  }
+}
+
+fn compare_suggestions(all: [Lot], total: Shares) {
+  limits = limits_of(all) else return
+  (least, most) = (limits.sum(it => it.least), limits.sum(it => it.most))
+  var closest = List<Int>()
+  for step in [-1, 1] {
+    var other = if step < 0 { min(total - 1, most) } else { max(total + 1, least) }, found = 0
+    while found < 2 and max(least, 1) <= other <= most {
+      exact = exact_shares(all, limits, other) else panic("the limits allow this total")
+      if not fairest(all, exact, other, :by_linked_phases).is_empty() {
+        closest.push(other)
+        found += 1
+      }
+
+      other += step
+    }
+  }
+
+  expect Development(all).nearby_totals(total).map(other => Int(other)) == closest.sorted()
+}
+
+// These meet no limit and no linked phases: the registered unit has its own phase, A's areas are
+// even and B's are odd.
 fn plain_lots(edit rng: random.Rng) -> List<Lot> {
   var all = registered("old", 30, 1 + rng.below(9))
   for _ in 0..=rng.below(5) {
@@ -60,40 +224,60 @@ fn plain_lots(edit rng: random.Rng) -> List<Lot> {
 }
 
 test "a schedule is the fairest rounding, and is refused only if there's none" {
-  var rng = random.new(1), refusals = 0
+  var rng = random.new(1), met = Met {}
   for _ in 0..1000 {
-    all = plain_lots(edit rng)
-    total: Shares = 60 + rng.below(200)
-    exact = exact_shares(all, total)
-    ways = fair_roundings(all, exact).filter(way => way.sum() <= total)
-    best = ways.min_by(way => (-way.sum(), exact.error(way))) else panic("rounding down fits")
-    found = Development(all).divide(total)
-    if best.sum() < total and all[all.size - 1].phase != "later" {
-      expect found is none
-      refusals += 1
-      continue
-    }
-
-    var shares = (found else panic("a total was wrongly refused")).shares.map(share => Int(share))
-    shares[all.size - 1] -= total - best.sum()
-    expect ways.has(shares) and shares.sum() == best.sum()
-    expect exact.error(shares) == exact.error(best)
+    compare_schedule(plain_lots(edit rng), 60 + rng.below(200), edit met)
   }
 
-  expect 100 < refusals < 900
+  expect 100 < met.refusals < 900 and met.stricter_order == 0
 }
 
 test "the suggestions are the closest totals that the model can divide" {
   var rng = random.new(2)
   for _ in 0..100 {
-    all = plain_lots(edit rng).filter(lot => lot.phase != "later")
-    works = List
-      .filled_by(121, i => 140 + i)
-      .filter(total => fair_roundings(all, exact_shares(all, total)).any(way => way.sum() == total))
-    below = works.filter(total => total < 200)
-    above = works.filter(total => total > 200)
-    expect Development(all).nearby_totals(200).map(total => Int(total))
-      == below.last_items(2) + above.first_items(2)
+    compare_suggestions(plain_lots(edit rng).filter(lot => lot.phase != "later"), 200)
+  }
+}
+
+// Three towers draw on a few floor plans of about the same size. Some units were registered at
+// about one share for 8 of area.
+fn towers(edit rng: random.Rng) -> List<Lot> {
+  var all = List<Lot>()
+  for tower in ["A", "B", "C"] {
+    for _ in 0..=rng.below(3) { all += new(tower, 50 + 2 * rng.below(6), 1 + rng.below(3)) }
+    if rng.below(4) == 0 {
+      area = 46 + 2 * rng.below(10)
+      all += registered(tower, area, area / 8 + rng.below(2))
+    }
+  }
+
+  if rng.below(4) == 0 {
+    for phase in ["D", "C"] { all += unbuilt(phase, 50 + rng.below(150), 1 + rng.below(3)) }
+  }
+
+  all
+}
+
+fn likely_total(all: [Lot], edit rng: random.Rng) -> Shares {
+  all.sum(lot => area_of(lot)) * (90 + rng.below(30)) / 800
+}
+
+test "towers that share floor plans get the model's schedules" {
+  var rng = random.new(4), met = Met {}
+  for _ in 0..5000 {
+    all = towers(edit rng)
+    compare_schedule(all, likely_total(all, edit rng), edit met)
+  }
+
+  expect met.refusals > 500 and met.limits > 500
+  expect met.stricter_order > 20 and met.leftovers > 50
+}
+
+test "towers that share floor plans get the model's suggestions" {
+  var rng = random.new(5)
+  for _ in 0..1000 {
+    all = towers(edit rng)
+    compare_suggestions(all, likely_total(all, edit rng))
   }
 }
 
@@ -111,6 +295,27 @@ fn tangled_lots(edit rng: random.Rng) -> List<Lot> {
   }
 
   all
+}
+
+test "tangled developments get the model's schedules and suggestions" {
+  var rng = random.new(6), met = Met {}
+  for _ in 0..1000 {
+    (all, total) = (tangled_lots(edit rng), 1 + rng.below(80))
+    compare_schedule(all, total, edit met)
+    compare_suggestions(all, total)
+  }
+
+  expect met.refusals > 50 and met.limits > 200 and met.leftovers > 10
+}
+
+// `stet test --for` tries new seeds here.
+test "any seed agrees with the model" (seed: u32) {
+  var rng = random.new(seed), met = Met {}
+  for all in [towers(edit rng), tangled_lots(edit rng)] {
+    total = 1 + rng.below(150)
+    compare_schedule(all, total, edit met)
+    compare_suggestions(all, total)
+  }
 }
 
 test "tangled developments keep the rules, whatever the order of their rows" {

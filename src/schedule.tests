@@ -21,6 +21,8 @@ test "twins in two phases put their near equals in one queue" {
   expect divided(twins + new("A", 10000, 3) + new("B", 10001, 2), 903) == "refused"
 }
 
+test "a tie goes to the larger unit" { expect divided(new("A", 15) + new("B", 35), 5) == "[1, 4]" }
+
 test "new units divide what the registered ones leave" {
   expect divided(registered("A", 50, 70) + new("B", 50, 3), 100) == "[70, 10, 10, 10]"
   expect divided(registered("A", 50, 70) + new("B", 50), each(69, 70)) == "refused"
