@@ -7,6 +7,8 @@ import ./lots { Shares }
 pub data Quota { whole: Shares, remainder: i128, denominator: i128 }
   where 0 <= remainder < denominator
 
+pub spec fn Quota.numerator(self) -> Int { @whole * @denominator + @remainder }
+
 pub fn least_pool(groups: [Group]) -> i128 {
   groups.sum(group => i128(group.least) * group.members.size)
 }

@@ -1,6 +1,7 @@
 // The rules of SPEC.md, and a quick check that's proved to enforce them.
 // Throughout, `shares[i]` is what `lots[i]` gets.
 import ./lots { Lot, Shares, WeightedArea }
+import ./quotas { Quota }
 
 pub spec fn follows_rules(lots: [Lot], shares: [Shares], total: Int) -> Bool {
   shares.size == lots.size
@@ -42,6 +43,34 @@ spec fn larger_never_get_fewer(lots: [Lot], shares: [Shares]) -> Bool {
 spec fn are_compared(a: Lot, b: Lot) -> Bool {
   a.phase == b.phase
     and (a.status, b.status) is (:new, :new) | (:new, :registered(_)) | (:registered(_), :new)
+}
+
+// Every lot that isn't registered has an exact share, and gets less than one share below it. A new
+// unit also gets less than one above it, while a reserve may get what no rounding can place.
+pub spec fn stays_near(lots: [Lot], shares: [Shares], exact: [Quota?]) -> Bool {
+  shares.size == lots.size and exact.size == lots.size and every i, lot in lots {
+    lot.status is :registered(_) or is_near(lot, shares[i], exact[i])
+  }
+}
+
+pub spec fn is_near(lot: Lot, shares: Int, exact: Quota?) -> Bool {
+  exact is some(quota)
+    and quota.numerator() < (shares + 1) * quota.denominator
+    and (lot.status is :unbuilt(_) or (shares - 1) * quota.denominator < quota.numerator())
+}
+
+pub fn check_near(lots: [Lot], shares: [Shares], exact: [Quota?]) -> Bool {
+  claim result == stays_near(lots, shares, exact)
+
+  if shares.size != lots.size or exact.size != lots.size { return false }
+  for i, lot in lots {
+    if lot.status is :registered(_) { continue }
+    quota = exact[i] else return false
+    rounded_up = if quota.remainder > 0 { quota.whole + 1 } else { quota.whole }
+    if shares[i] < quota.whole or (lot.is_new() and shares[i] > rounded_up) { return false }
+  }
+
+  true
 }
 
 pub fn check(lots: [Lot], shares: [Shares], total: Shares) -> Bool {

@@ -27,3 +27,18 @@ test "a larger unit can't get fewer within a phase" {
   expect check(new("A", 60) + new("B", 50), [4, 6], 10)
   expect check(registered("A", 60, 4) + registered("A", 50, 6), [4, 6], 10)
 }
+
+test "rounding can't cost a whole share, and can give one only to a reserve" {
+  lots = registered("A", 50, 4) + new("A", 60) + unbuilt("B", 50)
+  exact: List<Quota?> = [
+    none,
+    Quota { whole: 5, remainder: 1, denominator: 2 },
+    Quota { whole: 7, remainder: 0, denominator: 2 },
+  ]
+
+  expect check_near(lots, [4, each(5, 6), each(7, 9)], exact)
+  expect not check_near(lots, [4, each(4, 7), 7], exact)
+  expect not check_near(lots, [4, 5, 6], exact)
+  expect not check_near(new("A", 50), [8], exact[2..])
+  expect not check_near(new("A", 50), [8], exact[..1])
+}

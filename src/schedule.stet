@@ -13,6 +13,7 @@ pub type Schedule {
   pub readonly quotas: List<Quota?>,
 }
   claim rules.follows_rules(@lots, @shares, @total)
+  claim rules.stays_near(@lots, @shares, @quotas)
 
 // The two harms of an unfair division: an owner has no say, or holds more than there is.
 pub proof fn everyone_owns_a_part(schedule: Schedule) {
@@ -39,6 +40,7 @@ pub fn Development.divide(self, total: Shares) -> Schedule? {
 
   (shares, exact) = @hand_out(try @rounding(total))
   if not rules.check(@lots, shares, total) { panic("a rounding follows the rules") }
+  if not rules.check_near(@lots, shares, exact) { panic("a rounding stays near the exact shares") }
   Schedule { total, lots: @lots, shares, quotas: exact }
 }
 
