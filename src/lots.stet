@@ -52,6 +52,7 @@ pub fn weighted_area(
   balcony_weight: Weight,
 ) -> WeightedArea {
   claim never panics
+  claim result.units == floor.units * floor_weight.units + balcony.units * balcony_weight.units
   claim if floor > 0 and floor_weight > 0 { result > 0 }
 
   WeightedArea.units(floor.units * floor_weight.units + balcony.units * balcony_weight.units)

@@ -1,4 +1,6 @@
 // Reads a development's lots from CSV.
+part specs/sheet, proofs/sheet
+
 import csv
 import unicode
 import ./lots { Area, Lot, Measure, Shares, Status, Weight, WeightedArea, max_shares }
@@ -20,8 +22,13 @@ table Column | is_required: Bool {
 
 // Returns the built units in the order of their rows, and then a lot for each unbuilt phase.
 pub fn read_lots(text: Str, weights: Weights) -> List<Lot> {
-  var built = List<Lot>(), unbuilt = Map<Text, Lot>()
-  var spellings = Map<Text, Text>(), first_lines = Map<(Text, Text), Size>()
+  // Each row of the file is counted once, with its own area. The three steps' claims say how.
+  claim if succeeds {
+    read_rows(text) returns rows
+      and lot_for_each(rows, weights) returns each
+      and is_pooled(each, result)
+  }
+
   rows = read_rows(text) catch csv.ParseError(e) {
     fail Invalid { line: e.line, reason: "{e.kind.message()}" }
   }
@@ -30,34 +37,121 @@ pub fn read_lots(text: Str, weights: Weights) -> List<Lot> {
     fail Invalid { line: 1, reason: "there are no units below the header" }
   }
 
-  for row in rows {
+  pool_unbuilt(rows, lot_for_each(rows, weights))
+}
+
+fn lot_for_each(rows: [Row], weights: Weights) -> List<Lot> {
+  // Each row gives one lot, with its own name, area and status.
+  claim if succeeds {
+    result.size == rows.size and every i, lot in result { rows[i].describes(lot, weights) }
+  }
+
+  // Two lots are in the same phase just if their rows name the same one.
+  claim if succeeds {
+    every i in 0..rows.size {
+      every j in 0..rows.size {
+        (result[i].phase == result[j].phase)
+          == (unicode.name_key(rows[i].cell(:phase)) == unicode.name_key(rows[j].cell(:phase)))
+      }
+    }
+  }
+
+  var each = List<Lot>()
+  var spellings = Map<Text, Text>(), first_lines = Map<(Text, Text), Size>()
+  for at, row in rows {
+    invariant each.size == at and every i, lot in each { rows[i].describes(lot, weights) }
+    invariant every key, spelling in spellings { unicode.name_key(spelling) == key }
+    invariant every i, lot in each {
+      spellings.get(unicode.name_key(rows[i].cell(:phase))) == lot.phase
+    }
+
     typed_phase = row.required(:phase)
     phase: Text = spellings.get_or_insert(unicode.name_key(typed_phase), typed_phase)
     lot = Lot { phase, name: row.cell(:unit), area: row.area(weights), status: row.status() }
-    if not lot.is_built() {
-      unbuilt[phase] = row.add_plan(lot, unbuilt)
-      continue
+    if lot.is_built() {
+      first = first_lines.get_or_insert((phase, unicode.name_key(row.required(:unit))), row.line)
+      if first != row.line {
+        fail row.invalid("unit {lot.name} is already on line {first}")
+      }
     }
 
-    first = first_lines.get_or_insert((phase, unicode.name_key(row.required(:unit))), row.line)
-    if first != row.line {
-      fail row.invalid("unit {lot.name} is already on line {first}")
-    }
-
-    built.push(lot)
+    each.push(lot)
   }
 
-  built + unbuilt.values()
+  each
+}
+
+// `each[i]` is the lot of `rows[i]`.
+fn pool_unbuilt(rows: [Row], take each: List<Lot>) -> List<Lot> {
+  require each.size == rows.size
+  proved require every lot in each { lot.is_built() or lot.status == :unbuilt(1) }
+  claim if succeeds { is_pooled(old each, result) }
+
+  var unbuilt = Map<Text, Lot>()
+  for at, lot in each {
+    invariant every phase, reserve in unbuilt { is_unbuilt_in(reserve, phase) }
+    invariant every phase: Text {
+      unbuilt_area(unbuilt.values(), phase) == unbuilt_area(each[..at], phase)
+    }
+
+    invariant every phase: Text {
+      planned_units(unbuilt.values(), phase) == planned_units(each[..at], phase)
+    }
+
+    invariant every phase: Text {
+      unbuilt.values().count(reserve => is_unbuilt_in(reserve, phase)) == Int(unbuilt.has(phase))
+    }
+
+    if not lot.is_built() { unbuilt[lot.phase] = rows[at].add_plan(lot, unbuilt) }
+  }
+
+  built = each.into_filtered(lot => lot.is_built())
+  reserves = unbuilt.values()
+  prove built.filter(lot => lot.is_built()) == built
+  prove reserves.filter(lot => lot.is_built()) == []
+  prove (built + reserves).filter(lot => lot.is_built()) == built
+  prove every phase: Text { unbuilt_area(built, phase) == 0 }
+  prove every phase: Text { planned_units(built, phase) == 0 }
+  prove every phase: Text { built.count(lot => is_unbuilt_in(lot, phase)) == 0 }
+  built + reserves
 }
 
 // There's a cell for each Column, which is empty if the file doesn't have that column.
-type Row { line: Size, cells: List<Text> }
+type Row { line: Size, cells: List<Text> } where cells.size == Column.all.size
 
 fn read_rows(text: Str) -> List<Row> {
+  claim if succeeds { are_rows_of(table_of(text), result) }
+
   var reader = csv.named_reader(text, ','), rows = List<Row>()
+  spec header = reader.names
+  proof csv.table_splits_at_first_record(header, csv.without_bom(text, true), ',')
   reader.rename_columns(name => unicode.name_key(name))
   check_header(reader.names, reader.line)
+  spec table = table_of(text)
+  spec names = reader.names
+  prove table.size > 0 and table[0].size == header.size and names.size == header.size
+  prove every at, name in names {
+    name == unicode.name_key(header[at]) and header[at].bytes == table[0][at]
+  }
+
+  prove every at, name in names {
+    every column: Column { is_heading(table[0][at], column) == (name == column.name) }
+  }
+
+  prove csv.are_nonempty_names_unique(names)
+  spec var done = 1
   while reader.next() {
+    invariant reader.separator_byte() == ',' and not reader.is_exact() and reader.names == names
+    invariant 1 <= done <= table.size and csv.table_of(reader.remaining(), ',') == table[done..]
+    invariant rows.size == filled(table[1..done]).size
+    invariant every i, row in rows { row.is_from(table[0], filled(table[1..done])[i]) }
+
+    prove done < table.size
+    spec record = table[done]
+    prove reader.row.size == record.size
+      and every at, cell in reader.row { cell.bytes == record[at] }
+    prove table[1..done + 1] == table[1..done] + [record]
+    spec done += 1
     if reader.row.all(cell => cell.is_blank()) { continue }
     for at, name in reader.names {
       if name.is_empty() and not reader.row[at].is_blank() {
@@ -65,11 +159,23 @@ fn read_rows(text: Str) -> List<Row> {
       }
     }
 
-    cells = Column.all.map(column => copy unicode.trim(reader.get(column.name) else ""))
-    rows.push(Row { line: reader.line, cells })
+    row = Row.of(reader)
+    prove row.is_from(table[0], record) by { row_is_from(row, names, reader.row, table[0], record) }
+    rows.push(row)
   }
 
   rows
+}
+
+fn Row.of(reader: csv.Reader) -> Row {
+  proved require reader.row.size == reader.names.size
+    and csv.are_nonempty_names_unique(reader.names)
+  claim every column: Column {
+    is_cell(result.cell(column), column, reader.names, reader.row)
+  }
+
+  cells = Column.all.map(column => copy unicode.trim(reader.get(column.name) else ""))
+  Row { line: reader.line, cells }
 }
 
 // Unknown columns are refused, or a misspelled one would drop balconies or registered shares.
@@ -103,6 +209,8 @@ fn Row.measure(self, column: Column) -> Area {
 }
 
 fn Row.area(self, weights: Weights) -> WeightedArea {
+  claim if succeeds { result.units == @weighted_units(weights) }
+
   floor = @measure(:area)
   if floor == 0 { fail @invalid("area has to be above 0") }
   floor_weight: Weight = match @cell(:kind).lower_ascii() {
@@ -123,6 +231,8 @@ fn Row.status(self) -> Status {
   claim if succeeds and not @cell(:shares).is_empty() {
     result is :registered(held) and @cell(:shares).to_int() == held
   }
+
+  claim if succeeds { @has_status(result) }
 
   has_shares = not @cell(:shares).is_empty()
   match @cell(:status).lower_ascii() {
