@@ -25,6 +25,23 @@ const bad_input: u8 = 2
 const output_lost: u8 = 3
 
 fn main() -> u8 {
+  // Apart from --help, all that's printed is one schedule of the file's lots, for the stated
+  // weights and total.
+  claim before io.write_stdout(printed) {
+    last cli.read<Options>(_, _, _, _, _) returned stated
+      and last io.Reader.read_all returned input
+      and last sheet.read_lots(read, used) returned listed
+      and last Development.divide returned some(made)
+      and read.bytes == input
+      and used == Weights { balcony: stated.balcony_weight, shop: stated.shop_weight }
+      and made.lots == listed
+      and made.total == stated.total
+      and printed == (if stated.csv { report.as_csv(made) } else { report.as_table(made) }).bytes
+  }
+
+  claim never uses Stdout except [io.write_stdout, cli.read, cli.report]
+  claim io.write_stdout.calls.size <= 1
+
   options = cli.read<Options>("shares") catch e { return cli.report(e) }
   bytes = io.reader_or_stdin(options.file.path()).read_all() catch e {
     return stop(bad_input, "{e}")

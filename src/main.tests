@@ -1,4 +1,5 @@
 // These tests run the real main on a simulated machine.
+import csv
 import server/scenarios { CommandResult, run_command, start_command }
 
 const estate = """
@@ -144,3 +145,61 @@ test "registered units that are out of order are kept, with one warning a phase"
     expect result.stdout.ends_with("Total          65   35         0     100\n")
   })
 }
+
+test "an exact share is shown to the nearest hundredth" with scenarios {
+  with_tool(() => {
+    printed = run_command("- --total 10 --csv", input: header + "A,1,2.996,\nA,2,7.004,").stdout
+    expect csv.rows(printed, ',').map(row => row[4]) == ["Exact share", "3.00", "7.00"]
+  })
+}
+
+type Tower = north | south | east
+type DrawnArea = Int where 1 <= it <= 9
+data DrawnRow { tower: Tower, area: DrawnArea, is_shop: Bool, has_balcony: Bool, is_built: Bool }
+type DrawnRows = List<DrawnRow> where it.size <= 12
+
+fn DrawnRow.weighted_area(self) -> Int { @area * (1 + Int(@is_shop)) + 3 * Int(@has_balcony) }
+
+// Each unit of area is due exactly 5 shares, so there's nothing to round.
+test "every row reaches both formats, and the subtotals" (drawn: DrawnRows) with scenarios {
+  var input = "status,area,balcony,unit,kind,phase,shares\n,1,,old,,west,7\n"
+  var expected: List<List<Text>> = [["west", "old", "registered", "1", "", "7"]]
+  var new = Map<Text, Int>(), reserved = Map<Text, Int>()
+  for at, row in drawn {
+    (phase, area) = (row.tower.name, row.weighted_area())
+    input += (if row.is_built { "new" } else { "unbuilt" })
+      + ",{row.area},{6 * Int(row.has_balcony)},unit{at},"
+      + (if row.is_shop { "shop" } else { "" })
+      + ",{phase},\n"
+    new.get_or_insert(phase, 0) += if row.is_built { 5 * area } else { 0 }
+    if row.is_built {
+      expected.push([phase, "unit{at}", "new", "{area}", "{5 * area}.00", "{5 * area}"])
+    } else {
+      reserved.get_or_insert(phase, 0) += 5 * area
+    }
+  }
+
+  for phase, shares in reserved {
+    expected.push([phase, "", "reserved", "{shares / 5}", "{shares}.00", "{shares}"])
+  }
+
+  total = 7 + 5 * drawn.sum(row => row.weighted_area())
+  var sums: List<Text> = [
+    "west 7 0 0 7",
+    "Total 7 {new.values().sum()} {reserved.values().sum()} {total}",
+  ]
+  for phase, shares in new {
+    kept = reserved.get(phase) else 0
+    sums.push("{phase} 0 {shares} {kept} {shares + kept}")
+  }
+
+  options = "- --total {total} --shop-weight 2 --balcony-weight 0.5"
+  with_tool(() => {
+    expect csv.rows(run_command("{options} --csv", input: input).stdout, ',')[1..] == expected
+    lines = run_command(options, input: input).stdout.lines().map(line => squeezed(line))
+    expect lines[1..=expected.size] == expected.map(row => squeezed(row.join(" ")))
+    expect lines[expected.size + 3..].sorted() == sums.sorted()
+  })
+}
+
+fn squeezed(line: Str) -> Text { line.words().list().join(" ") }

@@ -1,4 +1,6 @@
 // Puts schedules, and the reasons that there isn't one, into words and tables.
+part specs/report
+
 import csv
 import unicode
 import ./groups { Conflict }
@@ -7,10 +9,19 @@ import ./quotas { Quota }
 import ./schedule { Development, Schedule }
 
 const header: List<Text> = ["Phase", "Unit", "Status", "Weighted area", "Exact share", "Shares"]
+const summary_header: List<Text> = ["Phase", "Registered", "New", "Reserved", "Shares"]
 
 pub fn as_table(schedule: Schedule) -> Text {
   alignments: List<unicode.Align> = [:left, :left, :left, :right, :right, :right]
-  unicode.format_table([header] + lot_rows(schedule), alignments) + "\n" + summary(schedule)
+  unicode.format_table([header] + lot_rows(schedule), alignments)
+    + "\n"
+    + unicode.format_table([summary_header] + summary_rows(schedule), [
+      :left,
+      :right,
+      :right,
+      :right,
+      :right,
+    ])
 }
 
 // The byte-order mark lets a spreadsheet show Arabic names.
@@ -22,12 +33,18 @@ pub fn as_csv(schedule: Schedule) -> Text {
 }
 
 fn lot_rows(schedule: Schedule) -> List<List<Text>> {
+  // Each lot has one row, which shows its own name, area and shares.
+  claim result.size == schedule.lots.size
+  claim every i, row in result { shows_lot(row, schedule.lots[i], schedule.shares[i]) }
+
   List.filled_by(schedule.lots.size, i => {
     lot_row(schedule.lots[i], schedule.quotas[i], schedule.shares[i])
   })
 }
 
 fn lot_row(lot: Lot, quota: Quota?, shares: Shares) -> List<Text> {
+  claim shows_lot(result, lot, shares)
+
   status = match lot.status {
     :new => "new"
     :registered(_) => "registered"
@@ -58,20 +75,49 @@ fn Subtotal.add(edit self, lot: Lot, shares: Shares) {
 }
 
 fn Subtotal.row(self, title: Str) -> List<Text> {
+  claim result.size == 5 and result[0] == title
+  claim parsed_int(result[1]) == @registered and parsed_int(result[2]) == @new
+  claim parsed_int(result[3]) == @reserved
+    and parsed_int(result[4]) == @registered + @new + @reserved
+
   [title, "{@registered}", "{@new}", "{@reserved}", "{@registered + @new + @reserved}"]
 }
 
-fn summary(schedule: Schedule) -> Text {
+fn summary_rows(schedule: Schedule) -> List<List<Text>> {
+  // Each phase has one row, which adds up its own lots' shares.
+  claim result.size > 0
+  claim every row in result[..result.size - 1] {
+    row.size > 0 and shows_sums(row, schedule, row[0])
+  }
+
+  claim every lot in schedule.lots {
+    any row in result[..result.size - 1] { row[0] == lot.phase }
+  }
+
+  claim every j in 0..result.size - 1 {
+    every i in 0..j { result[i][0] != result[j][0] }
+  }
+
+  // The last row adds up all of them, and ends with the stated total.
+  claim shows_sums(result[result.size - 1], schedule, none)
+  claim parsed_int(result[result.size - 1][4]) == schedule.total
+
   var phases = Map<Text, Subtotal>(), overall = Subtotal {}
   for i, lot in schedule.lots {
+    invariant every phase: Text {
+      is_subtotal(phases.get(phase) else Subtotal {}, schedule, phase, i)
+    }
+
+    invariant is_subtotal(overall, schedule, none, i)
+    invariant overall.registered + overall.new + overall.reserved == schedule.shares[..i].sum()
+    invariant every done in schedule.lots[..i] { phases.has(done.phase) }
+
     phases.get_or_insert(lot.phase, Subtotal {}).add(lot, schedule.shares[i])
     overall.add(lot, schedule.shares[i])
   }
 
-  var rows: List<List<Text>> = [["Phase", "Registered", "New", "Reserved", "Shares"]]
-  for phase, subtotal in phases { rows.push(subtotal.row(phase)) }
-  rows.push(overall.row("Total"))
-  unicode.format_table(rows, [:left, :right, :right, :right, :right])
+  rows = phases.entry_list().map(entry => entry.value.row(entry.key))
+  rows + [overall.row("Total")]
 }
 
 // Says why the total can't be divided, and which totals can.

@@ -21,13 +21,15 @@ pub proof fn everyone_owns_a_part(schedule: Schedule) {
 }
 
 pub type Development {
-  lots: List<Lot>,
+  pub readonly lots: List<Lot>,
   groups: List<Group>,
   pub readonly registered: i128,
   has_reserve: Bool,
 }
 
 pub fn Development.new(take lots: List<Lot>) -> Development {
+  claim if succeeds { result.lots == old lots }
+
   registered = lots.sum(lot => i128(lot.registered_shares() else 0))
   has_reserve = lots.any(lot => not lot.is_built())
   Development { groups: groups.gather(lots), lots, registered, has_reserve }
