@@ -1,4 +1,6 @@
 // Gathers the lots that are rounded together, and finds what the registered units allow them.
+part specs/groups, proofs/groups
+
 import ./lots { Lot, Shares, WeightedArea, max_shares }
 
 // Identical new units, or one unbuilt lot. `area`, `least` and `most` are for each member.
@@ -15,32 +17,156 @@ pub data Conflict { lot: Lot, least: Shares, most: Shares }
 
 // Returns the groups of new units from the largest area to the smallest, and then the unbuilt lots.
 pub fn gather(lots: [Lot]) -> List<Group> {
+  claim if succeeds { is_grouping(lots, result) }
+
+  twins = groups_of_twins(lots)
+  unbuilt = reserves(lots)
+  prove lots.count(lot => lot.is_built()) + lots.count(lot => not lot.is_built()) == lots.size
+  prove every a in twins {
+    every b in unbuilt { comes_before(lots, a, b) }
+  }
+
+  twins + unbuilt
+}
+
+fn groups_of_twins(lots: [Lot]) -> List<Group> {
+  claim if succeeds {
+    every group in result { is_group(lots, group) and is_twins(lots, group) }
+  }
+
+  claim if succeeds {
+    every i, lot in lots {
+      lot.status is not :new or any group in result { group.members.has(i) }
+    }
+  }
+
+  claim if succeeds {
+    every later in 0..result.size {
+      every at in 0..later { comes_before(lots, result[at], result[later]) }
+    }
+  }
+
+  claim if succeeds { member_count(result) <= lots.count(lot => lot.is_built()) }
+
   tiers = tiers_by_area(lots)
-  ceilings = inherited_limits(lots, tiers, max_shares, (a, b) => min(a, b))
-  floors = inherited_limits(lots, tiers.reversed(), 1, (a, b) => max(a, b)).reversed()
+  ceilings = inherited_limits(lots, tiers, :ceiling)
+  floors = inherited_limits(lots, tiers.reversed(), :floor).reversed()
+  proof floors_pass_upward(lots, tiers, floors)
 
   var groups = List<Group>(), phase_numbers = Map<Text, Size>()
+  spec var sources = range_list(0, 0)
   for at, tier in tiers {
-    members = tier.filter(i => lots[i].is_new())
+    invariant sources.size == groups.size
+    invariant every k, source in sources {
+      0 <= source < at
+        and is_group_of(lots, tiers[source], floors[source], ceilings[source], groups[k])
+    }
+
+    invariant every later in 0..sources.size {
+      every k in 0..later { sources[k] < sources[later] }
+    }
+
+    invariant every group in groups {
+      is_numbered(lots, group.members, group.phases, phase_numbers)
+    }
+
+    invariant every done in tiers[..at] {
+      every i in done {
+        lots[i].status is not :new or any group in groups { group.members.has(i) }
+      }
+    }
+
+    invariant member_count(groups) <= tiers[..at].sum(done => done.size)
+
+    members = new_members(lots, tier)
     first = members.first() else continue
     (least, most) = (floors[at], ceilings[at])
     if least > most { fail Conflict { lot: lots[first], least, most } }
 
-    var phases = Set<Size>()
-    for i in members {
-      phases.add(phase_numbers.get_or_insert(lots[i].phase, phase_numbers.size))
-    }
-
-    groups.push(Group { members, phases: phases.keys(), area: lots[first].area, least, most })
+    phases = number_phases(lots, members, edit phase_numbers)
+    groups.push(Group { members, phases, area: lots[first].area, least, most })
+    spec sources = sources + [at]
   }
 
-  groups + reserves(lots)
+  prove every k, group in groups { is_group(lots, group) and is_twins(lots, group) } by {
+    tier_makes_group(lots, tiers, floors, ceilings, sources[k], group)
+  }
+
+  prove every later in 0..groups.size {
+    every at in 0..later { comes_before(lots, groups[at], groups[later]) }
+  } by {
+    tiers_keep_order(
+      lots,
+      tiers,
+      floors,
+      ceilings,
+      phase_numbers,
+      sources[at],
+      groups[at],
+      sources[later],
+      groups[later],
+    )
+  }
+
+  groups
+}
+
+fn new_members(lots: [Lot], tier: [Size]) -> List<Size> {
+  proved require are_positions(lots, tier)
+  claim are_positions(lots, result) and result.size <= tier.size
+  claim every i, lot in lots { result.has(i) == (tier.has(i) and lot.status is :new) }
+
+  tier.filter(i => lots[i].is_new())
+}
+
+// Returns the number of each phase that the members are in.
+fn number_phases(lots: [Lot], members: [Size], edit numbers: Map<Text, Size>) -> List<Size> {
+  claim is_numbered(lots, members, result, numbers)
+  claim every phase, number in old numbers { numbers.get(phase) == number }
+
+  var phases = Set<Size>()
+  for at, i in members {
+    invariant every done in members[..at] {
+      done < lots.size and numbers.get(lots[done].phase) is some(number) and phases.has(number)
+    }
+
+    invariant every phase, number in old numbers { numbers.get(phase) == number }
+
+    phases.add(numbers.get_or_insert(lots[i].phase, numbers.size))
+  }
+
+  phases.keys()
 }
 
 // These are sorted, so that the order of the file's rows never decides a tie.
 fn reserves(lots: [Lot]) -> List<Group> {
+  claim every group in result { is_group(lots, group) and is_reserve(lots, group) }
+  claim every i, lot in lots {
+    lot.is_built() or any group in result { group.members.has(i) }
+  }
+
+  claim every later in 0..result.size {
+    every at in 0..later { result[at].members != result[later].members }
+  }
+
+  claim member_count(result) == lots.count(lot => not lot.is_built())
+
   var groups = List<Group>()
   for i, lot in lots {
+    invariant every group in groups {
+      is_group(lots, group) and is_reserve(lots, group) and group.members[0] < i
+    }
+
+    invariant every done in 0..i {
+      lots[done].is_built() or any group in groups { group.members.has(done) }
+    }
+
+    invariant every later in 0..groups.size {
+      every at in 0..later { groups[at].members != groups[later].members }
+    }
+
+    invariant member_count(groups) == lots[..i].count(done => not done.is_built())
+
     :unbuilt(least) = lot.status else continue
     groups.push(Group { members: [i], phases: [], area: lot.area, least, most: max_shares })
   }
@@ -50,37 +176,121 @@ fn reserves(lots: [Lot]) -> List<Group> {
 
 // Returns the positions of the built lots of each area, largest area first.
 fn tiers_by_area(lots: [Lot]) -> List<List<Size>> {
+  claim are_tiers(lots, result)
+  claim result.sum(tier => tier.size) == lots.count(lot => lot.is_built())
+
   var tiers = Map<WeightedArea, List<Size>>()
   for i, lot in lots {
+    invariant every area, tier in tiers {
+      tier.size > 0
+        and are_positions(lots[..i], tier)
+        and every j in tier { lots[j].is_built() and lots[j].area == area }
+    }
+
+    invariant every j in 0..i {
+      if lots[j].is_built() { tiers.get(lots[j].area) is some(tier) and tier.has(j) }
+    }
+
+    invariant tiers.values().sum(tier => tier.size) == lots[..i].count(done => done.is_built())
+
     if lot.is_built() { tiers.get_or_insert(lot.area, []).push(i) }
   }
 
-  tiers.values().sorted_by(tier => -lots[tier[0]].area.units)
+  unsorted = tiers.values()
+  prove every tier in unsorted { is_tier(lots, tier) }
+  prove every later in 0..unsorted.size {
+    every at in 0..later {
+      area_of(lots, unsorted[at]) != area_of(lots, unsorted[later])
+    }
+  }
+
+  prove every i, lot in lots {
+    if lot.is_built() {
+      any tier in unsorted { tier.has(i) }
+    }
+  }
+
+  unsorted.sorted_by(tier => -lots[tier[0]].area.units)
+}
+
+table Bound | loosest: Shares {
+  floor     | 1
+  ceiling   | max_shares
+}
+
+fn Bound.tighter(self, a: Shares, b: Shares) -> Shares {
+  if self is :floor { max(a, b) } else { min(a, b) }
 }
 
 // Returns, for the new units of each tier, the tightest limit that the earlier tiers put on them.
 // New units pass their limit on, which carries it to the other phases that they have twins in.
-fn inherited_limits(
-  lots: [Lot],
-  tiers: [List<Size>],
-  loosest: Shares,
-  tighter: fn(Shares, Shares) -> Shares,
-) -> List<Shares> {
-  var by_phase = Map<Text, Shares>(), limits = List<Shares>()
-  for tier in tiers {
-    var limit: Shares = loosest
-    for i in tier {
-      if lots[i].is_new() {
-        limit = tighter(limit, by_phase.get(lots[i].phase) else loosest)
-      }
-    }
+fn inherited_limits(lots: [Lot], tiers: [List<Size>], bound: Bound) -> List<Shares> {
+  proved require every tier in tiers {
+    every i in tier { i < lots.size }
+  }
 
-    limits.push(limit)
-    for i in tier {
-      edit so_far = by_phase.get_or_insert(lots[i].phase, loosest)
-      so_far = tighter(so_far, lots[i].registered_shares() else limit)
+  claim result.size == tiers.size
+  claim every later in 0..tiers.size {
+    every at in 0..later {
+      inherits(lots, bound, tiers[at], result[at], tiers[later], result[later])
     }
   }
 
+  var by_phase = Map<Text, Shares>(), limits = List<Shares>()
+  for done, tier in tiers {
+    invariant limits.size == done
+    invariant every at in 0..done { is_passed_on(lots, bound, tiers[at], limits[at], by_phase) }
+    invariant every later in 0..done {
+      every at in 0..later {
+        inherits(lots, bound, tiers[at], limits[at], tiers[later], limits[later])
+      }
+    }
+
+    limit = tightest_limit(lots, tier, bound, by_phase)
+    prove every at in 0..done { inherits(lots, bound, tiers[at], limits[at], tier, limit) }
+    limits.push(limit)
+    pass_on(lots, tier, bound, limit, edit by_phase)
+  }
+
   limits
+}
+
+fn tightest_limit(lots: [Lot], tier: [Size], bound: Bound, by_phase: Map<Text, Shares>) -> Shares {
+  proved require every i in tier { i < lots.size }
+  claim every i in tier {
+    if lots[i].status is :new { bound.is_within(result, bound.of(by_phase, lots[i].phase)) }
+  }
+
+  var limit: Shares = bound.loosest
+  for i in tier {
+    if lots[i].is_new() {
+      limit = bound.tighter(limit, by_phase.get(lots[i].phase) else bound.loosest)
+    }
+  }
+
+  limit
+}
+
+fn pass_on(
+  lots: [Lot],
+  tier: [Size],
+  bound: Bound,
+  limit: Shares,
+  edit by_phase: Map<Text, Shares>,
+) {
+  proved require every i in tier { i < lots.size }
+  claim is_passed_on(lots, bound, tier, limit, by_phase)
+  claim every phase: Text {
+    bound.is_within(bound.of(by_phase, phase), bound.of(old by_phase, phase))
+  }
+
+  for at, i in tier {
+    invariant is_passed_on(lots, bound, tier[..at], limit, by_phase)
+    invariant every phase: Text {
+      bound.is_within(bound.of(by_phase, phase), bound.of(old by_phase, phase))
+    }
+
+    edit so_far = by_phase.get_or_insert(lots[i].phase, bound.loosest)
+    so_far = bound.tighter(so_far, lots[i].registered_shares() else limit)
+  }
 }
