@@ -2,6 +2,7 @@
 
 // These limits are far beyond any city, and let all of the arithmetic be exact.
 pub const max_shares = 1_000_000_000_000
+pub const max_lots = 10_000_000
 
 pub type Shares = Int where 1 <= it <= max_shares
 pub type Measure = Decimal(3)

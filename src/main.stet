@@ -30,7 +30,7 @@ fn main() -> u8 {
   claim before io.write_stdout(printed) {
     last cli.read<Options>(_, _, _, _, _) returned stated
       and last io.Reader.read_all returned input
-      and last sheet.read_lots(read, used) returned listed
+      and last sheet.read_lots(read, used, _) returned listed
       and last Development.divide returned some(made)
       and read.bytes == input
       and used == Weights { balcony: stated.balcony_weight, shop: stated.shop_weight }

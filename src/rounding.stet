@@ -1,7 +1,7 @@
 // Rounds each group's quota down or up, so that the shares use up the pool.
 import graph { UnionFind }
 import ./groups { Group }
-import ./lots { Shares }
+import ./lots { Shares, max_shares }
 import ./quotas { Quota }
 import ./search { Ladder, Step }
 
@@ -15,6 +15,8 @@ pub type Rounding {
 
 // Returns none if the pool is too small or too large for the groups' limits.
 pub fn Rounding.of(groups: [Group], pool: Int) -> Rounding? {
+  proved require quotas.are_valid(groups) and pool <= max_shares
+
   if not (quotas.least_pool(groups) <= pool <= quotas.most_pool(groups)) { return none }
   exact = quotas.divide(groups, pool)
   var spare = pool

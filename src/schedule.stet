@@ -1,6 +1,6 @@
 // Divides a total among a development's lots.
 import ./groups { Group }
-import ./lots { Lot, Shares, max_shares }
+import ./lots { Lot, Shares, max_lots, max_shares }
 import ./quotas { Quota }
 import ./rounding { Rounding }
 import ./rules
@@ -26,8 +26,12 @@ pub type Development {
   pub readonly registered: i128,
   has_reserve: Bool,
 }
+  claim @lots.size <= max_lots and groups.is_grouping(@lots, @groups) and quotas.are_valid(@groups)
+  claim @registered == @lots.sum(lot => lot.registered_shares() else 0)
+  claim @has_reserve == @lots.any(lot => not lot.is_built())
 
 pub fn Development.new(take lots: List<Lot>) -> Development {
+  proved require lots.size <= max_lots
   claim if succeeds { result.lots == old lots }
 
   registered = lots.sum(lot => i128(lot.registered_shares() else 0))

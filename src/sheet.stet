@@ -21,7 +21,9 @@ table Column | is_required: Bool {
 }
 
 // Returns the built units in the order of their rows, and then a lot for each unbuilt phase.
-pub fn read_lots(text: Str, weights: Weights) -> List<Lot> {
+pub fn read_lots(text: Str, weights: Weights, max_rows: Size = lots.max_lots) -> List<Lot> {
+  claim if succeeds { result.size <= max_rows }
+
   // Each row of the file is counted once, with its own area. The three steps' claims say how.
   claim if succeeds {
     read_rows(text) returns rows
@@ -37,6 +39,7 @@ pub fn read_lots(text: Str, weights: Weights) -> List<Lot> {
     fail Invalid { line: 1, reason: "there are no units below the header" }
   }
 
+  if rows.get(max_rows) is some(extra) { fail extra.invalid("there are more than {max_rows} rows") }
   pool_unbuilt(rows, lot_for_each(rows, weights))
 }
 
@@ -85,11 +88,12 @@ fn lot_for_each(rows: [Row], weights: Weights) -> List<Lot> {
 fn pool_unbuilt(rows: [Row], take each: List<Lot>) -> List<Lot> {
   require each.size == rows.size
   proved require every lot in each { lot.is_built() or lot.status == :unbuilt(1) }
-  claim if succeeds { is_pooled(old each, result) }
+  claim if succeeds { is_pooled(old each, result) and result.size <= rows.size }
 
   var unbuilt = Map<Text, Lot>()
   for at, lot in each {
     invariant every phase, reserve in unbuilt { is_unbuilt_in(reserve, phase) }
+    invariant unbuilt.size + each[..at].count(done => done.is_built()) <= at
     invariant every phase: Text {
       unbuilt_area(unbuilt.values(), phase) == unbuilt_area(each[..at], phase)
     }

@@ -65,6 +65,14 @@ test "a phase's unbuilt area can't overflow" {
     == "94: the unbuilt area of phase A is too large"
 }
 
+test "there's a limit on the number of rows" {
+  expect read_lots(sample, usual, max_rows: 5).size == 4
+  expect read_lots(sample, usual, max_rows: 4) fails Invalid {
+    line: 7,
+    reason: "there are more than 4 rows",
+  }
+}
+
 test "a weight that's needed has to be given" {
   expect problem(sample, Weights { ..usual, balcony: none })
     == "2: a balcony needs --balcony-weight"
