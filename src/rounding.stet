@@ -1,61 +1,232 @@
 // Rounds each group's quota down or up, so that the shares use up the pool.
+part proofs/rounding
+
 import graph { UnionFind }
-import ./groups { Group }
+import ./groups { Group, member_count, ranks_above }
 import ./lots { Shares, max_shares }
-import ./quotas { Quota }
+import ./quotas { Quota, Rate, max_area }
 import ./search { Ladder, Step }
 
 // The choice of which groups to round up, starting with all of them rounded down.
 pub type Rounding {
+  pub readonly groups: ProofOnly<List<Group>>,
+  pub readonly pool: ProofOnly<Int>,
   pub readonly quotas: List<Quota>,
   spare: Size,  // the shares that rounding down leaves over
   ladders: List<Ladder>,
   queues: List<List<Size>>,  // the group that each step of each ladder rounds up
 }
+  claim quotas.are_valid(@groups) and quotas.are_exact(@groups, @pool, @quotas)
+  claim are_usable(@groups, @quotas)
+  claim @pool <= max_shares
+    and @spare == @pool - handed_out(@groups, @quotas.map(quota => quota.whole))
+  claim are_queues(@groups, @quotas, @queues)
+  claim are_ladders(@groups, @queues, @ladders) and search.are_small(@ladders)
+
+// The total, if each member of `groups[i]` gets `shares[i]`.
+pub spec fn handed_out(groups: [Group], shares: [Shares]) -> Int {
+  range_list(0, groups.size).sum(i => (shares.get(i) else 0) * groups[i].members.size)
+}
+
+// Each group is rounded down or up, within its limits, and none passes one that ranks above it.
+pub spec fn is_rounding(groups: [Group], exact: [Quota], shares: [Shares]) -> Bool {
+  exact.size == groups.size
+    and shares.size == groups.size
+    and (every i, share in shares { exact[i].whole <= share <= exact[i].rounded_up() })
+    and (every i, share in shares { groups[i].least <= share <= groups[i].most })
+    and every later in 0..groups.size {
+      every i in 0..later {
+        if ranks_above(groups[i], groups[later]) { shares[i] >= shares[later] }
+      }
+    }
+}
 
 // Returns none if the pool is too small or too large for the groups' limits.
 pub fn Rounding.of(groups: [Group], pool: Int) -> Rounding? {
   proved require quotas.are_valid(groups) and pool <= max_shares
+  claim never panics
+  claim (result is not none) == quotas.allow_pool(groups, pool)
+  claim if result is some(rounding) { rounding.groups == groups and rounding.pool == pool }
 
   if not (quotas.least_pool(groups) <= pool <= quotas.most_pool(groups)) { return none }
   exact = quotas.divide(groups, pool)
-  var spare = pool
-  for i, group in groups { spare -= exact[i].whole * group.members.size }
-
-  // The number of lots to round up is fixed, so the rounding errors are least in all when those
-  // lots have the largest remainders in all.
+  proof exact_quotas_are_usable(groups, pool, exact)
   queues = queues_to_round_up(groups, exact)
+  Rounding {
+    groups: proof_only(groups),
+    pool: proof_only(pool),
+    spare: spare_shares(groups, pool, exact),
+    ladders: ladders_of(groups, exact, queues),
+    quotas: exact,
+    queues,
+  }
+}
+
+fn spare_shares(groups: [Group], pool: Int, exact: [Quota]) -> Size {
+  spec wholes = exact.map(quota => quota.whole)
+  proved require exact.size == groups.size and handed_out(groups, wholes) <= pool <= max_shares
+  claim never panics
+  claim result == pool - handed_out(groups, wholes)
+
+  var spare = pool
+  for i, group in groups {
+    invariant spare
+      == pool - range_list(0, i).sum(at => (wholes.get(at) else 0) * groups[at].members.size)
+
+    prove range_list(0, i + 1).sum(at => (wholes.get(at) else 0) * groups[at].members.size)
+      <= handed_out(groups, wholes)
+    spare -= exact[i].whole * group.members.size
+  }
+
+  spare
+}
+
+// The number of lots to round up is fixed, so the rounding errors are least in all when those lots
+// have the largest remainders in all.
+fn ladders_of(groups: [Group], exact: [Quota], queues: [List<Size>]) -> List<Ladder> {
+  proved require quotas.are_valid(groups)
+    and are_usable(groups, exact)
+    and are_queues(groups, exact, queues)
+  claim never panics
+  claim are_ladders(groups, queues, result) and search.are_small(result)
+
+  prove every group in groups { group.members.size <= member_count(groups) }
   ladders = queues.map(queue => queue.map(i => {
     size = groups[i].members.size
     Step { size, gain: exact[i].remainder * size }
   }))
 
-  Rounding { quotas: exact, spare, ladders, queues }
+  prove every ladder in ladders {
+    every step in ladder { step.gain <= max_area * step.size }
+  }
+
+  proof ladders_are_small(groups, queues, ladders)
+  ladders
 }
 
 // A smaller unit can overtake a larger one only if their quotas have the same whole part. So such
 // groups wait in one queue, largest first, if they have a phase in common.
 fn queues_to_round_up(groups: [Group], exact: [Quota]) -> List<List<Size>> {
+  proved require quotas.are_valid(groups) and exact.size == groups.size
+  claim never panics
+  claim are_queues(groups, exact, result)
+
+  prove groups.size <= member_count(groups)
   inexact = List.filled_by(groups.size, i => Size(i)).filter(i => exact[i].remainder > 0)
+  prove every i in inexact { i < groups.size and exact[i].remainder > 0 }
+  labels = link(groups, exact, inexact)
+  by_label = inexact.group_by(i => labels[i])
+  queues = by_label.values()
+  prove is_rising(inexact)
+  prove every i in 0..groups.size {
+    if exact[i].remainder > 0 { inexact.has(i) }
+  }
+
+  prove queued_size(groups, inexact) <= member_count(groups)
+  prove every label, queue in by_label {
+    identical(queue, inexact.filter(i => (labels.get(i) else 0) == label))
+  } by {
+    prove identical(queue, inexact.filter(i => labels[i] == label))
+    filter_same(inexact, i => labels[i] == label, i => (labels.get(i) else 0) == label)
+  }
+
+  proof labels_make_queues(groups, exact, inexact, labels, by_label)
+  queues
+}
+
+// Returns a label for each group, which is the same for any two that have to wait in one queue.
+fn link(groups: [Group], exact: [Quota], inexact: [Size]) -> List<Size> {
+  proved require exact.size == groups.size
+    and groups.size < 1 << 32
+    and every i in inexact { i < groups.size }
+  claim never panics
+  claim are_labels(groups, exact, inexact, result)
+
   var linked = UnionFind.new(), leaders = Map<(Shares, Size), Size>()
-  for i in inexact {
-    for phase in groups[i].phases {
+  for at, i in inexact {
+    invariant every _, leader in leaders { leader < groups.size }
+    invariant every done in inexact[..at] {
+      every phase in groups[done].phases {
+        follows_leader(linked, leaders, (exact[done].whole, phase), done)
+      }
+    }
+
+    for count, phase in groups[i].phases {
+      invariant every _, leader in leaders { leader < groups.size }
+      invariant every done in inexact[..at] {
+        every other in groups[done].phases {
+          follows_leader(linked, leaders, (exact[done].whole, other), done)
+        }
+      }
+
+      invariant every other in groups[i].phases[..count] {
+        follows_leader(linked, leaders, (exact[i].whole, other), i)
+      }
+
       _ = linked.union(i, leaders.get_or_insert((exact[i].whole, phase), i))
     }
   }
 
-  inexact.group_by(i => linked.find(i)).values()
+  linked.labels(groups.size)
 }
 
 // Returns how far the closest rounding falls short of the pool.
-pub fn Rounding.leftover(self) -> Size { @spare - search.largest_fit(@ladders, @spare) }
+pub fn Rounding.leftover(self) -> Size {
+  claim never panics
+  claim result <= @spare and search.can_reach(@ladders, @spare - result)
+  claim every less in 0..result { not search.can_reach(@ladders, @spare - less) }
+
+  @spare - search.largest_fit(@ladders, @spare)
+}
 
 // Returns what each member of each group gets, in the fairest of the closest roundings.
 pub fn Rounding.shares(self) -> List<Shares> {
+  claim never panics except ["deep recursion"]
+  claim is_rounding(@groups, @quotas, result)
+  claim handed_out(@groups, result) == @pool - @leftover()
+
+  counts = search.best_climb(@ladders, @spare - @leftover())
   var shares = @quotas.map(quota => quota.whole)
-  for at, count in search.best_climb(@ladders, @spare - @leftover()) {
-    for i in @queues[at][..count] { shares[i] += 1 }
+  for at, count in counts {
+    invariant shares.size == @quotas.size
+    invariant every i, share in shares {
+      share == @quotas[i].whole + Int(is_chosen(@queues, counts, at, i))
+    }
+
+    invariant handed_out(@groups, shares)
+      == @pool - @spare + search.heights(@ladders, counts)[..at].sum()
+
+    prove every i in @queues[at][..count] { not is_chosen(@queues, counts, at, i) }
+    prove queued_size(@groups, @queues[at][..count]) == search.height(@ladders[at], count) by {
+      sizes_agree(@groups, @queues[at][..count], @ladders[at][..count])
+    }
+
+    prove every i in 0..shares.size {
+      is_chosen(@queues, counts, at + 1, i)
+        == (is_chosen(@queues, counts, at, i) or @queues[at][..count].has(i))
+    }
+
+    round_up(edit shares, @queues[at][..count], @groups)
   }
 
+  proof choice_is_rounding(@groups, @quotas, @queues, counts, shares)
   shares
+}
+
+fn round_up(edit shares: [Shares], chosen: [Size], groups: ProofOnly<List<Group>>) {
+  proved require shares.size == groups.size and is_rising(chosen)
+  proved require every i in chosen { i < shares.size and shares[i] < max_shares }
+  claim never panics
+  claim every i, share in shares { share == (old shares)[i] + Int(chosen.has(i)) }
+  claim handed_out(groups, shares) == handed_out(groups, old shares) + queued_size(groups, chosen)
+
+  for at, i in chosen {
+    invariant every j, share in shares { share == (old shares)[j] + Int(chosen[..at].has(j)) }
+    invariant handed_out(groups, shares)
+      == handed_out(groups, old shares) + queued_size(groups, chosen[..at])
+
+    spec before = shares
+    shares[i] += 1
+    proof one_group_more(groups, before, shares, i)
+  }
 }

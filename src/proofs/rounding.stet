@@ -1,0 +1,264 @@
+// Why climbing the ladders keeps each phase in order, and hands out as many shares as it should.
+part of rounding
+
+spec fn is_rising(items: [Size]) -> Bool {
+  every later in 0..items.size {
+    every at in 0..later { items[at] < items[later] }
+  }
+}
+
+spec fn is_ahead(a: Quota, b: Quota) -> Bool {
+  a.whole > b.whole or (a.whole == b.whole and a.remainder >= b.remainder)
+}
+
+// The quotas are within their limits, and in the groups' order.
+spec fn are_usable(groups: [Group], exact: [Quota]) -> Bool {
+  exact.size == groups.size
+    and (every i, quota in exact {
+      groups[i].least <= quota.whole
+        and quota.rounded_up() <= groups[i].most
+        and quota.remainder < max_area
+    })
+    and every later in 0..groups.size {
+      every i in 0..later {
+        if ranks_above(groups[i], groups[later]) { is_ahead(exact[i], exact[later]) }
+      }
+    }
+}
+
+spec fn queued_size(groups: [Group], queue: [Size]) -> Int {
+  queue.sum(i => groups.get(i)?.members.size else 0)
+}
+
+spec fn must_wait(groups: [Group], exact: [Quota], later: Int, first: Int) -> Bool {
+  require 0 <= first < groups.size, 0 <= later < groups.size, exact.size == groups.size
+
+  ranks_above(groups[first], groups[later])
+    and exact[first].whole == exact[later].whole
+    and exact[first].remainder > 0
+}
+
+spec fn is_queue(groups: [Group], exact: [Quota], queue: [Size]) -> Bool {
+  exact.size == groups.size and is_rising(queue) and every later in queue {
+    later < groups.size and exact[later].remainder > 0 and every first in 0..later {
+      if must_wait(groups, exact, later, first) { queue.has(first) }
+    }
+  }
+}
+
+spec fn are_queues(groups: [Group], exact: [Quota], queues: [List<Size>]) -> Bool {
+  (every queue in queues { is_queue(groups, exact, queue) })
+    and (every later in 0..queues.size {
+      every at in 0..later {
+        every i in queues[at] { not queues[later].has(i) }
+      }
+    })
+    and queues.sum(queue => queued_size(groups, queue)) <= member_count(groups)
+}
+
+spec fn is_ladder(groups: [Group], queue: [Size], ladder: [Step]) -> Bool {
+  ladder.size == queue.size and every at, i in queue {
+    i < groups.size and ladder[at].size == groups[i].members.size
+  }
+}
+
+spec fn are_ladders(groups: [Group], queues: [List<Size>], ladders: [Ladder]) -> Bool {
+  ladders.size == queues.size
+    and every at, queue in queues { is_ladder(groups, queue, ladders[at]) }
+}
+
+spec fn follows_leader(
+  linked: UnionFind,
+  leaders: Map<(Shares, Size), Size>,
+  key: (Shares, Size),
+  i: Size,
+) -> Bool {
+  leaders.get(key) is some(leader) and linked.smallest_in_set(leader) == linked.smallest_in_set(i)
+}
+
+spec fn are_labels(groups: [Group], exact: [Quota], inexact: [Size], labels: [Size]) -> Bool {
+  labels.size == groups.size and exact.size == groups.size and every i in inexact {
+    every j in inexact {
+      i < groups.size
+        and j < groups.size
+        and if must_wait(groups, exact, i, j) { labels[i] == labels[j] }
+    }
+  }
+}
+
+// One of the first `done` queues has rounded this group up.
+spec fn is_chosen(queues: [List<Size>], counts: [Size], done: Int, i: Int) -> Bool {
+  require done <= queues.size, done <= counts.size
+
+  any at in 0..done {
+    any place, queued in queues[at] { queued == i and place < counts[at] }
+  }
+}
+
+proof fn quota_is_within_limits(rate: Rate, group: Group, quota: Quota) {
+  require rate.gives(group, quota), group.least <= group.most
+  claim group.least <= quota.whole and quota.rounded_up() <= group.most
+
+  prove rate.area * group.least
+    <= quota.whole * rate.area + quota.remainder
+    <= rate.area * group.most
+}
+
+proof fn quotas_keep_rank(rate: Rate, a: Group, a_quota: Quota, b: Group, b_quota: Quota) {
+  require rate.gives(a, a_quota), rate.gives(b, b_quota), ranks_above(a, b)
+  claim is_ahead(a_quota, b_quota)
+
+  prove rate.shares * a.area.units >= rate.shares * b.area.units
+  prove rate.area * a.least >= rate.area * b.least and rate.area * a.most >= rate.area * b.most
+  prove a_quota.numerator() >= b_quota.numerator()
+}
+
+proof fn rounding_down_fits(rate: Rate, groups: [Group], wholes: [Shares], count: Int) {
+  require 0 <= count <= groups.size, wholes.size == groups.size
+  require every i, whole in wholes { whole * rate.area <= rate.exact_share(groups[i]) }
+  claim range_list(0, count).sum(i => (wholes.get(i) else 0) * groups[i].members.size) * rate.area
+    <= rate.exact_total(groups[..count])
+  decreases count
+
+  if count == 0 { return }
+  rounding_down_fits(rate, groups, wholes, count - 1)
+  last = groups[count - 1]
+  prove wholes[count - 1] * rate.area * last.members.size
+    <= rate.exact_share(last) * last.members.size
+}
+
+proof fn exact_quotas_are_usable(groups: [Group], pool: Int, exact: [Quota]) {
+  require quotas.are_valid(groups), quotas.are_exact(groups, pool, exact)
+
+  spec wholes = exact.map(quota => quota.whole)
+  claim are_usable(groups, exact) and handed_out(groups, wholes) <= pool
+
+  prove every rate: Rate {
+    if rate.exact_total(groups) == pool * rate.area
+        and every i, quota in exact { rate.gives(groups[i], quota) } {
+      are_usable(groups, exact) and handed_out(groups, wholes) <= pool
+    }
+  } by {
+    prove every i, quota in exact {
+      groups[i].least <= quota.whole and quota.rounded_up() <= groups[i].most
+    } by {
+      quota_is_within_limits(rate, groups[i], quota)
+    }
+
+    prove every later in 0..groups.size {
+      every i in 0..later {
+        if ranks_above(groups[i], groups[later]) { is_ahead(exact[i], exact[later]) }
+      }
+    } by {
+      quotas_keep_rank(rate, groups[i], exact[i], groups[later], exact[later])
+    }
+
+    rounding_down_fits(rate, groups, wholes, groups.size)
+    prove handed_out(groups, wholes) * rate.area <= pool * rate.area
+  }
+}
+
+proof fn sizes_agree(groups: [Group], queue: [Size], ladder: [Step]) {
+  require is_ladder(groups, queue, ladder)
+  claim queued_size(groups, queue) == ladder.sum(step => step.size)
+}
+
+proof fn ladders_are_small(groups: [Group], queues: [List<Size>], ladders: [Ladder]) {
+  require are_ladders(groups, queues, ladders)
+  require every ladder in ladders {
+    every step in ladder { step.gain <= max_area * step.size }
+  }
+
+  claim search.total_size(ladders) == queues.sum(queue => queued_size(groups, queue))
+  claim search.total_gain(ladders) <= max_area * search.total_size(ladders)
+
+  last = ladders.last() else return
+  ladders_are_small(groups, queues[..queues.size - 1], ladders[..ladders.size - 1])
+  sizes_agree(groups, queues[queues.size - 1], last)
+  sum_le(last, step => step.gain, step => max_area * step.size)
+  sum_scaled(last, max_area, step => step.size, step => max_area * step.size)
+}
+
+proof fn labels_make_queues(
+  groups: [Group],
+  exact: [Quota],
+  inexact: [Size],
+  labels: [Size],
+  by_label: Map<Size, List<Size>>,
+) {
+  require are_labels(groups, exact, inexact, labels), is_rising(inexact)
+  require every i in inexact {
+    i < groups.size and exact[i].remainder > 0 and by_label.has(labels[i])
+  }
+
+  require every i in 0..groups.size {
+    if exact[i].remainder > 0 { inexact.has(i) }
+  }
+
+  require every label, queue in by_label {
+    identical(queue, inexact.filter(i => (labels.get(i) else 0) == label))
+  }
+
+  require queued_size(groups, inexact) <= member_count(groups)
+  claim are_queues(groups, exact, by_label.entry_list().map(entry => entry.value))
+
+  prove every label, queue in by_label { is_queue(groups, exact, queue) } by {
+    prove is_rising(queue)
+    prove every i in queue { inexact.has(i) and labels[i] == label }
+    prove every i in inexact {
+      if labels[i] == label { queue.has(i) }
+    }
+  }
+
+  prove every label, queue in by_label {
+    every i in queue { i < labels.size and labels[i] == label }
+  }
+
+  sum_by_groups(
+    inexact,
+    i => labels.get(i) else 0,
+    by_label,
+    i => groups.get(i)?.members.size else 0,
+  )
+}
+
+proof fn one_group_more(groups: [Group], before: [Shares], after: [Shares], at: Int) {
+  require before.size == groups.size, after.size == groups.size, 0 <= at < groups.size
+  require every i, share in after { share == before[i] + Int(i == at) }
+  claim handed_out(groups, after) == handed_out(groups, before) + groups[at].members.size
+
+  sum_differs_at(
+    range_list(0, groups.size),
+    at,
+    i => (after.get(i) else 0) * (groups.get(i)?.members.size else 0),
+    i => (before.get(i) else 0) * (groups.get(i)?.members.size else 0),
+  )
+}
+
+proof fn choice_is_rounding(
+  groups: [Group],
+  exact: [Quota],
+  queues: [List<Size>],
+  counts: [Size],
+  shares: [Shares],
+) {
+  require are_usable(groups, exact), are_queues(groups, exact, queues)
+  require counts.size == queues.size, shares.size == groups.size
+  require every i, share in shares {
+    share == exact[i].whole + Int(is_chosen(queues, counts, queues.size, i))
+  }
+
+  claim is_rounding(groups, exact, shares)
+
+  prove every i in 0..groups.size {
+    if is_chosen(queues, counts, queues.size, i) { exact[i].remainder > 0 }
+  }
+
+  prove every later in 0..groups.size {
+    every i in 0..later {
+      if must_wait(groups, exact, later, i) and is_chosen(queues, counts, queues.size, later) {
+        is_chosen(queues, counts, queues.size, i)
+      }
+    }
+  }
+}
