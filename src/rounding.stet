@@ -12,7 +12,8 @@ pub type Rounding {
   pub readonly groups: ProofOnly<List<Group>>,
   pub readonly pool: ProofOnly<Int>,
   pub readonly quotas: List<Quota>,
-  spare: Size,  // the shares that rounding down leaves over
+  pub readonly leftover: Size,  // how far the closest rounding falls short of the pool
+  spare: Size,                  // the shares that rounding down leaves over
   ladders: List<Ladder>,
   queues: List<List<Size>>,  // the group that each step of each ladder rounds up
 }
@@ -22,6 +23,9 @@ pub type Rounding {
     and @spare == @pool - handed_out(@groups, @quotas.map(quota => quota.whole))
   claim are_queues(@groups, @quotas, @queues)
   claim are_ladders(@groups, @queues, @ladders) and search.are_small(@ladders)
+  // No way of climbing the ladders leaves fewer shares over.
+  claim @leftover <= @spare and search.can_reach(@ladders, @spare - @leftover)
+  claim every less in 0..@leftover { not search.can_reach(@ladders, @spare - less) }
 
 // The total, if each member of `groups[i]` gets `shares[i]`.
 pub spec fn handed_out(groups: [Group], shares: [Shares]) -> Int {
@@ -52,12 +56,15 @@ pub fn Rounding.of(groups: [Group], pool: Int) -> Rounding? {
   exact = quotas.divide(groups, pool)
   proof exact_quotas_are_usable(groups, pool, exact)
   queues = queues_to_round_up(groups, exact)
+  ladders = ladders_of(groups, exact, queues)
+  spare = spare_shares(groups, pool, exact)
   Rounding {
     groups: proof_only(groups),
     pool: proof_only(pool),
-    spare: spare_shares(groups, pool, exact),
-    ladders: ladders_of(groups, exact, queues),
     quotas: exact,
+    leftover: spare - search.largest_fit(ladders, spare),
+    spare,
+    ladders,
     queues,
   }
 }
@@ -170,22 +177,13 @@ fn link(groups: [Group], exact: [Quota], inexact: [Size]) -> List<Size> {
   linked.labels(groups.size)
 }
 
-// Returns how far the closest rounding falls short of the pool.
-pub fn Rounding.leftover(self) -> Size {
-  claim never panics
-  claim result <= @spare and search.can_reach(@ladders, @spare - result)
-  claim every less in 0..result { not search.can_reach(@ladders, @spare - less) }
-
-  @spare - search.largest_fit(@ladders, @spare)
-}
-
 // Returns what each member of each group gets, in the fairest of the closest roundings.
 pub fn Rounding.shares(self) -> List<Shares> {
   claim never panics except ["deep recursion"]
   claim is_rounding(@groups, @quotas, result)
-  claim handed_out(@groups, result) == @pool - @leftover()
+  claim handed_out(@groups, result) == @pool - @leftover
 
-  counts = search.best_climb(@ladders, @spare - @leftover())
+  counts = search.best_climb(@ladders, @spare - @leftover)
   var shares = @quotas.map(quota => quota.whole)
   for at, count in counts {
     invariant shares.size == @quotas.size

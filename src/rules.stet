@@ -1,4 +1,4 @@
-// The rules of SPEC.md, and a quick check that's proved to enforce them.
+// The rules of SPEC.md, and quick checks that are proved to pass just what follows them.
 // Throughout, `shares[i]` is what `lots[i]` gets.
 import ./lots { Lot, Shares, WeightedArea }
 import ./quotas { Quota }
@@ -74,10 +74,10 @@ pub fn check_near(lots: [Lot], shares: [Shares], exact: [Quota?]) -> Bool {
 }
 
 pub fn check(lots: [Lot], shares: [Shares], total: Shares) -> Bool {
-  claim if result { follows_rules(lots, shares, total) }
+  claim result == follows_rules(lots, shares, total)
 
   shares.size == lots.size
-    and shares.sum() == total
+    and shares.sum(share => i128(share)) == total
     and check_registered(lots, shares)
     and check_twins(lots, shares)
     and check_order(lots, shares)
@@ -96,12 +96,18 @@ fn check_registered(lots: [Lot], shares: [Shares]) -> Bool {
 
 fn check_twins(lots: [Lot], shares: [Shares]) -> Bool {
   require shares.size == lots.size
-  claim if result { twins_are_equal(lots, shares) }
+  claim result == twins_are_equal(lots, shares)
 
   var by_area = Map<WeightedArea, Shares>()
   for at, lot in lots {
     invariant every i in 0..at {
       if lots[i].is_new() { by_area.get(lots[i].area) == shares[i] }
+    }
+
+    invariant every area, held in by_area {
+      any i in 0..at {
+        lots[i].is_new() and lots[i].area == area and shares[i] == held
+      }
     }
 
     if lot.is_new() and by_area.get_or_insert(lot.area, shares[at]) != shares[at] { return false }
@@ -112,7 +118,7 @@ fn check_twins(lots: [Lot], shares: [Shares]) -> Bool {
 
 fn check_order(lots: [Lot], shares: [Shares]) -> Bool {
   require shares.size == lots.size
-  claim if result { larger_never_get_fewer(lots, shares) }
+  claim result == larger_never_get_fewer(lots, shares)
 
   // Equal areas may have different shares, so those have to be in rising order too.
   holdings = List.filled_by(lots.size, i => Holding { lot: lots[i], shares: shares[i] })
@@ -123,10 +129,8 @@ fn check_order(lots: [Lot], shares: [Shares]) -> Bool {
 data Holding { lot: Lot, shares: Shares }
 
 fn never_falls(ranked: [Holding]) -> Bool {
-  claim if result {
-    every j in 0..ranked.size {
-      every i in 0..j { is_no_fall(ranked[i], ranked[j]) }
-    }
+  claim result == every j in 0..ranked.size {
+    every i in 0..j { is_no_fall(ranked[i], ranked[j]) }
   }
 
   // The most shares so far in each phase.
@@ -138,6 +142,18 @@ fn never_falls(ranked: [Holding]) -> Bool {
 
     invariant every i in 0..at {
       if ranked[i].lot.is_new() { covers(most_new, ranked[i]) }
+    }
+
+    invariant every phase, most in most_built {
+      any i in 0..at {
+        ranked[i].lot.is_built() and ranked[i].lot.phase == phase and ranked[i].shares == most
+      }
+    }
+
+    invariant every phase, most in most_new {
+      any i in 0..at {
+        ranked[i].lot.is_new() and ranked[i].lot.phase == phase and ranked[i].shares == most
+      }
     }
 
     Holding { lot, shares } = holding

@@ -1,4 +1,6 @@
 // Divides a total among a development's lots.
+part proofs/schedule
+
 import ./groups { Group }
 import ./lots { Lot, Shares, max_lots, max_shares }
 import ./quotas { Quota }
@@ -41,55 +43,154 @@ pub fn Development.new(take lots: List<Lot>) -> Development {
 
 // Returns none if no rounding hits the total.
 pub fn Development.divide(self, total: Shares) -> Schedule? {
+  claim never panics except ["deep recursion"]
+  claim terminates
   claim if result is some(schedule) { schedule.lots == @lots and schedule.total == total }
+  claim if result is some(schedule) { @are_exact_shares(schedule.quotas, total) }
   claim (result is not none) == @can_divide(total)
 
   (shares, exact) = @hand_out(try @rounding(total))
+
+  // These checks are proved to pass. They'd catch a change that lands with a weakened proof.
   if not rules.check(@lots, shares, total) { panic("a rounding follows the rules") }
   if not rules.check_near(@lots, shares, exact) { panic("a rounding stays near the exact shares") }
   Schedule { total, lots: @lots, shares, quotas: exact }
 }
 
+// Each lot has its group's quota, and those divide what the registered units leave.
+spec fn Development.are_exact_shares(self, exact: [Quota?], total: Int) -> Bool {
+  any due: List<Quota> {
+    quotas.are_exact(@groups, total - @registered, due) and every at, group in @groups {
+      every i in group.members { exact.get(i) is some(quota) and quota == due[at] }
+    }
+  }
+}
+
 // Shares may be left over only if there's an unbuilt phase to keep them for.
 fn Development.rounding(self, total: Shares) -> Rounding? {
+  claim never panics
+  claim terminates
+  claim if result is some(chosen) { @can_use(chosen) and chosen.pool == total - @registered }
+
+  // With an unbuilt phase, any total will do that leaves each lot its least.
+  claim if @has_reserve and total >= @least_total() { result is not none }
+
+  proof reserve_has_room(@lots, @groups)
   if total < @registered { return none }
   closest = try Rounding.of(@groups, Int(total - @registered))
-  if closest.leftover() > 0 and not @has_reserve { return none }
+  if closest.leftover > 0 and not @has_reserve { return none }
   closest
 }
 
+spec fn Development.can_use(self, chosen: Rounding) -> Bool {
+  chosen.groups == @groups
+    and @registered + chosen.pool <= max_shares
+    and (@has_reserve or chosen.leftover == 0)
+}
+
 fn Development.hand_out(self, chosen: Rounding) -> (List<Shares>, List<Quota?>) {
-  var given = @lots.map(lot => lot.registered_shares())
-  var exact: List<Quota?> = List.filled(@lots.size, none)
-  for at, each in chosen.shares() {
-    for i in @groups[at].members {
-      given[i] = each
-      exact[i] = chosen.quotas[at]
+  proved require @can_use(chosen)
+  claim never panics except ["deep recursion"]
+  claim rules.follows_rules(@lots, result.0, @registered + chosen.pool)
+  claim rules.stays_near(@lots, result.0, result.1)
+  claim is_spread(@groups, chosen.quotas, result.1)
+
+  each = chosen.shares()
+  var shares = shares_of_lots(@lots, @groups, each)
+  spec rounded = shares
+  exact = spread(@lots, @groups, chosen.quotas)
+  proof rounding_follows_rules(@lots, @groups, chosen.quotas, each, rounded, exact)
+
+  add_to_reserves(@lots, edit shares, chosen.leftover)
+  proof reserves_may_grow(@lots, rounded, shares, exact)
+  (shares, exact)
+}
+
+// Returns, for each lot, its group's value.
+fn spread<T: Copy>(lots: [Lot], all: [Group], values: [T]) -> List<T?> {
+  proved require groups.is_grouping(lots, all) and values.size == all.size
+  claim never panics
+  claim result.size == lots.size and is_spread(all, values, result)
+
+  var by_lot: List<T?> = List.filled(lots.size, none)
+  for at, group in all {
+    invariant by_lot.size == lots.size and is_spread(all[..at], values, by_lot)
+
+    prove every i in group.members {
+      i < lots.size and every done in all[..at] { not done.members.has(i) }
+    }
+
+    for count, i in group.members {
+      invariant by_lot.size == lots.size and is_spread(all[..at], values, by_lot)
+      invariant every done in group.members[..count] {
+        by_lot[done] is some(value) and identical(value, values[at])
+      }
+
+      by_lot[i] = values[at]
     }
   }
 
-  var shares = given.map(each => each else panic("a lot is registered or in a group"))
-  add_to_reserves(@lots, edit shares, chosen.leftover())
-  (shares, exact)
+  by_lot
+}
+
+fn shares_of_lots(lots: [Lot], all: [Group], each: [Shares]) -> List<Shares> {
+  proved require groups.is_grouping(lots, all) and each.size == all.size
+  claim never panics
+  claim are_handed_out(lots, all, each, result)
+
+  given = spread(lots, all, each)
+  prove every i, lot in lots { lot.status is :registered(_) or given[i] is not none }
+  prove every group in all {
+    every i in group.members { i < lots.size and lots[i].status is not :registered(_) }
+  }
+
+  List.filled_by(lots.size, i => {
+    lots[i].registered_shares() else given[i] else panic("a lot is registered or in a group")
+  })
 }
 
 type Whole = Decimal(0)
 
 fn add_to_reserves(lots: [Lot], edit shares: [Shares], leftover: Size) {
+  proved require shares.size == lots.size and shares.sum() + leftover <= max_shares
+  proved require leftover == 0 or lots.any(lot => not lot.is_built())
+  claim never panics
+  claim shares.sum() == (old shares).sum() + leftover
+  claim only_reserves_grow(lots, old shares, shares)
+
   if leftover == 0 { return }
-  reserves = List
-    .filled_by(lots.size, i => i)
+  reserves = reserve_positions(lots)
+  areas = reserves.map(i => lots[i].area.units)
+  prove (every area in areas { area > 0 }) and areas.sum() > 0
+  parts = Whole.units(leftover).split_by_weights(areas) else panic("some lot is unbuilt")
+  prove every part in parts { part.units >= 0 }
+  for at, i in reserves {
+    invariant shares.sum() == (old shares).sum() + parts[..at].sum(part => part.units)
+    invariant only_reserves_grow(lots, old shares, shares)
+
+    prove parts[..at + 1].sum(part => part.units) <= leftover and shares[i] <= shares.sum()
+    shares[i] += parts[at].units
+  }
+}
+
+// These are sorted, so that the order of the file's rows never decides a tie.
+fn reserve_positions(lots: [Lot]) -> List<Size> {
+  claim never panics
+  claim every i in result { i < lots.size and not lots[i].is_built() }
+  claim every i, lot in lots { lot.is_built() or result.has(i) }
+
+  List
+    .filled_by(lots.size, i => Size(i))
     .filter(i => not lots[i].is_built())
     .sorted_by(i => lots[i].phase[..])
-  parts = Whole.units(leftover).split_by_weights(reserves.map(i => lots[i].area.units))
-    else panic("some lot is unbuilt")
-  for at, i in reserves { shares[i] += parts[at].units }
 }
 
 const suggestions_each_way = 2
 
 // Returns the closest totals below and above this one that can be divided, in rising order.
 pub fn Development.nearby_totals(self, total: Shares) -> List<Shares> {
+  claim never panics
+  claim terminates
   claim every other in result { @can_divide(other) }
 
   if @lots.is_empty() or @least_total() > max_shares { return [] }
