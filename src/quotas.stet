@@ -177,9 +177,10 @@ fn Bracket.outliers(self, groups: [Group], pool: ProofOnly<Int>, rate: Rate) -> 
 
     prove @total_shortfall(groups[..at + 1], rate) <= @total_shortfall(groups, rate)
     prove @total_excess(groups[..at + 1], rate) <= @total_excess(groups, rate)
-    if @pin(group) is not none { continue }
-    shortfall += rate.shortfall(group) * group.members.size
-    excess += rate.excess(group) * group.members.size
+    (under, over) = (rate.shortfall(group), rate.excess(group))
+    if (under == 0 and over == 0) or @pin(group) is not none { continue }
+    shortfall += under * group.members.size
+    excess += over * group.members.size
   }
 
   (shortfall, excess)
@@ -193,7 +194,7 @@ fn Rate.quota(self, group: Group) -> Quota {
   claim never panics
   claim @gives(group, result)
 
-  due = @due(group) + @shortfall(group) - @excess(group)
+  due = max(min(@due(group), @area * group.most), @area * group.least)
   prove @area * group.least <= due <= @area * group.most
   Quota { whole: Int(due / @area), remainder: due % @area, denominator: @area }
 }

@@ -95,9 +95,9 @@ fn reachable_sizes(ladders: [Ladder]) -> List<u64> {
   prove every ladder in ladders { ladder.sum(step => step.size) <= total_size(ladders) }
 
   // Starting with the short ladders keeps the list short for as long as possible.
-  sizes = List.filled_by(ladders.size, i => (full_size(ladders[i]), i))
-  spec unsorted = sizes
-  order = sizes.sorted()
+  var order = List.filled_by(ladders.size, i => (full_size(ladders[i]), i))
+  spec unsorted = order
+  order.sort_by_int(entry => entry.0)
   spec ordered = order.map(entry => ladders.get(entry.1) else [])
   prove is_permutation(ordered, ladders) by {
     permutation_map(order, unsorted, entry => ladders.get(entry.1) else [])
