@@ -42,6 +42,9 @@ fn main() -> u8 {
   claim never uses Stdout except [io.write_stdout, cli.read, cli.report]
   claim io.write_stdout.calls.size <= 1
 
+  // Apart from --help, it exits with 0 only if that was printed in full.
+  claim result != 0 or io.write_stdout returned _ or cli.read<Options> failed _
+
   options = cli.read<Options>("shares") catch e { return cli.report(e) }
   bytes = io.reader_or_stdin(options.file.path()).read_all() catch e {
     return stop(bad_input, "{e}")

@@ -34,6 +34,7 @@ pub type Development {
 
 pub fn Development.new(take lots: List<Lot>) -> Development {
   proved require lots.size <= max_lots
+  claim never panics
   claim if succeeds { result.lots == old lots }
 
   registered = lots.sum(lot => i128(lot.registered_shares() else 0))
@@ -74,6 +75,7 @@ fn Development.rounding(self, total: Shares) -> Rounding? {
 
   // With an unbuilt phase, any total will do that leaves each lot its least.
   claim if @has_reserve and total >= @least_total() { result is not none }
+  claim if result is not none { @least_total() <= total <= @most_total() }
 
   proof reserve_has_room(@lots, @groups)
   if total < @registered { return none }
@@ -151,6 +153,14 @@ fn shares_of_lots(lots: [Lot], all: [Group], each: [Shares]) -> List<Shares> {
 
 type Whole = Decimal(0)
 
+spec fn unbuilt_area(lots: [Lot]) -> Int {
+  range_list(0, lots.size).sum(i => if lots[i].is_built() { 0 } else { lots[i].area.units })
+}
+
+spec fn is_fair_part(part: Int, shares: Int, area: Int, whole_area: Int) -> Bool {
+  (part - 1) * whole_area < shares * area < (part + 1) * whole_area
+}
+
 fn add_to_reserves(lots: [Lot], edit shares: [Shares], leftover: Size) {
   proved require shares.size == lots.size and shares.sum() + leftover <= max_shares
   proved require leftover == 0 or lots.any(lot => not lot.is_built())
@@ -158,15 +168,26 @@ fn add_to_reserves(lots: [Lot], edit shares: [Shares], leftover: Size) {
   claim shares.sum() == (old shares).sum() + leftover
   claim only_reserves_grow(lots, old shares, shares)
 
+  // Each reserve gets its part by area, to within less than one share.
+  claim every i, lot in lots {
+    lot.is_built()
+      or is_fair_part(shares[i] - (old shares)[i], leftover, lot.area.units, unbuilt_area(lots))
+  }
+
+  prove every lot in lots { lot.is_built() or unbuilt_area(lots) > 0 }
   if leftover == 0 { return }
   reserves = reserve_positions(lots)
   areas = reserves.map(i => lots[i].area.units)
   prove (every area in areas { area > 0 }) and areas.sum() > 0
   parts = Whole.units(leftover).split_by_weights(areas) else panic("some lot is unbuilt")
   prove every part in parts { part.units >= 0 }
+  prove every at, part in parts { is_fair_part(part.units, leftover, areas[at], areas.sum()) }
   for at, i in reserves {
     invariant shares.sum() == (old shares).sum() + parts[..at].sum(part => part.units)
     invariant only_reserves_grow(lots, old shares, shares)
+    invariant every k, j in reserves {
+      shares[j] == (old shares)[j] + if k < at { parts[k].units } else { 0 }
+    }
 
     prove parts[..at + 1].sum(part => part.units) <= leftover and shares[i] <= shares.sum()
     shares[i] += parts[at].units
@@ -178,6 +199,11 @@ fn reserve_positions(lots: [Lot]) -> List<Size> {
   claim never panics
   claim every i in result { i < lots.size and not lots[i].is_built() }
   claim every i, lot in lots { lot.is_built() or result.has(i) }
+  claim every later in 0..result.size {
+    every at in 0..later { result[at] != result[later] }
+  }
+
+  claim result.sum(i => lots[i].area.units) == unbuilt_area(lots)
 
   List
     .filled_by(lots.size, i => Size(i))
@@ -193,6 +219,13 @@ pub fn Development.nearby_totals(self, total: Shares) -> List<Shares> {
   claim terminates
   claim every other in result { @can_divide(other) }
 
+  // No total that works is passed over for one that's further away on the same side.
+  claim every other in result {
+    every nearer in min(other, total) + 1..max(other, total) {
+      if @can_divide(nearer) { result.has(nearer) }
+    }
+  }
+
   if @lots.is_empty() or @least_total() > max_shares { return [] }
   (least, most) = (Int(@least_total()), Int(min(@most_total(), max_shares)))
 
@@ -201,11 +234,21 @@ pub fn Development.nearby_totals(self, total: Shares) -> List<Shares> {
   center = total.clamp(least, most)
   var below = List<Shares>(), above = List<Shares>()
   for other in reverse max(center - reach, least)..min(total, most + 1) {
+    invariant every found in below { other <= found < total and @can_divide(found) }
+    invariant every tried in other..min(total, most + 1) {
+      if tried > 0 and @can_divide(tried) { below.has(tried) }
+    }
+
     if below.size == suggestions_each_way { break }
     if @can_divide(other) { below.push(other) }
   }
 
   for other in max(total + 1, least)..min(center + reach, most) + 1 {
+    invariant every found in above { total < found < other and @can_divide(found) }
+    invariant every tried in max(total + 1, least)..other {
+      if tried <= max_shares and @can_divide(tried) { above.has(tried) }
+    }
+
     if above.size == suggestions_each_way { break }
     if @can_divide(other) { above.push(other) }
   }
