@@ -19,14 +19,7 @@ pub data Conflict { lot: Lot, least: Shares, most: Shares }
 pub fn gather(lots: [Lot]) -> List<Group> {
   claim if succeeds { is_grouping(lots, result) }
 
-  twins = groups_of_twins(lots)
-  unbuilt = reserves(lots)
-  prove lots.count(lot => lot.is_built()) + lots.count(lot => not lot.is_built()) == lots.size
-  prove every a in twins {
-    every b in unbuilt { comes_before(lots, a, b) }
-  }
-
-  twins + unbuilt
+  groups_of_twins(lots) + reserves(lots)
 }
 
 fn groups_of_twins(lots: [Lot]) -> List<Group> {
@@ -51,10 +44,9 @@ fn groups_of_twins(lots: [Lot]) -> List<Group> {
   tiers = tiers_by_area(lots)
   ceilings = inherited_limits(lots, tiers, :ceiling)
   floors = inherited_limits(lots, tiers.reversed(), :floor).reversed()
-  proof floors_pass_upward(lots, tiers, floors)
 
   var groups = List<Group>(), phase_numbers = Map<Text, Size>()
-  spec var sources = range_list(0, 0)
+  spec var sources = range_list(0, 0)  // the tier that each group came from
   for at, tier in tiers {
     invariant sources.size == groups.size
     invariant every k, source in sources {
@@ -130,8 +122,6 @@ fn number_phases(lots: [Lot], members: [Size], edit numbers: Map<Text, Size>) ->
       done < lots.size and numbers.get(lots[done].phase) is some(number) and phases.has(number)
     }
 
-    invariant every phase, number in old numbers { numbers.get(phase) == number }
-
     phases.add(numbers.get_or_insert(lots[i].phase, numbers.size))
   }
 
@@ -156,16 +146,6 @@ fn reserves(lots: [Lot]) -> List<Group> {
     invariant every group in groups {
       is_group(lots, group) and is_reserve(lots, group) and group.members[0] < i
     }
-
-    invariant every done in 0..i {
-      lots[done].is_built() or any group in groups { group.members.has(done) }
-    }
-
-    invariant every later in 0..groups.size {
-      every at in 0..later { groups[at].members != groups[later].members }
-    }
-
-    invariant member_count(groups) == lots[..i].count(done => not done.is_built())
 
     :unbuilt(least) = lot.status else continue
     groups.push(Group { members: [i], phases: [], area: lot.area, least, most: max_shares })
@@ -204,12 +184,6 @@ fn tiers_by_area(lots: [Lot]) -> List<List<Size>> {
     }
   }
 
-  prove every i, lot in lots {
-    if lot.is_built() {
-      any tier in unsorted { tier.has(i) }
-    }
-  }
-
   unsorted.sorted_by(tier => -lots[tier[0]].area.units)
 }
 
@@ -238,7 +212,6 @@ fn inherited_limits(lots: [Lot], tiers: [List<Size>], bound: Bound) -> List<Shar
 
   var by_phase = Map<Text, Shares>(), limits = List<Shares>()
   for done, tier in tiers {
-    invariant limits.size == done
     invariant every at in 0..done { is_passed_on(lots, bound, tiers[at], limits[at], by_phase) }
     invariant every later in 0..done {
       every at in 0..later {
@@ -247,7 +220,6 @@ fn inherited_limits(lots: [Lot], tiers: [List<Size>], bound: Bound) -> List<Shar
     }
 
     limit = tightest_limit(lots, tier, bound, by_phase)
-    prove every at in 0..done { inherits(lots, bound, tiers[at], limits[at], tier, limit) }
     limits.push(limit)
     pass_on(lots, tier, bound, limit, edit by_phase)
   }

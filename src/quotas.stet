@@ -195,7 +195,6 @@ fn Rate.quota(self, group: Group) -> Quota {
   claim @gives(group, result)
 
   due = max(min(@due(group), @area * group.most), @area * group.least)
-  prove @area * group.least <= due <= @area * group.most
   Quota { whole: Int(due / @area), remainder: due % @area, denominator: @area }
 }
 

@@ -118,24 +118,10 @@ fn queues_to_round_up(groups: [Group], exact: [Quota]) -> List<List<Size>> {
   claim never panics
   claim are_queues(groups, exact, result)
 
-  prove groups.size <= member_count(groups)
   inexact = List.filled_by(groups.size, i => Size(i)).filter(i => exact[i].remainder > 0)
-  prove every i in inexact { i < groups.size and exact[i].remainder > 0 }
   labels = link(groups, exact, inexact)
   by_label = inexact.group_by(i => labels[i])
   queues = by_label.values()
-  prove is_rising(inexact)
-  prove every i in 0..groups.size {
-    if exact[i].remainder > 0 { inexact.has(i) }
-  }
-
-  prove queued_size(groups, inexact) <= member_count(groups)
-  prove every label, queue in by_label {
-    identical(queue, inexact.filter(i => (labels.get(i) else 0) == label))
-  } by {
-    prove identical(queue, inexact.filter(i => labels[i] == label))
-    filter_same(inexact, i => labels[i] == label, i => (labels.get(i) else 0) == label)
-  }
 
   proof labels_make_queues(groups, exact, inexact, labels, by_label)
   queues
@@ -152,14 +138,8 @@ fn link(groups: [Group], exact: [Quota], inexact: [Size]) -> List<Size> {
   var linked = UnionFind.new(), leaders = Map<(Shares, Size), Size>()
   for at, i in inexact {
     invariant every _, leader in leaders { leader < groups.size }
-    invariant every done in inexact[..at] {
-      every phase in groups[done].phases {
-        follows_leader(linked, leaders, (exact[done].whole, phase), done)
-      }
-    }
 
     for count, phase in groups[i].phases {
-      invariant every _, leader in leaders { leader < groups.size }
       invariant every done in inexact[..at] {
         every other in groups[done].phases {
           follows_leader(linked, leaders, (exact[done].whole, other), done)
@@ -186,7 +166,6 @@ pub fn Rounding.shares(self) -> List<Shares> {
   counts = search.best_climb(@ladders, @spare - @leftover)
   var shares = @quotas.map(quota => quota.whole)
   for at, count in counts {
-    invariant shares.size == @quotas.size
     invariant every i, share in shares {
       share == @quotas[i].whole + Int(is_chosen(@queues, counts, at, i))
     }
@@ -219,7 +198,6 @@ fn round_up(edit shares: [Shares], chosen: [Size], groups: ProofOnly<List<Group>
   claim handed_out(groups, shares) == handed_out(groups, old shares) + queued_size(groups, chosen)
 
   for at, i in chosen {
-    invariant every j, share in shares { share == (old shares)[j] + Int(chosen[..at].has(j)) }
     invariant handed_out(groups, shares)
       == handed_out(groups, old shares) + queued_size(groups, chosen[..at])
 

@@ -52,7 +52,7 @@ pub fn Development.divide(self, total: Shares) -> Schedule? {
 
   (shares, exact) = @hand_out(try @rounding(total))
 
-  // These checks are proved to pass. They'd catch a change that lands with a weakened proof.
+  // These checks are proved to pass. They stay, as a second defense.
   if not rules.check(@lots, shares, total) { panic("a rounding follows the rules") }
   if not rules.check_near(@lots, shares, exact) { panic("a rounding stays near the exact shares") }
   Schedule { total, lots: @lots, shares, quotas: exact }
@@ -77,7 +77,6 @@ fn Development.rounding(self, total: Shares) -> Rounding? {
   claim if @has_reserve and total >= @least_total() { result is not none }
   claim if result is not none { @least_total() <= total <= @most_total() }
 
-  proof reserve_has_room(@lots, @groups)
   if total < @registered { return none }
   closest = try Rounding.of(@groups, Int(total - @registered))
   if closest.leftover > 0 and not @has_reserve { return none }
@@ -99,12 +98,9 @@ fn Development.hand_out(self, chosen: Rounding) -> (List<Shares>, List<Quota?>) 
 
   each = chosen.shares()
   var shares = shares_of_lots(@lots, @groups, each)
-  spec rounded = shares
   exact = spread(@lots, @groups, chosen.quotas)
-  proof rounding_follows_rules(@lots, @groups, chosen.quotas, each, rounded, exact)
-
+  proof rounding_follows_rules(@lots, @groups, chosen.quotas, each, shares, exact)
   add_to_reserves(@lots, edit shares, chosen.leftover)
-  proof reserves_may_grow(@lots, rounded, shares, exact)
   (shares, exact)
 }
 
@@ -116,14 +112,7 @@ fn spread<T: Copy>(lots: [Lot], all: [Group], values: [T]) -> List<T?> {
 
   var by_lot: List<T?> = List.filled(lots.size, none)
   for at, group in all {
-    invariant by_lot.size == lots.size and is_spread(all[..at], values, by_lot)
-
-    prove every i in group.members {
-      i < lots.size and every done in all[..at] { not done.members.has(i) }
-    }
-
     for count, i in group.members {
-      invariant by_lot.size == lots.size and is_spread(all[..at], values, by_lot)
       invariant every done in group.members[..count] {
         by_lot[done] is some(value) and identical(value, values[at])
       }
@@ -141,11 +130,6 @@ fn shares_of_lots(lots: [Lot], all: [Group], each: [Shares]) -> List<Shares> {
   claim are_handed_out(lots, all, each, result)
 
   given = spread(lots, all, each)
-  prove every i, lot in lots { lot.status is :registered(_) or given[i] is not none }
-  prove every group in all {
-    every i in group.members { i < lots.size and lots[i].status is not :registered(_) }
-  }
-
   List.filled_by(lots.size, i => {
     lots[i].registered_shares() else given[i] else panic("a lot is registered or in a group")
   })

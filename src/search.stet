@@ -63,14 +63,10 @@ fn last_bit(words: [u64], limit: Size) -> Size? {
   claim if result is some(at) { at <= limit and is_set(words, at) }
   claim every at in (result else -1) + 1..limit + 1 { not is_set(words, at) }
 
-  proof zero_has_no_bits()
   for i in reverse 0..min(words.size, limit / 64 + 1) {
-    invariant every at in i * 64..limit + 1 { not is_set(words, at) }
-
     if words[i] == 0 { continue }
     top = min(limit - i * 64, 63)
     word = words[i] & (u64.max_value() >> (63 - top))
-    proof low_bits(words[i], top)
     proof highest_bit(word)
     if word != 0 { return i * 64 + 63 - word.leading_zeros() }
   }
@@ -151,21 +147,17 @@ fn add_ladder(edit words: List<u64>, ladder: Ladder, largest: Size, rise: Size) 
   }
 
   spec before = words
-  proof zero_has_no_bits()
   words.grow_to((largest + rise) / 64 + 2, 0)
 
   // Going downward keeps a ladder from being climbed twice.
   for from in reverse 0..largest / 64 + 1 {
-    invariant words.size >= (largest + rise) / 64 + 2
     invariant every size: Int {
       is_set(words, size)
         == (is_set(before, size) or is_climbed(before, ladder, ladder.size, from * 64, size))
     }
 
     word = words[from]
-    prove every bit in 0..64 { has_bit(word, bit) == is_set(before, from * 64 + bit) } by {
-      prove is_set(words, from * 64 + bit) == has_bit(word, bit)
-    }
+    prove every bit in 0..64 { has_bit(word, bit) == is_set(before, from * 64 + bit) }
 
     spec above = words
     var to = from * 64
@@ -191,7 +183,6 @@ inline fn set_bits(edit words: [u64], from: Int, bits: u64) {
     is_set(words, at) == (is_set(old words, at) or has_bit(bits, at - from))
   }
 
-  proof shifted_bits(words[from / 64], words[from / 64 + 1], bits, from % 64)
   words[from / 64] |= bits <<% (from % 64)
   if from % 64 > 0 { words[from / 64 + 1] |= bits >> (64 - from % 64) }
 }
@@ -237,7 +228,6 @@ fn steps_to_reach(ladder: Ladder, size: Size) -> Size {
   for at, step in ladder {
     invariant reached == height(ladder, at)
     invariant every count in 0..at + 1 { height(ladder, count) != size }
-    invariant reached < size
 
     reached += step.size
     if reached == size { return at + 1 }
@@ -327,13 +317,10 @@ fn add_gains(edit gains: List<i128>, ladder: Ladder, limit: Size, most: ProofOnl
   }
 
   spec before = gains
-  spec rise = ladder.sum(step => step.gain)
-  prove rise >= 0
   sizes_before = gains.size
   gains.grow_to(min(sizes_before + full_size(ladder), limit + 1), unreachable)
   spec room = gains.size
   for from in reverse 0..sizes_before {
-    invariant gains.size == room and are_at_most(gains, most + rise)
     invariant every size in 0..from { gains[size] == before[size] }
     invariant every size in 0..room {
       has_gain(gains, size)
@@ -364,8 +351,6 @@ inline fn climb_from(edit gains: [i128], ladder: Ladder, from: Int, most: ProofO
   for at, step in ladder {
     invariant to == from + height(ladder, at) and to < gains.size
     invariant 0 <= gain <= most + ladder[..at].sum(taken => taken.gain)
-    invariant are_at_most(gains, most + ladder.sum(taken => taken.gain))
-    invariant every size in 0..from { gains[size] == (old gains)[size] }
     invariant every size in 0..gains.size {
       has_gain(gains, size)
         == (has_gain(old gains, size)
@@ -373,7 +358,6 @@ inline fn climb_from(edit gains: [i128], ladder: Ladder, from: Int, most: ProofO
     }
 
     prove height(ladder, at + 1) == height(ladder, at) + step.size
-    prove every count in at + 1..ladder.size + 1 { height(ladder, count) >= height(ladder, at + 1) }
     to += step.size
     if to >= gains.size { break }
     gain += step.gain

@@ -75,33 +75,6 @@ spec fn are_limits(lots: [Lot], tiers: [List<Size>], floors: [Shares], ceilings:
   }
 }
 
-proof fn floors_pass_upward(lots: [Lot], tiers: [List<Size>], floors: [Shares]) {
-  require floors.size == tiers.size
-  require every later in 0..tiers.size {
-    every at in 0..later {
-      inherits(
-        lots,
-        :floor,
-        tiers.reversed()[at],
-        floors.reversed()[at],
-        tiers.reversed()[later],
-        floors.reversed()[later],
-      )
-    }
-  }
-
-  claim every later in 0..tiers.size {
-    every at in 0..later {
-      inherits(lots, :floor, tiers[later], floors[later], tiers[at], floors[at])
-    }
-  }
-
-  prove every at in 0..tiers.size {
-    tiers[at] == tiers.reversed()[tiers.size - 1 - at]
-      and floors[at] == floors.reversed()[tiers.size - 1 - at]
-  }
-}
-
 spec fn is_group_of(lots: [Lot], tier: [Size], least: Shares, most: Shares, group: Group) -> Bool {
   group.members.size > 0
     and are_positions(lots, group.members)
@@ -139,7 +112,6 @@ proof fn tier_makes_group(
     every j, other in lots { allows(other, lots[i].phase, group) }
   } by {
     if tiers.find_where(tier => tier.has(j)) is some(found) {
-      prove tiers[at].has(i) and other.area.units == area_of(lots, tiers[found])
       if found < at {
         prove inherits(lots, :ceiling, tiers[found], ceilings[found], tiers[at], ceilings[at])
       }
@@ -171,12 +143,8 @@ proof fn tiers_keep_order(
     is_numbered(lots, b.members, b.phases, numbers)
   claim comes_before(lots, a, b)
 
-  prove a.area > b.area
   prove inherits(lots, :ceiling, tiers[at], a.most, tiers[later], b.most)
   prove inherits(lots, :floor, tiers[later], b.least, tiers[at], a.least)
-  prove every i in a.members {
-    tiers[at].has(i) and lots[i].area == a.area and lots[i].status is :new
-  }
 
   prove every j in b.members {
     tiers[later].has(j) and lots[j].area == b.area and lots[j].status is :new

@@ -62,9 +62,6 @@ proof fn stays_outside(group: Group, low: Rate, high: Rate) {
 
   area = group.area.units
   prove low.shares * area * high.area <= high.shares * area * low.area
-  prove if high.shares * area < high.area * group.least {
-    high.shares * area * low.area < high.area * group.least * low.area
-  }
 
   prove if low.shares * area > low.area * group.most {
     low.shares * area * high.area > low.area * group.most * high.area
@@ -117,9 +114,6 @@ proof fn rate_stays_in_bracket(groups: [Group], pool: Int, bracket: Bracket) {
   area_is_bounded(groups, bracket)
   outliers_add_up(groups, bracket, bracket.low)
   outliers_add_up(groups, bracket, bracket.high)
-  prove every group in groups {
-    bracket.unpinned_size(group) * bracket.low.excess(group) == 0
-  }
 
   prove every group in groups {
     bracket.unpinned_size(group) * bracket.high.shortfall(group) == 0
@@ -127,6 +121,8 @@ proof fn rate_stays_in_bracket(groups: [Group], pool: Int, bracket: Bracket) {
 
   prove bracket.total_excess(groups, bracket.low) == 0
   prove bracket.total_shortfall(groups, bracket.high) == 0
+
+  // The estimate rises with the rate, so it meets the pool between the bracket's ends.
   prove bracket.estimate(groups, bracket.low) <= pool * bracket.low.area
   prove bracket.estimate(groups, bracket.high) >= pool * bracket.high.area
   prove bracket.pinned_shares(groups) >= 0

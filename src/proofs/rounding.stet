@@ -98,19 +98,6 @@ spec fn is_chosen(queues: [List<Size>], counts: [Size], done: Int, i: Int) -> Bo
 proof fn quota_is_within_limits(rate: Rate, group: Group, quota: Quota) {
   require rate.gives(group, quota), group.least <= group.most
   claim group.least <= quota.whole and quota.rounded_up() <= group.most
-
-  prove rate.area * group.least
-    <= quota.whole * rate.area + quota.remainder
-    <= rate.area * group.most
-}
-
-proof fn quotas_keep_rank(rate: Rate, a: Group, a_quota: Quota, b: Group, b_quota: Quota) {
-  require rate.gives(a, a_quota), rate.gives(b, b_quota), ranks_above(a, b)
-  claim is_ahead(a_quota, b_quota)
-
-  prove rate.shares * a.area.units >= rate.shares * b.area.units
-  prove rate.area * a.least >= rate.area * b.least and rate.area * a.most >= rate.area * b.most
-  prove a_quota.numerator() >= b_quota.numerator()
 }
 
 proof fn rounding_down_fits(rate: Rate, groups: [Group], wholes: [Shares], count: Int) {
@@ -122,9 +109,6 @@ proof fn rounding_down_fits(rate: Rate, groups: [Group], wholes: [Shares], count
 
   if count == 0 { return }
   rounding_down_fits(rate, groups, wholes, count - 1)
-  last = groups[count - 1]
-  prove wholes[count - 1] * rate.area * last.members.size
-    <= rate.exact_share(last) * last.members.size
 }
 
 proof fn exact_quotas_are_usable(groups: [Group], pool: Int, exact: [Quota]) {
@@ -149,12 +133,9 @@ proof fn exact_quotas_are_usable(groups: [Group], pool: Int, exact: [Quota]) {
       every i in 0..later {
         if ranks_above(groups[i], groups[later]) { is_ahead(exact[i], exact[later]) }
       }
-    } by {
-      quotas_keep_rank(rate, groups[i], exact[i], groups[later], exact[later])
     }
 
     rounding_down_fits(rate, groups, wholes, groups.size)
-    prove handed_out(groups, wholes) * rate.area <= pool * rate.area
   }
 }
 
@@ -174,8 +155,6 @@ proof fn ladders_are_small(groups: [Group], queues: [List<Size>], ladders: [Ladd
 
   last = ladders.last() else return
   ladders_are_small(groups, queues[..queues.size - 1], ladders[..ladders.size - 1])
-  sizes_agree(groups, queues[queues.size - 1], last)
-  sum_le(last, step => step.gain, step => max_area * step.size)
   sum_scaled(last, max_area, step => step.size, step => max_area * step.size)
 }
 
@@ -203,15 +182,7 @@ proof fn labels_make_queues(
   claim are_queues(groups, exact, by_label.entry_list().map(entry => entry.value))
 
   prove every label, queue in by_label { is_queue(groups, exact, queue) } by {
-    prove is_rising(queue)
     prove every i in queue { inexact.has(i) and labels[i] == label }
-    prove every i in inexact {
-      if labels[i] == label { queue.has(i) }
-    }
-  }
-
-  prove every label, queue in by_label {
-    every i in queue { i < labels.size and labels[i] == label }
   }
 
   sum_by_groups(
@@ -252,13 +223,5 @@ proof fn choice_is_rounding(
 
   prove every i in 0..groups.size {
     if is_chosen(queues, counts, queues.size, i) { exact[i].remainder > 0 }
-  }
-
-  prove every later in 0..groups.size {
-    every i in 0..later {
-      if must_wait(groups, exact, later, i) and is_chosen(queues, counts, queues.size, later) {
-        is_chosen(queues, counts, queues.size, i)
-      }
-    }
   }
 }

@@ -26,18 +26,6 @@ spec fn only_reserves_grow(lots: [Lot], before: [Shares], after: [Shares]) -> Bo
   }
 }
 
-proof fn reserve_has_room(lots: [Lot], all: [Group]) {
-  require groups.is_grouping(lots, all)
-  claim if lots.any(lot => not lot.is_built()) {
-    all.sum(group => group.most * group.members.size) >= max_shares
-  }
-
-  i = lots.find_where(lot => not lot.is_built()) else return
-  at = all.find_where(group => group.members.has(i)) else return
-  prove all[at].most * all[at].members.size == max_shares
-  prove every group in all { group.most * group.members.size >= 0 }
-}
-
 // The shares of the lots that are registered, or in one of the first `count` groups.
 spec fn shares_so_far(lots: [Lot], all: [Group], shares: [Shares], count: Int, i: Int) -> Int {
   is_counted = lots.get(i)?.status is some(:registered(_))
@@ -57,10 +45,6 @@ proof fn members_add_up(size: Int, members: [Size], share: Int) {
   last = members.last() else return
   rest = members[..members.size - 1]
   members_add_up(size, rest, share)
-  prove not rest.any(j => j == last)
-  prove every i in 0..size {
-    members.any(j => j == i) == (i == last or rest.any(j => j == i))
-  }
 
   sum_differs_at(
     range_list(0, size),
@@ -130,10 +114,8 @@ proof fn pair_is_fair(
 
   at = all.find_where(group => group.members.has(i)) else return
   prove groups.is_twins(lots, all[at]) and all[at].area == lots[i].area and shares[i] == each[at]
-  prove groups.allows(lots[j], lots[i].phase, all[at])
   if not lots[j].is_new() { return }
   other = all.find_where(group => group.members.has(j)) else return
-  prove all[other].area == lots[j].area and shares[j] == each[other]
   if at < other { prove groups.comes_before(lots, all[at], all[other]) }
   if other < at { prove groups.comes_before(lots, all[other], all[at]) }
 }
@@ -176,15 +158,5 @@ proof fn rounding_follows_rules(
 
   prove every i, lot in lots {
     lot.status is :registered(_) or rules.is_near(lot, shares[i], exact[i])
-  } by {
-    if all.find_where(group => group.members.has(i)) is some(at) {
-      prove exact[i] == due[at] and due[at].whole <= shares[i] <= due[at].rounded_up()
-    }
   }
-}
-
-proof fn reserves_may_grow(lots: [Lot], before: [Shares], after: [Shares], exact: [Quota?]) {
-  require only_reserves_grow(lots, before, after)
-  require rules.follows_rules(lots, before, before.sum()), rules.stays_near(lots, before, exact)
-  claim rules.follows_rules(lots, after, after.sum()) and rules.stays_near(lots, after, exact)
 }

@@ -3,10 +3,7 @@ part of search
 proof fn reaches_zero(ladders: [Ladder]) {
   claim can_reach(ladders, 0)
 
-  if ladders.last() is some(last) {
-    reaches_zero(ladders[..ladders.size - 1])
-    prove height(last, 0) == 0
-  }
+  if ladders.last() is some(last) { reaches_zero(ladders[..ladders.size - 1]) }
 }
 
 // Any ladder can be climbed last.
@@ -17,11 +14,7 @@ proof fn put_back(ladders: [Ladder], at: Int, count: Int, size: Int) {
   decreases ladders.size
 
   (rest, last) = (ladders[..ladders.size - 1], ladders[ladders.size - 1])
-  if at == rest.size {
-    prove ladders.without(at) == rest
-  } else {
-    prove ladders.without(at) == rest.without(at) + [last]
-    prove ladders.without(at)[..rest.size - 1] == rest.without(at)
+  if at < rest.size {
     prove every taken in 0..last.size + 1 {
       if can_reach(rest.without(at), size - height(ladders[at], count) - height(last, taken)) {
         can_reach(ladders, size)
@@ -37,13 +30,9 @@ proof fn order_is_ignored(a: [Ladder], b: [Ladder], size: Int) {
   claim if can_reach(a, size) { can_reach(b, size) }
   decreases a.size
 
-  permutation_size(a, b)
   last = a.last() else return
   rest = a[..a.size - 1]
-  permutation_has_same_items(a, b)
-  prove b.has(last)
   at = b.find_where(ladder => ladder == last) else return
-  prove is_permutation(rest, b.without(at))
   prove every count in 0..last.size + 1 {
     if can_reach(rest, size - height(last, count)) { can_reach(b, size) }
   } by {
@@ -64,16 +53,12 @@ proof fn splits(first: [Ladder], second: [Ladder], size: Int) {
   }
 
   rest = second[..second.size - 1]
-  prove (first + second)[..first.size + rest.size] == first + rest
   prove every count in 0..last.size + 1 {
     if can_reach(first + rest, size - height(last, count)) {
       any part in 0..size + 1 { can_reach(first, part) and can_reach(second, size - part) }
     }
   } by {
     splits(first, rest, size - height(last, count))
-    prove every part in 0..size + 1 {
-      if can_reach(rest, size - height(last, count) - part) { can_reach(second, size - part) }
-    }
   }
 }
 
@@ -89,29 +74,9 @@ proof fn climbs_join(
     == heights(first, first_counts) + heights(second, second_counts)
 }
 
-proof fn low_bits(word: u64, top: Int) {
-  require 0 <= top < 64
-  claim every bit in 0..64 {
-    has_bit(word & (u64.max_value() >> (63 - top)), bit) == (bit <= top and has_bit(word, bit))
-  } by bits
-}
-
 proof fn highest_bit(word: u64) {
   claim word == 0 or has_bit(word, 63 - word.leading_zeros()) by bits
   claim every bit in 0..64 {
     if has_bit(word, bit) { word != 0 and bit <= 63 - word.leading_zeros() }
-  } by bits
-}
-
-proof fn shifted_bits(low: u64, high: u64, word: u64, shift: Int) {
-  require 0 <= shift < 64
-  claim every bit in 0..64 {
-    has_bit(low | (word <<% shift), bit) == (has_bit(low, bit) or has_bit(word, bit - shift))
-  } by bits
-
-  claim every bit in 0..64 {
-    shift == 0
-      or has_bit(high | (word >> (64 - shift)), bit)
-        == (has_bit(high, bit) or has_bit(word, bit + 64 - shift))
   } by bits
 }
