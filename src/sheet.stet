@@ -44,9 +44,15 @@ pub fn read_lots(text: Str, weights: Weights, max_rows: Size = lots.max_lots) ->
 }
 
 fn lot_for_each(rows: [Row], weights: Weights) -> List<Lot> {
-  // Each row gives one lot, with its own name, area and status.
+  // Each row gives one lot, with its own name, area, status and phase.
   claim if succeeds {
     result.size == rows.size and every i, lot in result { rows[i].describes(lot, weights) }
+  }
+
+  claim if succeeds {
+    every i, lot in result {
+      unicode.name_key(lot.phase) == unicode.name_key(rows[i].cell(:phase))
+    }
   }
 
   // Two lots are in the same phase just if their rows name the same one.
