@@ -8,9 +8,11 @@
 - **What if two registered units of a phase are already out of order?** They can't change, so the
   schedule is printed with a warning. Every pair that includes a new unit is kept in order.
 - **May a smaller unit be rounded past a larger one of another phase?** Yes, with one exception.
-  Among the units whose exact shares lie between the same two whole numbers, phases that have
-  identical units in common are ranked as one phase. That's stricter than SPEC.md, and can refuse a
-  total that it would allow. Without it the search is exponential in the number of phases.
+  Take the new units whose exact shares lie between the same two whole numbers. Phases that have
+  identical units among those are ranked there as one phase. That's stricter than SPEC.md, so it can
+  pick a less fair rounding, or refuse a total that SPEC.md would allow while saying that no rounding
+  keeps each phase in order. It changes about 1 in 100 results for small towers that share floor
+  plans. Without it the search is exponential in the number of phases.
 - **Must a reserve divide evenly when its phase is built?** Here, no: it's one block, sized by the
   planned area, since plans change. So the last phase may still need another total.
 
