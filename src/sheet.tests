@@ -52,6 +52,13 @@ test "a wrong row is refused" {
   expect problem(header + "A,\"1,,50,,,") == "2: a quote isn't closed"
 }
 
+test "a unit can't be named twice, even if it's unbuilt" {
+  expect problem(header + "A,7,,50,,unbuilt,\nA,7,,50,,new,") == "3: unit 7 is already on line 2"
+  expect problem(header + "A,7,,50,,unbuilt,\n".repeat(2)) == "3: unit 7 is already on line 2"
+  expect problem(header + "A,7,,50,,unbuilt,\nB,7,,50,,unbuilt,") == "no problem"
+  expect problem(header + "A,,,50,,unbuilt,\n".repeat(2)) == "no problem"
+}
+
 test "a number out of range is refused" {
   bad = each("-1", "1.0001", "1000000000001", "many")
   expect problem(header + "A,1,,{bad},,,")
