@@ -65,6 +65,13 @@ fn lot_for_each(rows: [Row], weights: Weights) -> List<Lot> {
     }
   }
 
+  // No unit gets shares twice, whatever the status of its rows.
+  claim if succeeds {
+    every j in 0..rows.size {
+      every i in 0..j { not rows[i].names_same_unit(rows[j]) }
+    }
+  }
+
   var each = List<Lot>()
   var spellings = Map<Text, Text>(), first_lines = Map<(Text, Text), Size>()
   for at, row in rows {

@@ -7,6 +7,13 @@ spec fn Row.describes(self, lot: Lot, weights: Weights) -> Bool {
     and @has_status(lot.status)
 }
 
+spec fn Row.names_same_unit(self, other: Row) -> Bool {
+  not @cell(:unit).is_empty()
+    and not other.cell(:unit).is_empty()
+    and unicode.name_key(@cell(:unit)) == unicode.name_key(other.cell(:unit))
+    and unicode.name_key(@cell(:phase)) == unicode.name_key(other.cell(:phase))
+}
+
 // The weighted area, in units of a WeightedArea's last place.
 spec fn Row.weighted_units(self, weights: Weights) -> Int {
   floor_weight = if @says(:kind, "shop") { weights.shop?.units else 0 } else { 10_000 }
