@@ -81,14 +81,23 @@ fn lot_for_each(rows: [Row], weights: Weights) -> List<Lot> {
       spellings.get(unicode.name_key(rows[i].cell(:phase))) == lot.phase
     }
 
+    invariant every done in rows[..at] {
+      done.cell(:unit).is_empty()
+        or first_lines.has(
+          (unicode.name_key(done.cell(:phase)), unicode.name_key(done.cell(:unit)))
+        )
+    }
+
     typed_phase = row.required(:phase)
     phase: Text = spellings.get_or_insert(unicode.name_key(typed_phase), typed_phase)
     lot = Lot { phase, name: row.cell(:unit), area: row.area(weights), status: row.status() }
-    if lot.is_built() {
-      first = first_lines.get_or_insert((phase, unicode.name_key(row.required(:unit))), row.line)
-      if first != row.line {
+    if lot.is_built() or not lot.name.is_empty() {
+      key = (unicode.name_key(typed_phase), unicode.name_key(row.required(:unit)))
+      if first_lines.get(key) is some(first) {
         fail row.invalid("unit {lot.name} is already on line {first}")
       }
+
+      first_lines[key] = row.line
     }
 
     each.push(lot)
