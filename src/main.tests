@@ -146,6 +146,14 @@ test "registered units that are out of order are kept, with one warning a phase"
   })
 }
 
+test "a direction mark doesn't put a unit in another phase" with scenarios {
+  input = header + "المرسى,1,50,40\nالمرسى\u{200f},2,60,\nB,1,120,"
+  with_tool(() => {
+    printed = run_command("- --total 100 --csv", input: input).stdout
+    expect csv.rows(printed, ',').map(row => row[5]) == ["Shares", "40", "40", "20"]
+  })
+}
+
 test "an exact share is shown to the nearest hundredth" with scenarios {
   with_tool(() => {
     printed = run_command("- --total 10 --csv", input: header + "A,1,2.996,\nA,2,7.004,").stdout
