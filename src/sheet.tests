@@ -59,6 +59,50 @@ test "a unit can't be named twice, even if it's unbuilt" {
   expect problem(header + "A,,,50,,unbuilt,\n".repeat(2)) == "no problem"
 }
 
+table Invisible | text: Str {
+  nothing       | ""
+  left_to_right | "\u{200e}"
+  right_to_left | "\u{200f}"
+  arabic_mark   | "\u{61c}"
+  embedding     | "\u{202b}"
+  isolate       | "\u{2067}"
+  zero_width    | "\u{200b}"
+  soft_hyphen   | "\u{ad}"
+  byte_order    | "\u{feff}"
+}
+
+table Gap  | text: Str {
+  space    | " "
+  doubled  | "  "
+  no_break | "\u{a0}"
+  marked   | " \u{200f} "
+}
+
+data Spelling { marks: [Invisible; 3], gap: Gap, is_padded: Bool }
+
+fn Spelling.of(self, word: Str, number: Int) -> Text {
+  padding = if @is_padded { @gap.text } else { "" }
+  "{@marks[0].text}{padding}{word}{@marks[1].text}{@gap.text}{number}{padding}{@marks[2].text}"
+}
+
+test "names match just if they read alike" (a: Spelling, b: Spelling) {
+  word = each("Tower", "برج")
+  first = header + "{a.of(word, 1)},{a.of("G", 1)},,50,,,\n"
+  expect problem(first + "{b.of(word, 1)},{b.of("G", 1)},,50,,,").ends_with("already on line 2")
+
+  neighbors = read_lots(first + "{b.of(word, 1)},{b.of("G", 2)},,50,,,", usual)
+  expect neighbors[0].phase == neighbors[1].phase
+  strangers = read_lots(first + "{b.of(word, 2)},{b.of("G", 1)},,50,,,", usual)
+  expect strangers[0].phase != strangers[1].phase
+}
+
+test "a name that shows nothing is blank" {
+  name = each(Invisible.all).text
+  expect problem(header + "{name},1,,50,,,") == "2: phase is blank"
+  expect problem(header + "A,{name},,50,,,") == "2: unit is blank"
+  expect problem(header + "A,{name},,50,,unbuilt,\n".repeat(2)) == "no problem"
+}
+
 test "a number out of range is refused" {
   bad = each("-1", "1.0001", "1000000000001", "many")
   expect problem(header + "A,1,,{bad},,,")
