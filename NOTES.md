@@ -31,7 +31,9 @@
 - A limit that a registered unit puts on a new one also binds that unit's twins in other phases.
 - Shares that no rounding can place are split among the unbuilt phases by their weighted areas.
 - Headings, words and names match whatever their case and outer spaces. Empty rows are skipped.
+- Names also match whatever their invisible marks, and however their words are spaced.
 - An unknown column, a value with no heading and a unit named twice in a phase are all refused.
+  That includes a named unbuilt row.
 - A phase may have both built and unbuilt rows. Its reserve isn't ranked against its units.
 - "Nearby" is within 1,000 shares, or twice the number of units and reserves if that's more. It's
   counted from the stated total, or from the nearest one that the units' limits allow.

@@ -50,17 +50,14 @@ fn lot_for_each(rows: [Row], weights: Weights) -> List<Lot> {
   }
 
   claim if succeeds {
-    every i, lot in result {
-      unicode.name_key(lot.phase) == unicode.name_key(rows[i].cell(:phase))
-    }
+    every i, lot in result { name_key(lot.phase) == rows[i].key(:phase) }
   }
 
   // Two lots are in the same phase just if their rows name the same one.
   claim if succeeds {
     every i in 0..rows.size {
       every j in 0..rows.size {
-        (result[i].phase == result[j].phase)
-          == (unicode.name_key(rows[i].cell(:phase)) == unicode.name_key(rows[j].cell(:phase)))
+        (result[i].phase == result[j].phase) == (rows[i].key(:phase) == rows[j].key(:phase))
       }
     }
   }
@@ -76,28 +73,23 @@ fn lot_for_each(rows: [Row], weights: Weights) -> List<Lot> {
   var spellings = Map<Text, Text>(), first_lines = Map<(Text, Text), Size>()
   for at, row in rows {
     invariant each.size == at and every i, lot in each { rows[i].describes(lot, weights) }
-    invariant every key, spelling in spellings { unicode.name_key(spelling) == key }
-    invariant every i, lot in each {
-      spellings.get(unicode.name_key(rows[i].cell(:phase))) == lot.phase
-    }
+    invariant every key, spelling in spellings { name_key(spelling) == key }
+    invariant every i, lot in each { spellings.get(rows[i].key(:phase)) == lot.phase }
 
     invariant every done in rows[..at] {
-      done.cell(:unit).is_empty()
-        or first_lines.has(
-          (unicode.name_key(done.cell(:phase)), unicode.name_key(done.cell(:unit)))
-        )
+      done.key(:unit).is_empty() or first_lines.has((done.key(:phase), done.key(:unit)))
     }
 
-    typed_phase = row.required(:phase)
-    phase: Text = spellings.get_or_insert(unicode.name_key(typed_phase), typed_phase)
+    (phase_key, unit_key) = (row.key(:phase), row.key(:unit))
+    if phase_key.is_empty() { fail row.blank(:phase) }
+    phase: Text = spellings.get_or_insert(phase_key, row.cell(:phase))
     lot = Lot { phase, name: row.cell(:unit), area: row.area(weights), status: row.status() }
-    if lot.is_built() or not lot.name.is_empty() {
-      key = (unicode.name_key(typed_phase), unicode.name_key(row.required(:unit)))
-      if first_lines.get(key) is some(first) {
-        fail row.invalid("unit {lot.name} is already on line {first}")
-      }
-
-      first_lines[key] = row.line
+    if unit_key.is_empty() {
+      if lot.is_built() { fail row.blank(:unit) }
+    } else if first_lines.get((phase_key, unit_key)) is some(first) {
+      fail row.invalid("unit {lot.name} is already on line {first}")
+    } else {
+      first_lines[(phase_key, unit_key)] = row.line
     }
 
     each.push(lot)
@@ -221,10 +213,18 @@ fn check_header(names: [Text], line: Size) {
 }
 
 fn Row.invalid(self, reason: Str) -> Invalid { Invalid { line: @line, reason } }
+fn Row.blank(self, column: Column) -> Invalid { @invalid("{column.name} is blank") }
 fn Row.cell(self, column: Column) -> Str { @cells[Int(column)] }
+fn Row.key(self, column: Column) -> Text { name_key(@cell(column)) }
+
+// Names that read alike have the same key. Pasted Arabic often has invisible direction marks.
+fn name_key(name: Str) -> Text {
+  visible = unicode.split_where(name, c => unicode.is_default_ignorable(c)).join("")
+  unicode.name_key(unicode.words(visible).join(" "))
+}
 
 fn Row.required(self, column: Column) -> Str {
-  if @cell(column).is_empty() { fail @invalid("{column.name} is blank") }
+  if @cell(column).is_empty() { fail @blank(column) }
   @cell(column)
 }
 

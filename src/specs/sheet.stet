@@ -8,10 +8,9 @@ spec fn Row.describes(self, lot: Lot, weights: Weights) -> Bool {
 }
 
 spec fn Row.names_same_unit(self, other: Row) -> Bool {
-  not @cell(:unit).is_empty()
-    and not other.cell(:unit).is_empty()
-    and unicode.name_key(@cell(:unit)) == unicode.name_key(other.cell(:unit))
-    and unicode.name_key(@cell(:phase)) == unicode.name_key(other.cell(:phase))
+  not @key(:unit).is_empty()
+    and @key(:unit) == other.key(:unit)
+    and @key(:phase) == other.key(:phase)
 }
 
 // The weighted area, in units of a WeightedArea's last place.
