@@ -31,6 +31,11 @@ test "three columns are enough, as a spreadsheet saves them" {
   }) == [Lot { phase: "1", name: "شقة", area: 50, status: :new }]
 }
 
+test "an empty row above the header, or a line of spaces, is skipped" {
+  expect problem(",,\nphase,unit,area\nA,1,50\n") == "no problem"
+  expect problem("phase,unit,area\nA,1,50\n \n") == "no problem"
+}
+
 test "a wrong header is refused" {
   expect problem("") == "1: the column 'phase' is missing"
   expect problem(header) == "1: there are no units below the header"
