@@ -36,6 +36,16 @@ test "an empty row above the header, or a line of spaces, is skipped" {
   expect problem("phase,unit,area\nA,1,50\n \n") == "no problem"
 }
 
+test "empty rows change nothing, whatever their place and width" (drawn: List<(u8, u8, Bool)>) {
+  var lines = sample.lines().map(line => copy line)
+  for (place, width, has_spaces) in drawn {
+    cell: Text = if has_spaces { " \t" } else { "" }
+    lines.insert(Int(place) % (lines.size + 1), List.filled(Int(width) % 10, cell).join(","))
+  }
+
+  expect read_lots(lines.join("\n"), usual) == read_lots(sample, usual)
+}
+
 test "a wrong header is refused" {
   expect problem("") == "1: the column 'phase' is missing"
   expect problem(header) == "1: there are no units below the header"
