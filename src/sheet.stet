@@ -138,46 +138,27 @@ fn pool_unbuilt(rows: [Row], take each: List<Lot>) -> List<Lot> {
 type Row { line: Size, cells: List<Text> } where cells.size == Column.all.size
 
 fn read_rows(text: Str) -> List<Row> {
-  claim if succeeds { are_rows_of(table_of(text), result) }
+  spec table = filled(table_of(text))
+  claim if succeeds { are_rows_of(table, result) }
 
-  var reader = csv.named_reader(text, ','), rows = List<Row>()
-  spec header = reader.names
-  proof csv.table_splits_at_first_record(header, csv.without_bom(text, true), ',')
-  reader.rename_columns(name => unicode.name_key(name))
-  check_header(reader.names, reader.line)
-  spec table = table_of(text)
-  spec names = reader.names
-  prove table.size > 0 and table[0].size == header.size and names.size == header.size
-  prove every at, name in names {
-    name == unicode.name_key(header[at]) and header[at].bytes == table[0][at]
-  }
-
+  var reader = csv.reader(text, ','), rows = List<Row>()
+  has_header = next_filled(edit reader)
+  header: List<Text> = if has_header { reader.row } else { [] }
+  names = header.map(name => unicode.name_key(name))
+  check_header(names, reader.line)
+  prove table.size > 0 and are_cells(header, table[0])
   prove every at, name in names {
     every column: Column { is_heading(table[0][at], column) == (name == column.name) }
   }
 
-  prove csv.are_nonempty_names_unique(names)
-  spec var done = 1
-  while reader.next() {
-    invariant reader.separator_byte() == ',' and not reader.is_exact() and reader.names == names
-    invariant 1 <= done <= table.size and csv.table_of(reader.remaining(), ',') == table[done..]
-    invariant rows.size == filled(table[1..done]).size
-    invariant every i, row in rows { row.is_from(table[0], filled(table[1..done])[i]) }
+  while next_filled(edit reader) {
+    invariant is_plain(reader) and rows.size < table.size
+    invariant unread(reader) == table[rows.size + 1..]
+    invariant every i, row in rows { row.is_from(table[0], table[i + 1]) }
 
-    prove done < table.size
-    spec record = table[done]
-    prove reader.row.size == record.size
-      and every at, cell in reader.row { cell.bytes == record[at] }
-    prove table[1..done + 1] == table[1..done] + [record]
-    spec done += 1
-    if reader.row.all(cell => cell.is_blank()) { continue }
-    for at, name in reader.names {
-      if name.is_empty() and not reader.row[at].is_blank() {
-        fail Invalid { line: reader.line, reason: "column {at + 1} has a value but no heading" }
-      }
-    }
-
-    row = Row.of(reader)
+    spec record = table[rows.size + 1]
+    prove are_cells(reader.row, record)
+    row = Row.of(reader.line, names, reader.row)
     prove row.is_from(table[0], record) by { row_is_from(row, names, reader.row, table[0], record) }
     rows.push(row)
   }
@@ -185,21 +166,57 @@ fn read_rows(text: Str) -> List<Row> {
   rows
 }
 
-fn Row.of(reader: csv.Reader) -> Row {
-  proved require reader.row.size == reader.names.size
-    and csv.are_nonempty_names_unique(reader.names)
-  claim every column: Column {
-    is_cell(result.cell(column), column, reader.names, reader.row)
+// Reads the next record that isn't blank. Returns false if there's none.
+fn next_filled(edit reader: csv.Reader) -> Bool {
+  proved require is_plain(reader)
+  claim is_plain(reader)
+  claim if succeeds { result == (unread(old reader).size > 0) }
+  claim if succeeds and unread(old reader).size > 0 {
+    are_cells(reader.row, unread(old reader)[0]) and unread(reader) == unread(old reader)[1..]
   }
 
-  cells = Column.all.map(column => copy unicode.trim(reader.get(column.name) else ""))
-  Row { line: reader.line, cells }
+  while reader.next() {
+    invariant is_plain(reader) and unread(reader) == unread(old reader)
+
+    if not reader.row.all(cell => cell.is_blank()) { return true }
+  }
+
+  false
+}
+
+fn Row.of(line: Size, names: [Text], typed: [Text]) -> Row {
+  proved require csv.are_nonempty_names_unique(names)
+  claim if succeeds {
+    typed.size == names.size
+      and every column: Column { is_cell(result.cell(column), column, names, typed) }
+  }
+
+  if typed.size != names.size { fail csv.ParseError { line, kind: :wrong_cell_count } }
+  for at, name in names {
+    if name.is_empty() and not typed[at].is_blank() {
+      fail Invalid { line, reason: "column {at + 1} has a value but no heading" }
+    }
+  }
+
+  cells = Column.all.map(column => {
+    copy if names.find_where(name => name == column.name) is some(at) {
+      unicode.trim(typed[at])
+    } else {
+      ""
+    }
+  })
+
+  Row { line, cells }
 }
 
 // Unknown columns are refused, or a misspelled one would drop balconies or registered shares.
 fn check_header(names: [Text], line: Size) {
-  for name in names {
-    if not name.is_empty() and Column.from_name(name) is none {
+  claim if succeeds { names.size > 0 and csv.are_nonempty_names_unique(names) }
+
+  for at, name in names {
+    if name.is_empty() { continue }
+    if names[..at].has(name) { fail csv.ParseError { line, kind: :duplicate_column } }
+    if Column.from_name(name) is none {
       known = Column.all.map(column => column.name).join(", ")
       fail Invalid { line, reason: "the column '{name}' isn't one of {known}" }
     }

@@ -50,6 +50,7 @@ test "a wrong header is refused" {
   expect problem("") == "1: the column 'phase' is missing"
   expect problem(header) == "1: there are no units below the header"
   expect problem("phase,unit,area,\nA,1,50,7") == "2: column 4 has a value but no heading"
+  expect problem("phase,unit,area,Area") == "1: two columns have the same name"
   expect problem("phase,unit,area,share")
     == "1: the column 'share' isn't one of phase, unit, area, kind, balcony, status, shares"
 }
@@ -65,6 +66,8 @@ test "a wrong row is refused" {
   expect problem(header + "A,1,,50,,unbuilt,4") == "2: only a registered unit can have shares"
   expect problem(header + "A,x,,50,,,\na,X,,60,,,") == "3: unit X is already on line 2"
   expect problem(header + "A,\"1,,50,,,") == "2: a quote isn't closed"
+  expect problem(header + each("A,1,,50,,", "A,1,,1,200,,,"))
+    == "2: a row has a different number of cells than the header"
 }
 
 test "a unit can't be named twice, even if it's unbuilt" {

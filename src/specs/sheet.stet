@@ -67,11 +67,21 @@ spec fn is_blank_record(record: [List<u8>]) -> Bool {
   }
 }
 
-// There's a row for each record below the header that isn't blank.
+spec fn is_plain(reader: csv.Reader) -> Bool {
+  reader.separator_byte() == ',' and not reader.is_exact()
+}
+
+spec fn unread(reader: csv.Reader) -> List<List<List<u8>>> {
+  filled(csv.table_of(reader.remaining(), ','))
+}
+
+spec fn are_cells(cells: [Text], record: [List<u8>]) -> Bool {
+  cells.size == record.size and every at, cell in cells { cell.bytes == record[at] }
+}
+
+// There's a row for each record below the header.
 spec fn are_rows_of(table: [List<List<u8>>], rows: [Row]) -> Bool {
-  table.size > 0
-    and rows.size == filled(table[1..]).size
-    and every i, row in rows { row.is_from(table[0], filled(table[1..])[i]) }
+  rows.size == table.size - 1 and every i, row in rows { row.is_from(table[0], table[i + 1]) }
 }
 
 // Each of the row's cells is the one below its heading, without outer spaces. If there's no such
