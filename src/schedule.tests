@@ -16,9 +16,10 @@ test "a smaller unit may overtake a larger one only in another phase" {
   expect divided(new("A", 1000, 3) + new("B", 1001, 2), 503) == "[101, 101, 101, 100, 100]"
 }
 
-test "twins in two phases put their near equals in one queue" {
+test "twins in two phases don't rank those phases' other units against each other" {
   twins = new("A", 9999, 2) + new("B", 9999, 2)
-  expect divided(twins + new("A", 10000, 3) + new("B", 10001, 2), 903) == "refused"
+  expect divided(twins + new("A", 10000, 3) + new("B", 10001, 2), 903)
+    == "[100, 100, 100, 100, 101, 101, 101, 100, 100]"
 }
 
 test "a tie goes to the larger unit" { expect divided(new("A", 15) + new("B", 35), 5) == "[1, 4]" }
