@@ -1,5 +1,5 @@
 // Compares the schedules with a slow model that tries every way to round every lot. It's written
-// from README.md and NOTES.md, and shares no code with the program.
+// from SPEC.md, README.md and NOTES.md, and shares no code with the program.
 import random
 import ./lots { Lot, Shares }
 import ./samples { new, registered, unbuilt }
@@ -74,10 +74,6 @@ fn Exact.error(self, shares: [Int]) -> Int {
   List.filled_by(shares.size, i => (shares[i] * @scale - @dues[i]).abs()).sum()
 }
 
-fn Exact.lie_together(self, i: Size, j: Size) -> Bool {
-  @dues[i] % @scale > 0 and @dues[j] % @scale > 0 and @dues[i] / @scale == @dues[j] / @scale
-}
-
 fn is_fair_pair(a: Lot, a_shares: Int, b: Lot, b_shares: Int) -> Bool {
   if a.status is :unbuilt(_) or b.status is :unbuilt(_) { return true }
   if a.status is :registered(_) and b.status is :registered(_) { return true }
@@ -85,37 +81,13 @@ fn is_fair_pair(a: Lot, a_shares: Int, b: Lot, b_shares: Int) -> Bool {
   a.phase != b.phase or (a.area.units - b.area.units) * (a_shares - b_shares) >= 0
 }
 
-// Returns the phase that each lot is ranked in by NOTES.md's stricter order, as a number.
-fn linked_phases(all: [Lot], exact: Exact) -> List<Int> {
-  var labels = List.filled_by(all.size, i => i)
-  for j, b in all {
-    for i, a in all[..j] {
-      if a.status is not :new or b.status is not :new or not exact.lie_together(i, j) { continue }
-      if a.phase != b.phase and a.area != b.area { continue }
-      (kept, merged) = (labels[i], labels[j])
-      labels = labels.map(label => if label == merged { kept } else { label })
-    }
-  }
-
-  labels
-}
-
-// SPEC.md orders each phase, and NOTES.md also orders the phases that twins link.
-type Order = by_phase | by_linked_phases
-
-fn fair_roundings(all: [Lot], exact: Exact, order: Order) -> List<List<Int>> {
-  linked = linked_phases(all, exact)
+fn fair_roundings(all: [Lot], exact: Exact) -> List<List<Int>> {
   var ways: List<List<Int>> = [[]]
   for i, due in exact.dues {
     var longer = List<List<Int>>()
     for way in ways {
       for share in due / exact.scale..=due.ceil_div(exact.scale) {
-        fair = List.filled_by(i, j => {
-          is_ranked = order is :by_linked_phases and linked[i] == linked[j]
-          is_fair_pair(all[i], share, all[j], way[j])
-            and not (is_ranked and (area_of(all[i]) - area_of(all[j])) * (share - way[j]) < 0)
-        })
-
+        fair = List.filled_by(i, j => is_fair_pair(all[i], share, all[j], way[j]))
         if not fair.has(false) { longer.push(way + [share]) }
       }
     }
@@ -144,8 +116,8 @@ fn with_rest_reserved(all: [Lot], way: [Int], total: Int) -> List<Int> {
 }
 
 // Returns every schedule that ties for the fairest, which is none of them if the total is refused.
-fn fairest(all: [Lot], exact: Exact, total: Int, order: Order) -> List<List<Int>> {
-  ways = fair_roundings(all, exact, order)
+fn fairest(all: [Lot], exact: Exact, total: Int) -> List<List<Int>> {
+  ways = fair_roundings(all, exact)
     .filter(way => way.sum() == total or (way.sum() < total and all.any(lot => is_reserve(lot))))
   best = ways.min_by(way => (-way.sum(), exact.error(way))) else return []
   ways
@@ -154,7 +126,13 @@ fn fairest(all: [Lot], exact: Exact, total: Int, order: Order) -> List<List<Int>
 }
 
 // What the comparisons have met, so that a test can tell that its developments are varied.
-data Met { refusals: Int = 0, limits: Int = 0, stricter_order: Int = 0, leftovers: Int = 0 }
+data Met { refusals: Int = 0, limits: Int = 0, overtakings: Int = 0, leftovers: Int = 0 }
+
+// Some new unit was rounded past one that was due more.
+fn has_overtaking(all: [Lot], exact: Exact, shares: [Shares]) -> Bool {
+  units = List.filled_by(all.size, i => i).filter(i => all[i].status is :new)
+  units.any(i => units.any(j => exact.dues[i] < exact.dues[j] and shares[i] > shares[j]))
+}
 
 fn compare_schedule(all: [Lot], total: Shares, edit met: Met) {
   limits = limits_of(all) else {
@@ -168,8 +146,7 @@ fn compare_schedule(all: [Lot], total: Shares, edit met: Met) {
     return
   }
 
-  best = fairest(all, exact, total, :by_linked_phases)
-  if best != fairest(all, exact, total, :by_phase) { met.stricter_order += 1 }
+  best = fairest(all, exact, total)
   expect (found is none) == best.is_empty()
   divided = found else {
     met.refusals += 1
@@ -177,6 +154,7 @@ fn compare_schedule(all: [Lot], total: Shares, edit met: Met) {
   }
 
   expect best.has(divided.shares.map(share => Int(share)))
+  if has_overtaking(all, exact, divided.shares) { met.overtakings += 1 }
   for i, due in exact.dues {
     expect (divided.quotas[i] is none) == (all[i].status is :registered(_))
     quota = divided.quotas[i] else continue
@@ -198,7 +176,7 @@ fn compare_suggestions(all: [Lot], total: Shares) {
     var other = if step < 0 { min(total - 1, most) } else { max(total + 1, least) }, found = 0
     while found < 2 and max(least, 1) <= other <= most {
       exact = exact_shares(all, limits, other) else panic("the limits allow this total")
-      if not fairest(all, exact, other, :by_linked_phases).is_empty() {
+      if not fairest(all, exact, other).is_empty() {
         closest.push(other)
         found += 1
       }
@@ -210,8 +188,8 @@ fn compare_suggestions(all: [Lot], total: Shares) {
   expect Development(all).nearby_totals(total).map(other => Int(other)) == closest.sorted()
 }
 
-// These meet no limit and no linked phases: the registered unit has its own phase, A's areas are
-// even and B's are odd.
+// These meet no limit and share no floor plans: the registered unit has its own phase, A's areas
+// are even and B's are odd.
 fn plain_lots(edit rng: random.Rng) -> List<Lot> {
   var all = registered("old", 30, 1 + rng.below(9))
   for _ in 0..=rng.below(5) {
@@ -229,7 +207,7 @@ test "a schedule is the fairest rounding, and is refused only if there's none" {
     compare_schedule(plain_lots(edit rng), 60 + rng.below(200), edit met)
   }
 
-  expect 100 < met.refusals < 900 and met.stricter_order == 0
+  expect 100 < met.refusals < 900
 }
 
 test "the suggestions are the closest totals that the model can divide" {
@@ -270,7 +248,7 @@ test "towers that share floor plans get the model's schedules" {
   }
 
   expect met.refusals > 500 and met.limits > 500
-  expect met.stricter_order > 20 and met.leftovers > 50
+  expect met.overtakings > 20 and met.leftovers > 50
 }
 
 test "towers that share floor plans get the model's suggestions" {
