@@ -5,7 +5,7 @@ import graph { UnionFind }
 import ./groups { Group, member_count, ranks_above }
 import ./lots { Shares, max_shares }
 import ./quotas { Quota, Rate, max_area }
-import ./search { Ladder, Step }
+import ./search { Ladder, Rung }
 
 // The choice of which groups to round up, starting with all of them rounded down.
 pub type Rounding {
@@ -98,14 +98,14 @@ fn ladders_of(groups: [Group], exact: [Quota], queues: [List<Size>]) -> List<Lad
   claim are_ladders(groups, queues, result) and search.are_small(result)
 
   prove every group in groups { group.members.size <= member_count(groups) }
-  ladders = queues.map(queue => queue.map(i => {
-    size = groups[i].members.size
-    Step { size, gain: exact[i].remainder * size }
-  }))
-
-  prove every ladder in ladders {
-    every step in ladder { step.gain <= max_area * step.size }
-  }
+  ladders = queues.map(queue => {
+    var size = 0, gain: i128 = 0
+    queue.map(i => {
+      size += groups[i].members.size
+      gain += exact[i].remainder * groups[i].members.size
+      Rung { size, gain }
+    })
+  })
 
   proof ladders_are_small(groups, queues, ladders)
   ladders

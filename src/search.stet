@@ -1,18 +1,31 @@
-// Searches for the combination of steps that has a given size. It's a knapsack problem, solved
-// exactly, in a time that's at most the number of steps times the size.
+// Searches for the combination of rungs that has a given size. It's a knapsack problem, solved
+// exactly, in a time that's at most the number of rungs times the size.
 part proofs/search
 
-pub data Step { size: Size, gain: i128 } where gain >= 0
+// Within these limits, nothing overflows.
+const max_size = 1 << 39
+const max_gain_per_size: i128 = 1 << 87
 
-// A step can only be taken after all those before it on its ladder.
-pub type Ladder = List<Step>
+pub data Rung { size: Size, gain: i128 }
+  where size <= max_size and 0 <= gain <= max_gain_per_size * size
 
-// The size of a ladder's first steps.
-pub spec fn height(ladder: [Step], count: Int) -> Int {
+// A combination takes at most one rung of each ladder: the one that it climbs to.
+pub type Ladder = List<Rung>
+
+// The size of the last rung that's climbed.
+pub spec fn height(ladder: [Rung], count: Int) -> Int {
   require 0 <= count <= ladder.size
-  claim 0 <= result <= ladder.sum(step => step.size)
+  claim 0 <= result <= top(ladder)
 
-  ladder[..count].sum(step => step.size)
+  if count == 0 { 0 } else { ladder[count - 1].size }
+}
+
+pub spec fn top(ladder: [Rung]) -> Int {
+  claim every rung in ladder { rung.size <= result }
+  claim result == 0 or any rung in ladder { rung.size == result }
+
+  last = ladder.last() else return 0
+  max(top(ladder[..ladder.size - 1]), last.size)
 }
 
 // Some combination has exactly this size.
@@ -28,19 +41,10 @@ pub spec fn can_reach(ladders: [Ladder], size: Int) -> Bool {
 pub spec fn total_size(ladders: [Ladder]) -> Int {
   claim result >= 0
 
-  ladders.sum(ladder => ladder.sum(step => step.size))
+  ladders.sum(ladder => top(ladder))
 }
 
-pub spec fn total_gain(ladders: [Ladder]) -> Int {
-  claim result >= 0
-
-  ladders.sum(ladder => ladder.sum(step => step.gain))
-}
-
-// Within these limits, nothing overflows.
-pub spec fn are_small(ladders: [Ladder]) -> Bool {
-  total_size(ladders) <= 1 << 40 and total_gain(ladders) <= 1 << 126
-}
+pub spec fn are_small(ladders: [Ladder]) -> Bool { total_size(ladders) <= max_size }
 
 // Returns the largest size of a combination that doesn't exceed `limit`.
 pub fn largest_fit(ladders: [Ladder], limit: Size) -> Size {
@@ -50,7 +54,7 @@ pub fn largest_fit(ladders: [Ladder], limit: Size) -> Size {
   claim every size in result + 1..limit + 1 { not can_reach(ladders, size) }
 
   proof reaches_zero(ladders)
-  last_bit(reachable_sizes(ladders), limit) else panic("taking no steps always fits")
+  last_bit(reachable_sizes(ladders), limit) else panic("taking no rungs always fits")
 }
 
 spec fn is_set(words: [u64], at: Int) -> Bool {
@@ -65,8 +69,8 @@ fn last_bit(words: [u64], limit: Size) -> Size? {
 
   for i in reverse 0..min(words.size, limit / 64 + 1) {
     if words[i] == 0 { continue }
-    top = min(limit - i * 64, 63)
-    word = words[i] & (u64.max_value() >> (63 - top))
+    highest = min(limit - i * 64, 63)
+    word = words[i] & (u64.max_value() >> (63 - highest))
     proof highest_bit(word)
     if word != 0 { return i * 64 + 63 - word.leading_zeros() }
   }
@@ -75,11 +79,10 @@ fn last_bit(words: [u64], limit: Size) -> Size? {
 }
 
 fn full_size(ladder: Ladder) -> Int {
-  proved require ladder.sum(step => step.size) <= 1 << 40
   claim never panics
-  claim result == ladder.sum(step => step.size)
+  claim result == top(ladder)
 
-  ladder.sum(step => step.size)
+  ladder.max_by(rung => rung.size)?.size else 0
 }
 
 // Returns a bit for each size, which is set if some combination has that size.
@@ -88,7 +91,7 @@ fn reachable_sizes(ladders: [Ladder]) -> List<u64> {
   claim never panics
   claim every size: Int { is_set(result, size) == can_reach(ladders, size) }
 
-  prove every ladder in ladders { ladder.sum(step => step.size) <= total_size(ladders) }
+  prove every ladder in ladders { top(ladder) <= total_size(ladders) }
 
   // Starting with the short ladders keeps the list short for as long as possible.
   var order = List.filled_by(ladders.size, i => (full_size(ladders[i]), i))
@@ -102,7 +105,7 @@ fn reachable_sizes(ladders: [Ladder]) -> List<u64> {
 
   prove total_size(ordered) == total_size(ladders)
   prove every entry in order {
-    0 <= entry.1 < ladders.size and entry.0 == ladders[entry.1].sum(step => step.size)
+    0 <= entry.1 < ladders.size and entry.0 == top(ladders[entry.1])
   }
 
   var words: List<u64> = [1], largest = 0
@@ -124,8 +127,8 @@ fn reachable_sizes(ladders: [Ladder]) -> List<u64> {
   words
 }
 
-// One of the ladder's first `count` steps leads to this size, from one that's `least` or more.
-spec fn is_climbed(words: [u64], ladder: [Step], count: Int, least: Int, size: Int) -> Bool {
+// One of the ladder's first `count` rungs leads to this size, from one that's `least` or more.
+spec fn is_climbed(words: [u64], ladder: [Rung], count: Int, least: Int, size: Int) -> Bool {
   require count <= ladder.size
 
   any taken in 1..count + 1 {
@@ -135,7 +138,7 @@ spec fn is_climbed(words: [u64], ladder: [Step], count: Int, least: Int, size: I
 
 // `largest` is the largest size so far, and `rise` is the whole ladder's.
 fn add_ladder(edit words: List<u64>, ladder: Ladder, largest: Size, rise: Size) {
-  proved require rise == ladder.sum(step => step.size) and largest + rise <= 1 << 40
+  proved require rise == top(ladder) and largest + rise <= max_size
   proved require every size: Int {
     if is_set(words, size) { size <= largest }
   }
@@ -160,18 +163,16 @@ fn add_ladder(edit words: List<u64>, ladder: Ladder, largest: Size, rise: Size) 
     prove every bit in 0..64 { has_bit(word, bit) == is_set(before, from * 64 + bit) }
 
     spec above = words
-    var to = from * 64
-    for at, step in ladder {
-      invariant words.size == above.size and to == from * 64 + height(ladder, at)
+    for at, rung in ladder {
+      invariant words.size == above.size
       invariant every size: Int {
         is_set(words, size)
           == (is_set(above, size)
             or any taken in 1..at + 1 { has_bit(word, size - height(ladder, taken) - from * 64) })
       }
 
-      prove height(ladder, at + 1) == height(ladder, at) + step.size
-      to += step.size
-      set_bits(edit words, to, word)
+      prove height(ladder, at + 1) == rung.size
+      set_bits(edit words, from * 64 + rung.size, word)
     }
   }
 }
@@ -187,7 +188,7 @@ inline fn set_bits(edit words: [u64], from: Int, bits: u64) {
   if from % 64 > 0 { words[from / 64 + 1] |= bits >> (64 - from % 64) }
 }
 
-// There's a count of steps for each ladder.
+// There's a count of rungs for each ladder.
 pub spec fn is_climb(ladders: [Ladder], counts: [Size]) -> Bool {
   counts.size == ladders.size and every at, count in counts { count <= ladders[at].size }
 }
@@ -198,15 +199,15 @@ pub spec fn heights(ladders: [Ladder], counts: [Size]) -> List<Int> {
   range_list(0, ladders.size).map(at => height(ladders[at], counts[at]))
 }
 
-// Returns how many steps to take on each ladder, for the most gain with exactly this size.
-// Some combination has to have that size. A tie favors the earlier ladders.
+// Returns how many rungs to climb on each ladder, for the most gain with exactly this size.
+// Some combination has to have that size. A tie favors the earlier ladders, and the earlier rungs.
 pub fn best_climb(ladders: [Ladder], size: Size) -> List<Size> {
   proved require are_small(ladders) and can_reach(ladders, size)
   claim never panics except ["deep recursion"]
   claim is_climb(ladders, result) and heights(ladders, result).sum() == size
 
   if size == 0 { return List.filled(ladders.size, 0) }
-  if ladders.size < 2 { return [steps_to_reach(ladders[0], size)] }
+  if ladders.size < 2 { return [rungs_to_reach(ladders[0], size)] }
 
   // Halving saves keeping a table of choices, which would take gigabytes for a city.
   half = ladders.size / 2
@@ -218,22 +219,27 @@ pub fn best_climb(ladders: [Ladder], size: Size) -> List<Size> {
   first + second
 }
 
-fn steps_to_reach(ladder: Ladder, size: Size) -> Size {
-  proved require 0 < size <= 1 << 40
-    and any count in 0..ladder.size + 1 { height(ladder, count) == size }
+fn rungs_to_reach(ladder: Ladder, size: Size) -> Size {
+  proved require size > 0 and any count in 0..ladder.size + 1 { height(ladder, count) == size }
   claim never panics
   claim result <= ladder.size and height(ladder, result) == size
 
-  var reached = 0
-  for at, step in ladder {
-    invariant reached == height(ladder, at)
-    invariant every count in 0..at + 1 { height(ladder, count) != size }
+  var best = 0, best_gain = unreachable
+  for at, rung in ladder {
+    invariant 0 <= best <= at
+    invariant if best > 0 {
+      height(ladder, best) == size
+    } else {
+      best_gain == unreachable and every count in 0..at + 1 { height(ladder, count) != size }
+    }
 
-    reached += step.size
-    if reached == size { return at + 1 }
+    if rung.size == size and rung.gain > best_gain {
+      best = at + 1
+      best_gain = rung.gain
+    }
   }
 
-  panic("the ladder reaches this size")
+  best
 }
 
 // Returns how much of `size` should come from the first ladders.
@@ -244,7 +250,6 @@ fn best_split(first: [Ladder], second: [Ladder], size: Size) -> Size {
 
   proof splits(first, second, size)
   prove total_size(first + second) == total_size(first) + total_size(second)
-  prove total_gain(first + second) == total_gain(first) + total_gain(second)
   second_gains = best_gains(second, size)
   var best: Size? = none, best_gain: i128 = 0
   for part, first_gain in best_gains(first, size) {
@@ -273,43 +278,37 @@ spec fn has_gain(gains: [i128], size: Int) -> Bool {
   0 <= size < gains.size and gains[size] != unreachable
 }
 
-spec fn are_at_most(gains: [i128], most: Int) -> Bool {
-  every gain in gains { unreachable <= gain <= most }
+spec fn are_in_range(gains: [i128]) -> Bool {
+  every size, gain in gains { unreachable <= gain <= max_gain_per_size * size }
 }
 
 // Returns the most gain for each size, as far as `limit` or the largest combination.
 fn best_gains(ladders: [Ladder], limit: Size) -> List<i128> {
-  proved require are_small(ladders) and limit <= 1 << 40
+  proved require are_small(ladders) and limit <= max_size
   claim never panics
-  claim result.size <= limit + 1 and are_at_most(result, total_gain(ladders))
+  claim result.size <= limit + 1 and are_in_range(result)
   claim every size: Int {
     has_gain(result, size) == (size <= limit and can_reach(ladders, size))
   }
 
   var gains: List<i128> = [0]
   for at, ladder in ladders {
-    invariant gains.size <= limit + 1 and are_at_most(gains, total_gain(ladders[..at]))
+    invariant gains.size <= limit + 1 and are_in_range(gains)
     invariant every size: Int {
       has_gain(gains, size) == (size <= limit and can_reach(ladders[..at], size))
     }
 
-    prove total_gain(ladders[..at + 1]) == total_gain(ladders[..at]) + ladder.sum(step => step.gain)
-    prove total_gain(ladders[..at + 1]) <= total_gain(ladders)
-    prove ladder.sum(step => step.size) <= total_size(ladders)
-    add_gains(edit gains, ladder, limit, proof_only(total_gain(ladders[..at])))
+    add_gains(edit gains, ladder, limit)
     prove ladders[..at + 1][..at] == ladders[..at] and ladders[..at + 1].last() == ladder
   }
 
   gains
 }
 
-// `most` is a limit on the gains so far.
-fn add_gains(edit gains: List<i128>, ladder: Ladder, limit: Size, most: ProofOnly<i128>) {
-  proved require gains.size <= limit + 1 and limit <= 1 << 40 and are_at_most(gains, most)
-  proved require ladder.sum(step => step.size) <= 1 << 40
-  proved require 0 <= most and most + ladder.sum(step => step.gain) <= 1 << 126
+fn add_gains(edit gains: List<i128>, ladder: Ladder, limit: Size) {
+  proved require gains.size <= limit + 1 and limit <= max_size and are_in_range(gains)
   claim never panics
-  claim gains.size <= limit + 1 and are_at_most(gains, most + ladder.sum(step => step.gain))
+  claim gains.size <= limit + 1 and are_in_range(gains)
   claim every size: Int {
     has_gain(gains, size)
       == (size <= limit
@@ -329,17 +328,14 @@ fn add_gains(edit gains: List<i128>, ladder: Ladder, limit: Size, most: ProofOnl
         })
     }
 
-    if gains[from] != unreachable { climb_from(edit gains, ladder, from, most) }
+    if gains[from] != unreachable { climb_from(edit gains, ladder, from) }
   }
 }
 
-inline fn climb_from(edit gains: [i128], ladder: Ladder, from: Int, most: ProofOnly<i128>) {
-  proved require ladder.sum(step => step.size) <= 1 << 40
-  proved require 0 <= from < gains.size and 0 <= gains[from] <= most
-  proved require most + ladder.sum(step => step.gain) <= 1 << 126
-  proved require are_at_most(gains, most + ladder.sum(step => step.gain))
+inline fn climb_from(edit gains: [i128], ladder: Ladder, from: Int) {
+  proved require 0 <= from < gains.size <= max_size + 1 and gains[from] >= 0 and are_in_range(gains)
   claim never panics
-  claim are_at_most(gains, most + ladder.sum(step => step.gain))
+  claim are_in_range(gains)
   claim every size in 0..from { gains[size] == (old gains)[size] }
   claim every size in 0..gains.size {
     has_gain(gains, size)
@@ -347,20 +343,16 @@ inline fn climb_from(edit gains: [i128], ladder: Ladder, from: Int, most: ProofO
         or any count in 1..ladder.size + 1 { size == from + height(ladder, count) })
   }
 
-  var to = from, gain = gains[from]
-  for at, step in ladder {
-    invariant to == from + height(ladder, at) and to < gains.size
-    invariant 0 <= gain <= most + ladder[..at].sum(taken => taken.gain)
+  start = gains[from]
+  for at, rung in ladder {
     invariant every size in 0..gains.size {
       has_gain(gains, size)
         == (has_gain(old gains, size)
           or any count in 1..at + 1 { size == from + height(ladder, count) })
     }
 
-    prove height(ladder, at + 1) == height(ladder, at) + step.size
-    to += step.size
-    if to >= gains.size { break }
-    gain += step.gain
-    if gain > gains[to] { gains[to] = gain }
+    prove height(ladder, at + 1) == rung.size
+    to = from + rung.size
+    if to < gains.size and start + rung.gain > gains[to] { gains[to] = start + rung.gain }
   }
 }

@@ -3,32 +3,33 @@ type DrawnSize = Int where 1 <= it <= 140
 type DrawnLadder = List<(DrawnSize, u8)> where it.size <= 3
 type DrawnLadders = List<DrawnLadder> where it.size <= 5
 
-fn climbed(steps: [Step]) -> Step {
-  Step { size: steps.sum(step => step.size), gain: steps.sum(step => step.gain) }
+fn combined(rungs: [Rung]) -> Rung {
+  Rung { size: rungs.sum(rung => rung.size), gain: rungs.sum(rung => rung.gain) }
 }
 
-fn every_combination(ladders: [Ladder]) -> List<Step> {
-  first = ladders.first() else return [climbed([])]
+fn every_combination(ladders: [Ladder]) -> List<Rung> {
+  first = ladders.first() else return [combined([])]
   every_combination(ladders[1..])
-    .flat_map(rest => List.filled_by(first.size + 1, n => climbed([rest, climbed(first[..n])])))
+    .flat_map(rest => [rest] + first.map(rung => combined([rest, rung])))
 }
 
 test "the search agrees with trying every combination" (drawn: DrawnLadders, target: u16) {
-  ladders = drawn.map(ladder => ladder.map(((size, gain)) => Step { size, gain }))
+  ladders = drawn.map(ladder => ladder.map(((size, gain)) => Rung { size, gain }))
   limit = Int(target) % 700
   fitting = every_combination(ladders).filter(it => it.size <= limit)
-  best = fitting.max_by(it => (it.size, it.gain)) else panic("taking no steps always fits")
+  best = fitting.max_by(it => (it.size, it.gain)) else panic("taking no rungs always fits")
 
   expect largest_fit(ladders, limit) == best.size
   counts = best_climb(ladders, best.size)
-  expect climbed(List.filled_by(ladders.size, i => climbed(ladders[i][..counts[i]]))) == best
+  reached = List.filled_by(ladders.size, i => combined(ladders[i][..counts[i]].last_items(1)))
+  expect combined(reached) == best
 }
 
-test "the best step is passed over if it can't lead to the size" {
+test "the best rung is passed over if it can't lead to the size" {
   ladders: List<Ladder> = [
-    [Step { size: 3, gain: 27 }],
-    [Step { size: 2, gain: 8 }],
-    [Step { size: 2, gain: 5 }],
+    [Rung { size: 3, gain: 27 }],
+    [Rung { size: 2, gain: 8 }],
+    [Rung { size: 2, gain: 5 }],
   ]
 
   expect best_climb(ladders, 4) == [0, 1, 1]
@@ -36,6 +37,11 @@ test "the best step is passed over if it can't lead to the size" {
 }
 
 test "a tie goes to the earlier ladders" {
-  ladder: Ladder = [Step { size: 1, gain: 5 }]
+  ladder: Ladder = [Rung { size: 1, gain: 5 }]
   expect best_climb(List.filled(5, ladder), 3) == [1, 1, 1, 0, 0]
+}
+
+test "of rungs with one size, the first with the most gain is taken" {
+  ladder = [5, 7, 7].map(gain => Rung { size: 1, gain })
+  expect best_climb([ladder], 1) == [2]
 }

@@ -56,7 +56,7 @@ spec fn are_queues(groups: [Group], exact: [Quota], queues: [List<Size>]) -> Boo
     and queues.sum(queue => queued_size(groups, queue)) <= member_count(groups)
 }
 
-spec fn is_ladder(groups: [Group], queue: [Size], ladder: [Step]) -> Bool {
+spec fn is_ladder(groups: [Group], queue: [Size], ladder: [Rung]) -> Bool {
   ladder.size == queue.size and every at, i in queue {
     i < groups.size and ladder[at].size == groups[i].members.size
   }
@@ -139,7 +139,7 @@ proof fn exact_quotas_are_usable(groups: [Group], pool: Int, exact: [Quota]) {
   }
 }
 
-proof fn sizes_agree(groups: [Group], queue: [Size], ladder: [Step]) {
+proof fn sizes_agree(groups: [Group], queue: [Size], ladder: [Rung]) {
   require is_ladder(groups, queue, ladder)
   claim queued_size(groups, queue) == ladder.sum(step => step.size)
 }
@@ -151,7 +151,6 @@ proof fn ladders_are_small(groups: [Group], queues: [List<Size>], ladders: [Ladd
   }
 
   claim search.total_size(ladders) == queues.sum(queue => queued_size(groups, queue))
-  claim search.total_gain(ladders) <= max_area * search.total_size(ladders)
 
   last = ladders.last() else return
   ladders_are_small(groups, queues[..queues.size - 1], ladders[..ladders.size - 1])
