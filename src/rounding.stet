@@ -5,7 +5,8 @@ import graph { UnionFind }
 import ./groups { Group, member_count, ranks_above }
 import ./lots { Shares, max_shares }
 import ./quotas { Quota, Rate, max_area }
-import ./search { Ladder, Rung }
+import ./search { Ladder }
+import ./ways { Way, is_rising, is_way, keeps_order, queued_size }
 
 // The choice of which groups to round up, starting with all of them rounded down.
 pub type Rounding {
@@ -14,15 +15,18 @@ pub type Rounding {
   pub readonly quotas: List<Quota>,
   pub readonly leftover: Size,  // how far the closest rounding falls short of the pool
   spare: Size,                  // the shares that rounding down leaves over
-  ladders: List<Ladder>,
-  queues: List<List<Size>>,  // the group that each step of each ladder rounds up
+  queues: List<List<Size>>,
+  ladders: List<Ladder>,     // one for each queue
+  options: List<List<Way>>,  // the way that each rung of each ladder stands for
 }
   claim quotas.are_valid(@groups) and quotas.are_exact(@groups, @pool, @quotas)
   claim are_usable(@groups, @quotas)
   claim @pool <= max_shares
     and @spare == @pool - handed_out(@groups, @quotas.map(quota => quota.whole))
   claim are_queues(@groups, @quotas, @queues)
-  claim are_ladders(@groups, @queues, @ladders) and search.are_small(@ladders)
+  claim are_options(@groups, @queues, @options)
+    and are_ladders(@options, @ladders)
+    and search.are_small(@ladders)
   // No way of climbing the ladders leaves fewer shares over.
   claim @leftover <= @spare and search.can_reach(@ladders, @spare - @leftover)
   claim every less in 0..@leftover { not search.can_reach(@ladders, @spare - less) }
@@ -56,7 +60,12 @@ pub fn Rounding.of(groups: [Group], pool: Int) -> Rounding? {
   exact = quotas.divide(groups, pool)
   proof exact_quotas_are_usable(groups, pool, exact)
   queues = queues_to_round_up(groups, exact)
-  ladders = ladders_of(groups, exact, queues)
+  options = options_of(groups, exact, queues)
+
+  // The number of lots to round up is fixed, so the rounding errors are least in all when those
+  // lots have the largest remainders in all. That's the rungs' gain.
+  ladders = options.map(listed => listed.map(way => way.rung))
+  proof ladders_are_small(groups, queues, options, ladders)
   spare = spare_shares(groups, pool, exact)
   Rounding {
     groups: proof_only(groups),
@@ -64,8 +73,9 @@ pub fn Rounding.of(groups: [Group], pool: Int) -> Rounding? {
     quotas: exact,
     leftover: spare - search.largest_fit(ladders, spare),
     spare,
-    ladders,
     queues,
+    ladders,
+    options,
   }
 }
 
@@ -88,27 +98,15 @@ fn spare_shares(groups: [Group], pool: Int, exact: [Quota]) -> Size {
   spare
 }
 
-// The number of lots to round up is fixed, so the rounding errors are least in all when those lots
-// have the largest remainders in all.
-fn ladders_of(groups: [Group], exact: [Quota], queues: [List<Size>]) -> List<Ladder> {
+fn options_of(groups: [Group], exact: [Quota], queues: [List<Size>]) -> List<List<Way>> {
   proved require quotas.are_valid(groups)
     and are_usable(groups, exact)
     and are_queues(groups, exact, queues)
   claim never panics
-  claim are_ladders(groups, queues, result) and search.are_small(result)
+  claim are_options(groups, queues, result)
 
-  prove every group in groups { group.members.size <= member_count(groups) }
-  ladders = queues.map(queue => {
-    var size = 0, gain: i128 = 0
-    queue.map(i => {
-      size += groups[i].members.size
-      gain += exact[i].remainder * groups[i].members.size
-      Rung { size, gain }
-    })
-  })
-
-  proof ladders_are_small(groups, queues, ladders)
-  ladders
+  prove every queue in queues { queued_size(groups, queue) <= member_count(groups) }
+  queues.map(queue => ways.of(groups, exact, queue))
 }
 
 // A smaller unit can overtake a larger one only if their quotas have the same whole part. So such
@@ -164,30 +162,34 @@ pub fn Rounding.shares(self) -> List<Shares> {
   claim handed_out(@groups, result) == @pool - @leftover
 
   counts = search.best_climb(@ladders, @spare - @leftover)
+  chosen = List.filled_by(counts.size, at => @chosen(at, counts[at]))
   var shares = @quotas.map(quota => quota.whole)
-  for at, count in counts {
-    invariant every i, share in shares {
-      share == @quotas[i].whole + Int(is_chosen(@queues, counts, at, i))
-    }
+  for at, picked in chosen {
+    invariant every i, share in shares { share == @quotas[i].whole + Int(is_chosen(chosen, at, i)) }
 
     invariant handed_out(@groups, shares)
       == @pool - @spare + search.heights(@ladders, counts)[..at].sum()
 
-    prove every i in @queues[at][..count] { not is_chosen(@queues, counts, at, i) }
-    prove queued_size(@groups, @queues[at][..count]) == search.height(@ladders[at], count) by {
-      sizes_agree(@groups, @queues[at][..count], @ladders[at][..count])
-    }
-
+    prove every i in picked { not is_chosen(chosen, at, i) }
     prove every i in 0..shares.size {
-      is_chosen(@queues, counts, at + 1, i)
-        == (is_chosen(@queues, counts, at, i) or @queues[at][..count].has(i))
+      is_chosen(chosen, at + 1, i) == (is_chosen(chosen, at, i) or picked.has(i))
     }
 
-    round_up(edit shares, @queues[at][..count], @groups)
+    round_up(edit shares, picked, @groups)
   }
 
-  proof choice_is_rounding(@groups, @quotas, @queues, counts, shares)
+  proof choice_is_rounding(@groups, @quotas, @queues, chosen, shares)
   shares
+}
+
+// Returns the groups that are rounded up by climbing `count` rungs of one ladder.
+fn Rounding.chosen(self, at: Size, count: Size) -> List<Size> {
+  proved require at < @ladders.size and count <= @ladders[at].size
+  claim never panics
+  claim keeps_order(@groups, @queues[at], result)
+  claim queued_size(@groups, result) == search.height(@ladders[at], count)
+
+  if count == 0 { [] } else { @options[at][count - 1].chosen(@queues[at]) }
 }
 
 fn round_up(edit shares: [Shares], chosen: [Size], groups: ProofOnly<List<Group>>) {

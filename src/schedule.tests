@@ -22,6 +22,27 @@ test "twins in two phases don't rank those phases' other units against each othe
     == "[100, 100, 100, 100, 101, 101, 101, 100, 100]"
 }
 
+// All are due just over 100, and 3 shares are spare. Only A's largest can take them, ahead of B's.
+fn shared_plans(areas: Size) -> List<Lot> {
+  var all = new("A", 1_000_000, 3) + new("B", 1_000_001, 2)
+  for smaller in 2..areas {
+    all += new("A", 1_000_000 - smaller, 2) + new("B", 1_000_000 - smaller, 2)
+  }
+
+  all
+}
+
+test "every rounding is tried for 16 areas that lie together" {
+  expect divided(shared_plans(16), 6103).starts_with("[101, 101, 101, 100,")
+}
+
+// With 2 shares spare, rounding up A's 10,027 and 10,025 is as fair as B's two of 10,026.
+test "a tie between phases that share a floor plan goes to the largest unit" {
+  tied = new("A", 10_027) + new("A", 10_025) + new("B", 10_026, 2)
+  expect divided(tied + new("A", 10_024, 2) + new("B", 10_024, 2), 802)
+    == "[101, 101, 100, 100, 100, 100, 100, 100]"
+}
+
 test "a tie goes to the larger unit" { expect divided(new("A", 15) + new("B", 35), 5) == "[1, 4]" }
 
 test "new units divide what the registered ones leave" {

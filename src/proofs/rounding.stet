@@ -1,12 +1,6 @@
 // Why climbing the ladders keeps each phase in order, and hands out as many shares as it should.
 part of rounding
 
-spec fn is_rising(items: [Size]) -> Bool {
-  every later in 0..items.size {
-    every at in 0..later { items[at] < items[later] }
-  }
-}
-
 spec fn is_ahead(a: Quota, b: Quota) -> Bool {
   a.whole > b.whole or (a.whole == b.whole and a.remainder >= b.remainder)
 }
@@ -24,10 +18,6 @@ spec fn are_usable(groups: [Group], exact: [Quota]) -> Bool {
         if ranks_above(groups[i], groups[later]) { is_ahead(exact[i], exact[later]) }
       }
     }
-}
-
-spec fn queued_size(groups: [Group], queue: [Size]) -> Int {
-  queue.sum(i => groups.get(i)?.members.size else 0)
 }
 
 spec fn must_wait(groups: [Group], exact: [Quota], later: Int, first: Int) -> Bool {
@@ -56,15 +46,16 @@ spec fn are_queues(groups: [Group], exact: [Quota], queues: [List<Size>]) -> Boo
     and queues.sum(queue => queued_size(groups, queue)) <= member_count(groups)
 }
 
-spec fn is_ladder(groups: [Group], queue: [Size], ladder: [Rung]) -> Bool {
-  ladder.size == queue.size and every at, i in queue {
-    i < groups.size and ladder[at].size == groups[i].members.size
+spec fn are_options(groups: [Group], queues: [List<Size>], options: [List<Way>]) -> Bool {
+  options.size == queues.size and every at, queue in queues {
+    every way in options[at] { is_way(groups, queue, way) }
   }
 }
 
-spec fn are_ladders(groups: [Group], queues: [List<Size>], ladders: [Ladder]) -> Bool {
-  ladders.size == queues.size
-    and every at, queue in queues { is_ladder(groups, queue, ladders[at]) }
+spec fn are_ladders(options: [List<Way>], ladders: [Ladder]) -> Bool {
+  ladders.size == options.size and every at, ladder in ladders {
+    ladder.size == options[at].size and every i, rung in ladder { rung == options[at][i].rung }
+  }
 }
 
 spec fn follows_leader(
@@ -87,11 +78,11 @@ spec fn are_labels(groups: [Group], exact: [Quota], inexact: [Size], labels: [Si
 }
 
 // One of the first `done` queues has rounded this group up.
-spec fn is_chosen(queues: [List<Size>], counts: [Size], done: Int, i: Int) -> Bool {
-  require done <= queues.size, done <= counts.size
+spec fn is_chosen(chosen: [List<Size>], done: Int, i: Int) -> Bool {
+  require done <= chosen.size
 
   any at in 0..done {
-    any place, queued in queues[at] { queued == i and place < counts[at] }
+    any picked in chosen[at] { picked == i }
   }
 }
 
@@ -139,22 +130,16 @@ proof fn exact_quotas_are_usable(groups: [Group], pool: Int, exact: [Quota]) {
   }
 }
 
-proof fn sizes_agree(groups: [Group], queue: [Size], ladder: [Rung]) {
-  require is_ladder(groups, queue, ladder)
-  claim queued_size(groups, queue) == ladder.sum(step => step.size)
-}
+proof fn ladders_are_small(
+  groups: [Group],
+  queues: [List<Size>],
+  options: [List<Way>],
+  ladders: [Ladder],
+) {
+  require are_options(groups, queues, options), are_ladders(options, ladders)
+  claim search.total_size(ladders) <= queues.sum(queue => queued_size(groups, queue))
 
-proof fn ladders_are_small(groups: [Group], queues: [List<Size>], ladders: [Ladder]) {
-  require are_ladders(groups, queues, ladders)
-  require every ladder in ladders {
-    every step in ladder { step.gain <= max_area * step.size }
-  }
-
-  claim search.total_size(ladders) == queues.sum(queue => queued_size(groups, queue))
-
-  last = ladders.last() else return
-  ladders_are_small(groups, queues[..queues.size - 1], ladders[..ladders.size - 1])
-  sum_scaled(last, max_area, step => step.size, step => max_area * step.size)
+  prove every at, ladder in ladders { search.top(ladder) <= queued_size(groups, queues[at]) }
 }
 
 proof fn labels_make_queues(
@@ -209,18 +194,19 @@ proof fn choice_is_rounding(
   groups: [Group],
   exact: [Quota],
   queues: [List<Size>],
-  counts: [Size],
+  chosen: [List<Size>],
   shares: [Shares],
 ) {
   require are_usable(groups, exact), are_queues(groups, exact, queues)
-  require counts.size == queues.size, shares.size == groups.size
+  require chosen.size == queues.size, shares.size == groups.size
+  require every at, queue in queues { keeps_order(groups, queue, chosen[at]) }
   require every i, share in shares {
-    share == exact[i].whole + Int(is_chosen(queues, counts, queues.size, i))
+    share == exact[i].whole + Int(is_chosen(chosen, chosen.size, i))
   }
 
   claim is_rounding(groups, exact, shares)
 
   prove every i in 0..groups.size {
-    if is_chosen(queues, counts, queues.size, i) { exact[i].remainder > 0 }
+    if is_chosen(chosen, chosen.size, i) { exact[i].remainder > 0 }
   }
 }
