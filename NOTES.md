@@ -7,12 +7,11 @@
   share. Going further would hit more totals, and be less fair.
 - **What if two registered units of a phase are already out of order?** They can't change, so the
   schedule is printed with a warning. Every pair that includes a new unit is kept in order.
-- **May a smaller unit be rounded past a larger one of another phase?** Yes, with one exception.
-  Take the new units whose exact shares lie between the same two whole numbers. Phases that have
-  identical units among those are ranked there as one phase. That's stricter than SPEC.md, so it can
-  pick a less fair rounding, or refuse a total that SPEC.md would allow while saying that no rounding
-  keeps each phase in order. It changes about 1 in 100 results for small towers that share floor
-  plans. Without it the search is exponential in the number of phases.
+- **May the search leave out some roundings?** Here, in one case. Take the new units whose exact
+  shares lie between the same two whole numbers, and the phases that identical ones among them link.
+  If those phases have more than 16 different areas there, they're ranked there as one phase, since
+  the roundings can double with each area. That's stricter than SPEC.md, so it can pick a less fair
+  rounding without saying so, or refuse a total that would work. Such a refusal says that it may.
 - **Must a reserve divide evenly when its phase is built?** Here, no: it's one block, sized by the
   planned area, since plans change. So the last phase may still need another total.
 
@@ -22,8 +21,8 @@
 3. Nobody in my phase gets more shares than I do for a smaller weighted area.
 4. My registered shares never change.
 5. Nobody is left without a share, and rounding never costs a unit or an unbuilt phase a whole share.
-6. A total that's suggested to me works, and mine is refused only if no rounding hits it
-   (see the question on phases above).
+6. A total that's suggested to me works, and mine is refused only if no rounding hits it, unless
+   I'm told that there were too many to try.
 
 ## Other rules
 - Between equally fair roundings, larger units are favored. The order of the rows never decides.

@@ -53,6 +53,24 @@ test "suggests totals if no rounding works" with scenarios {
   })
 }
 
+// There are 17 areas, all due just over 100. In its own phase, unit x could take the spare share.
+test "says that no rounding works only if it has tried them all" with scenarios {
+  var input = header + "A,y,1000001,\nA,z,1000001,\nX,x,1000000,\n"
+  for area in 999_985..1_000_000 { input += "A,a{area},{area},\nX,x{area},{area},\n" }
+  nearby = "Nearby totals that work: 3298, 3300, 3302, 3303"
+  with_tool(() => {
+    expect run_command("- --total 3301", input: input) == stopped(1, [
+      "No schedule was found for 3301, though there may be one: phases that share floor plans "
+        + "have too many similar areas to try every rounding.",
+      nearby,
+    ])
+    expect run_command("- --total 3301", input: input.replace("X,", "A,")) == stopped(1, [
+      "No schedule totals 3301: no rounding keeps identical units equal and each phase in order.",
+      nearby,
+    ])
+  })
+}
+
 test "says when the registered shares rule a total out" with scenarios {
   caution = "Registered units would keep their shares, but as a part of a different total."
   input = header + "A,1,60,30\nA,2,50,"

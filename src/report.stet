@@ -122,6 +122,21 @@ fn summary_rows(schedule: Schedule) -> List<List<Text>> {
 
 // Says why the total can't be divided, and which totals can.
 pub fn refusal(development: Development, total: Shares) -> Text {
+  headline = why_refused(development, total)
+  nearby = development.nearby_totals(total).map(other => "{other}").join(", ")
+  if nearby.is_empty() { return "{headline}\nNo nearby total works either." }
+
+  advice = "{headline}\nNearby totals that work: {nearby}"
+  if development.registered == 0 { return advice }
+  "{advice}\nRegistered units would keep their shares, but as a part of a different total."
+}
+
+fn why_refused(development: Development, total: Shares) -> Text {
+  if development.skips_roundings(total) {
+    return "No schedule was found for {total}, though there may be one: phases that share floor "
+      + "plans have too many similar areas to try every rounding."
+  }
+
   reason: Text = if total < development.least_total() {
     "the units need at least {development.least_total()} shares"
   } else if total > development.most_total() {
@@ -130,13 +145,7 @@ pub fn refusal(development: Development, total: Shares) -> Text {
     "no rounding keeps identical units equal and each phase in order"
   }
 
-  headline = "No schedule totals {total}: {reason}."
-  nearby = development.nearby_totals(total).map(other => "{other}").join(", ")
-  if nearby.is_empty() { return "{headline}\nNo nearby total works either." }
-
-  advice = "{headline}\nNearby totals that work: {nearby}"
-  if development.registered == 0 { return advice }
-  "{advice}\nRegistered units would keep their shares, but as a part of a different total."
+  "No schedule totals {total}: {reason}."
 }
 
 pub fn conflict(found: Conflict) -> Text {

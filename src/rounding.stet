@@ -13,8 +13,9 @@ pub type Rounding {
   pub readonly groups: ProofOnly<List<Group>>,
   pub readonly pool: ProofOnly<Int>,
   pub readonly quotas: List<Quota>,
-  pub readonly leftover: Size,  // how far the closest rounding falls short of the pool
-  spare: Size,                  // the shares that rounding down leaves over
+  pub readonly leftover: Size,       // how far the closest rounding falls short of the pool
+  pub readonly is_exhaustive: Bool,  // if not, one that wasn't tried may come closer
+  spare: Size,                       // the shares that rounding down leaves over
   queues: List<List<Size>>,
   ladders: List<Ladder>,     // one for each queue
   options: List<List<Way>>,  // the way that each rung of each ladder stands for
@@ -72,6 +73,7 @@ pub fn Rounding.of(groups: [Group], pool: Int) -> Rounding? {
     pool: proof_only(pool),
     quotas: exact,
     leftover: spare - search.largest_fit(ladders, spare),
+    is_exhaustive: queues.all(queue => ways.is_exhaustive(groups, queue)),
     spare,
     queues,
     ladders,

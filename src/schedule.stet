@@ -242,5 +242,12 @@ pub fn Development.nearby_totals(self, total: Shares) -> List<Shares> {
 
 fn Development.can_divide(self, total: Shares) -> Bool { @rounding(total) is not none }
 
+// Whether there are too many roundings for `divide` to try them all.
+pub fn Development.skips_roundings(self, total: Shares) -> Bool {
+  claim never panics
+
+  total >= @registered and Rounding.of(@groups, Int(total - @registered))?.is_exhaustive == false
+}
+
 pub fn Development.least_total(self) -> i128 { @registered + quotas.least_pool(@groups) }
 pub fn Development.most_total(self) -> i128 { @registered + quotas.most_pool(@groups) }

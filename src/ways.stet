@@ -18,6 +18,11 @@ const ground = Rung { size: 0, gain: 0 }
 
 pub fn Way.chosen(self, queue: [Size]) -> List<Size> { queue[..@first] + @others }
 
+// Whether `of` leaves out no size that some way has.
+pub fn is_exhaustive(groups: [Group], queue: [Size]) -> Bool {
+  queue.size <= max_searched or is_one_phase(groups, queue)
+}
+
 pub fn of(groups: [Group], exact: [Quota], queue: [Size]) -> List<Way> {
   proved require is_in_range(groups, exact, queue)
   claim never panics
