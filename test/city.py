@@ -7,6 +7,7 @@ import subprocess
 from fractions import Fraction
 
 UNITS = 100_000
+SECONDS = 60  # for one run, which should take a few
 
 
 def run(units, total):
@@ -15,7 +16,9 @@ def run(units, total):
     for name, (phase, area, status, held) in enumerate(units):
         lines.append(f"{phase},{name},{area / 100:.2f},{status},{held}")
     command = [os.environ["PROGRAM"], "-", "--csv", "--total", str(total)]
-    return subprocess.run(command, input="\n".join(lines), capture_output=True, encoding="utf-8")
+    return subprocess.run(
+        command, input="\n".join(lines), capture_output=True, encoding="utf-8", timeout=SECONDS
+    )
 
 
 def check_schedule(units, total):
@@ -54,5 +57,15 @@ def identical_city():
     check_schedule(units, 10_100_000)
 
 
+def lopsided_city():
+    rng = random.Random(2)
+    units = [(1, 5000, "new", "")] * 90_000
+    units += [(1, rng.randrange(4000, 25000), "new", "") for _ in range(10_000)]
+    result = run(units, 1_000_000)
+    assert (result.returncode, result.stdout) == (1, "")
+    assert result.stderr.endswith("work: 958340, 958342, 1064205, 1064206\n"), result.stderr
+
+
 surveyed_city()
 identical_city()
+lopsided_city()
