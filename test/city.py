@@ -66,6 +66,22 @@ def lopsided_city():
     assert result.stderr.endswith("work: 958340, 958342, 1064205, 1064206\n"), result.stderr
 
 
+def city_of_few_plans(plans):
+    """Nearly all of its units have one of a few plans, so few totals work."""
+    rng = random.Random(plans)
+    common = [2500 * size for size in rng.sample(range(2, 7), plans)]
+    areas = [rng.choice(common) for _ in range(92_000)]
+    areas += [rng.randrange(4000, 25000) for _ in range(UNITS - len(areas))]
+    units = [(rng.randrange(3), area, "new", "") for area in areas]
+    results = (run(units, rng.randrange(1_000_000, 10_000_000)) for _ in range(20))
+    refusal = next(result for result in results if result.returncode != 0)
+    suggested = refusal.stderr.split("work: ")[1].split(", ")
+    assert (refusal.returncode, len(suggested)) == (1, 4), refusal.stderr
+    check_schedule(units, int(rng.choice(suggested)))
+
+
 surveyed_city()
 identical_city()
 lopsided_city()
+for count in (1, 2, 3):
+    city_of_few_plans(count)
