@@ -37,17 +37,32 @@ pub spec fn handed_out(groups: [Group], shares: [Shares]) -> Int {
   range_list(0, groups.size).sum(i => (shares.get(i) else 0) * groups[i].members.size)
 }
 
+pub spec fn are_rounded(exact: [Quota], shares: [Shares]) -> Bool {
+  shares.size == exact.size
+    and every i, share in shares { exact[i].whole <= share <= exact[i].rounded_up() }
+}
+
 // Each group is rounded down or up, within its limits, and none passes one that ranks above it.
 pub spec fn is_rounding(groups: [Group], exact: [Quota], shares: [Shares]) -> Bool {
   exact.size == groups.size
-    and shares.size == groups.size
-    and (every i, share in shares { exact[i].whole <= share <= exact[i].rounded_up() })
+    and are_rounded(exact, shares)
     and (every i, share in shares { groups[i].least <= share <= groups[i].most })
     and every later in 0..groups.size {
       every i in 0..later {
         if ranks_above(groups[i], groups[later]) { shares[i] >= shares[later] }
       }
     }
+}
+
+// Some way of rounding the pool's exact shares uses it up, whether or not it keeps their order.
+pub spec fn can_use_up(groups: [Group], pool: Int) -> Bool {
+  any exact: List<Quota> {
+    any shares: List<Shares> {
+      quotas.are_exact(groups, pool, exact)
+        and are_rounded(exact, shares)
+        and handed_out(groups, shares) == pool
+    }
+  }
 }
 
 // Returns none if the pool is too small or too large for the groups' limits.
@@ -81,7 +96,8 @@ pub fn Rounding.of(groups: [Group], pool: Int) -> Rounding? {
   }
 }
 
-fn spare_shares(groups: [Group], pool: Int, exact: [Quota]) -> Size {
+// Returns what's left of the pool if every quota is rounded down.
+pub fn spare_shares(groups: [Group], pool: Int, exact: [Quota]) -> Size {
   spec wholes = exact.map(quota => quota.whole)
   proved require exact.size == groups.size and handed_out(groups, wholes) <= pool <= max_shares
   claim never panics

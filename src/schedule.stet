@@ -1,6 +1,7 @@
 // Divides a total among a development's lots.
 part proofs/schedule
 
+import ./gaps
 import ./groups { Group }
 import ./lots { Lot, Shares, max_lots, max_shares }
 import ./quotas { Quota }
@@ -76,10 +77,12 @@ fn Development.rounding(self, total: Shares) -> Rounding? {
   // With an unbuilt phase, any total will do that leaves each lot its least.
   claim if @has_reserve and total >= @least_total() { result is not none }
   claim if result is not none { @least_total() <= total <= @most_total() }
+  claim result is none or @has_reserve or rounding.can_use_up(@groups, total - @registered)
 
   if total < @registered { return none }
   closest = try Rounding.of(@groups, Int(total - @registered))
   if closest.leftover > 0 and not @has_reserve { return none }
+  proof rounding.no_leftover_uses_up(closest)
   closest
 }
 
@@ -217,30 +220,69 @@ pub fn Development.nearby_totals(self, total: Shares) -> List<Shares> {
   reach = max(1000, suggestions_each_way * @lots.size)
   center = total.clamp(least, most)
   var below = List<Shares>(), above = List<Shares>()
+  var stretch = Stretch { first: 1, last: 0, is_gap: false }
   for other in reverse max(center - reach, least)..min(total, most + 1) {
+    invariant @has_stretch(stretch)
     invariant every found in below { other <= found < total and @can_divide(found) }
     invariant every tried in other..min(total, most + 1) {
       if tried > 0 and @can_divide(tried) { below.has(tried) }
     }
 
     if below.size == suggestions_each_way { break }
-    if @can_divide(other) { below.push(other) }
+    if @can_divide_within(other, edit stretch) { below.push(other) }
   }
 
   for other in max(total + 1, least)..min(center + reach, most) + 1 {
+    invariant @has_stretch(stretch)
     invariant every found in above { total < found < other and @can_divide(found) }
     invariant every tried in max(total + 1, least)..other {
       if tried <= max_shares and @can_divide(tried) { above.has(tried) }
     }
 
     if above.size == suggestions_each_way { break }
-    if @can_divide(other) { above.push(other) }
+    if @can_divide_within(other, edit stretch) { above.push(other) }
   }
 
   below.reversed() + above
 }
 
 fn Development.can_divide(self, total: Shares) -> Bool { @rounding(total) is not none }
+
+// A run of totals. If it's a gap, none of them can be divided.
+data Stretch { first: Int, last: Int, is_gap: Bool }
+
+const stretch_size = 256
+
+spec fn Development.has_stretch(self, stretch: Stretch) -> Bool {
+  not stretch.is_gap or every total in stretch.first..stretch.last + 1 {
+    not @has_reserve and not rounding.can_use_up(@groups, total - @registered)
+  }
+}
+
+// This is quicker for neighboring totals, since it remembers the stretch that the last one was in.
+fn Development.can_divide_within(self, total: Shares, edit stretch: Stretch) -> Bool {
+  proved require @has_stretch(stretch) and @least_total() <= total <= @most_total()
+  claim never panics
+  claim terminates
+  claim result == @can_divide(total) and @has_stretch(stretch)
+
+  if not (stretch.first <= total <= stretch.last) { stretch = @stretch_around(total) }
+  not stretch.is_gap and @can_divide(total)
+}
+
+fn Development.stretch_around(self, total: Shares) -> Stretch {
+  proved require @least_total() <= total <= @most_total()
+  claim never panics
+  claim terminates
+  claim result.first <= total <= result.last and @has_stretch(result)
+
+  start = total - total % stretch_size
+  first = Int(max(@least_total(), start))
+  last = Int(min(@most_total(), min(start + stretch_size - 1, max_shares)))
+  is_gap =
+    not @has_reserve and gaps.is_gap(@groups, Int(first - @registered), Int(last - @registered))
+  Stretch { first, last, is_gap }
+}
 
 // Whether there are too many roundings for `divide` to try them all.
 pub fn Development.skips_roundings(self, total: Shares) -> Bool {

@@ -3,8 +3,8 @@
 part proofs/search
 
 // Within these limits, nothing overflows.
-const max_size = 1 << 39
-const max_gain_per_size: i128 = 1 << 87
+pub const max_size = 1 << 40
+const max_gain_per_size: i128 = (1 << 87) - 1
 
 pub data Rung { size: Size, gain: i128 }
   where size <= max_size and 0 <= gain <= max_gain_per_size * size

@@ -102,7 +102,7 @@ proof fn rounding_down_fits(rate: Rate, groups: [Group], wholes: [Shares], count
   rounding_down_fits(rate, groups, wholes, count - 1)
 }
 
-proof fn exact_quotas_are_usable(groups: [Group], pool: Int, exact: [Quota]) {
+pub proof fn exact_quotas_are_usable(groups: [Group], pool: Int, exact: [Quota]) {
   require quotas.are_valid(groups), quotas.are_exact(groups, pool, exact)
 
   spec wholes = exact.map(quota => quota.whole)
@@ -209,4 +209,101 @@ proof fn choice_is_rounding(
   prove every i in 0..groups.size {
     if is_chosen(chosen, chosen.size, i) { exact[i].remainder > 0 }
   }
+}
+
+// `size` lots are rounded up, which are all in the first `done` queues or else `picked`.
+spec fn Rounding.is_partial(self, done: Int, picked: [Size], size: Int, shares: [Shares]) -> Bool {
+  require done <= @queues.size
+
+  are_rounded(@quotas, shares)
+    and handed_out(@groups, shares) == @pool - @spare + size
+    and every i, share in shares {
+      share == @quotas[i].whole or is_chosen(@queues, done, i) or any j in picked { j == i }
+    }
+}
+
+spec fn Rounding.has_partial(self, done: Int, picked: [Size], size: Int) -> Bool {
+  require done <= @queues.size
+
+  any shares: List<Shares> { @is_partial(done, picked, size, shares) }
+}
+
+proof fn picking_adds(rounding: Rounding, done: Int, picked: [Size], size: Int) {
+  require 0 <= done < rounding.queues.size, rounding.has_partial(done, [], size)
+  require is_rising(picked), every i in picked { rounding.queues[done].has(i) }
+  claim rounding.has_partial(done, picked, size + queued_size(rounding.groups, picked))
+  decreases picked.size
+
+  last = picked.last() else return
+  rest = picked[..picked.size - 1]
+  picking_adds(rounding, done, rest, size)
+  prove last < rounding.groups.size
+    and rounding.quotas[last].remainder > 0
+    and rounding.quotas[last].whole < max_shares
+  prove not is_chosen(rounding.queues, done, last)
+  up = rounding.quotas[last].whole + 1
+  prove every shares: List<Shares> {
+    if rounding.is_partial(done, rest, size + queued_size(rounding.groups, rest), shares) {
+      rounding.has_partial(done, picked, size + queued_size(rounding.groups, picked))
+    }
+  } by {
+    one_group_more(rounding.groups, shares, shares.with_item_at(last, up), last)
+    prove rounding.is_partial(
+      done,
+      picked,
+      size + queued_size(rounding.groups, picked),
+      shares.with_item_at(last, up),
+    )
+  }
+}
+
+proof fn reaching_rounds(rounding: Rounding, done: Int, size: Int) {
+  require 0 <= done <= rounding.queues.size, search.can_reach(rounding.ladders[..done], size)
+  claim rounding.has_partial(done, [], size)
+  decreases done
+
+  if done == 0 {
+    prove rounding.is_partial(0, [], 0, rounding.quotas.map(quota => quota.whole))
+    return
+  }
+
+  at = done - 1
+  ladder = rounding.ladders[at]
+  prove rounding.ladders[..done][..at] == rounding.ladders[..at]
+    and rounding.ladders[..done].last() == ladder
+  prove every count in 0..ladder.size + 1 {
+    if search.can_reach(rounding.ladders[..at], size - search.height(ladder, count)) {
+      rounding.has_partial(done, [], size)
+    }
+  } by {
+    reaching_rounds(rounding, at, size - search.height(ladder, count))
+    climbing_adds(rounding, at, count, size - search.height(ladder, count))
+  }
+}
+
+proof fn climbing_adds(rounding: Rounding, at: Int, count: Int, size: Int) {
+  require 0 <= at < rounding.queues.size, 0 <= count <= rounding.ladders[at].size
+  require rounding.has_partial(at, [], size)
+
+  spec higher = size + search.height(rounding.ladders[at], count)
+  claim rounding.has_partial(at + 1, [], higher)
+
+  picked = if rounding.options[at].get(count - 1) is some(way) {
+    rounding.queues[at][..way.first] + way.others
+  } else {
+    []
+  }
+
+  picking_adds(rounding, at, picked, size)
+  prove every shares: List<Shares> {
+    if rounding.is_partial(at, picked, higher, shares) {
+      rounding.is_partial(at + 1, [], higher, shares)
+    }
+  }
+}
+
+pub proof fn no_leftover_uses_up(rounding: Rounding) {
+  claim if rounding.leftover == 0 { can_use_up(rounding.groups, rounding.pool) }
+
+  reaching_rounds(rounding, rounding.queues.size, rounding.spare - rounding.leftover)
 }
