@@ -31,7 +31,7 @@ pub fn of(groups: [Group], exact: [Quota], queue: [Size]) -> List<Way> {
   if queue.size > max_searched or is_one_phase(groups, queue) {
     largest_first(groups, exact, queue)
   } else {
-    best_of_each_size(every_way(groups, exact, queue))
+    best_of_each_size(groups, exact, queue)
   }
 }
 
@@ -58,53 +58,59 @@ fn largest_first(groups: [Group], exact: [Quota], queue: [Size]) -> List<Way> {
   ways
 }
 
-fn every_way(groups: [Group], exact: [Quota], queue: [Size]) -> List<Way> {
+// A way for the groups so far, and the later ones that it bars by leaving a larger one down.
+data Draft { way: Way, barred: List<Size> }
+
+fn best_of_each_size(groups: [Group], exact: [Quota], queue: [Size]) -> List<Way> {
   proved require is_in_range(groups, exact, queue)
   claim never panics
   claim every way in result { is_way(groups, queue, way) }
 
-  var ways: List<Way> = [Way { rung: ground }]
-  for at, i in queue {
-    invariant every way in ways { way.first == 0 and is_way(groups, queue[..at], way) }
+  var drafts: List<Draft> = [Draft { way: Way { rung: ground }, barred: [] }]
+  for at in 0..queue.size {
+    invariant every draft in drafts { is_draft(groups, queue, at, draft) }
 
-    ways = with_next(groups, exact, queue[..at], i, ways)
+    drafts = best_of_each_kind(decide_next(groups, exact, queue, at, drafts))
   }
 
-  ways
+  drafts.map(draft => draft.way)
 }
 
-// Returns the ways for the `earlier` groups, and again with `next` each one that lets it follow.
-fn with_next(
+// Returns each draft with the group `queue[at]` left down, and again with it up unless it's barred.
+fn decide_next(
   groups: [Group],
   exact: [Quota],
-  earlier: [Size],
-  next: Size,
-  take ways: List<Way>,
-) -> List<Way> {
-  proved require is_in_range(groups, exact, earlier + [next])
-  proved require every way in ways { way.first == 0 and is_way(groups, earlier, way) }
+  queue: [Size],
+  at: Size,
+  drafts: [Draft],
+) -> List<Draft> {
+  proved require is_in_range(groups, exact, queue) and at < queue.size
+  proved require every draft in drafts { is_draft(groups, queue, at, draft) }
   claim never panics
-  claim every way in result { way.first == 0 and is_way(groups, earlier + [next], way) }
+  claim every draft in result { is_draft(groups, queue, at + 1, draft) }
 
+  (next, later) = (queue[at], queue[at + 1..])
   phases = Set.of(groups[next].phases)
-  ahead = earlier.filter(i => groups[i].phases.any(phase => phases.has(phase)))
-  var longer = List<Way>()
-  for way in ways {
-    invariant every done in longer { done.first == 0 and is_way(groups, earlier + [next], done) }
+  behind = later.filter(i => groups[i].phases.any(phase => phases.has(phase)))
+  prove queue[..at + 1] == queue[..at] + [next]
+  var decided = List<Draft>()
+  for draft in drafts {
+    invariant every done in decided { is_draft(groups, queue, at + 1, done) }
 
-    if not ahead.all(i => way.others.has(i)) { continue }
-    proof next_keeps_order(groups, earlier, next, way.others)
-    longer.push(Way {
-      others: way.others + [next],
-      rung: raised(way.rung, groups[next], exact[next]),
-    })
+    Draft { way, barred } = draft
+    proof next_keeps_order(groups, queue[..at], next, way.others)
+    down = Draft { way, barred: later.filter(i => barred.has(i) or behind.has(i)) }
+    prove is_draft(groups, queue, at + 1, down)
+    decided.push(down)
+    if barred.has(next) { continue }
+
+    rung = raised(way.rung, groups[next], exact[next])
+    up = Draft { way: Way { others: way.others + [next], rung }, barred }
+    prove is_draft(groups, queue, at + 1, up)
+    decided.push(up)
   }
 
-  prove every way in ways { is_way(groups, earlier + [next], way) } by {
-    next_keeps_order(groups, earlier, next, way.others)
-  }
-
-  ways + longer
+  decided
 }
 
 fn raised(rung: Rung, group: Group, quota: Quota) -> Rung {
@@ -116,12 +122,13 @@ fn raised(rung: Rung, group: Group, quota: Quota) -> Rung {
   Rung { size: rung.size + count, gain: rung.gain + quota.remainder * count }
 }
 
-// A tie goes to the way with the larger units.
-fn best_of_each_size(take ways: List<Way>) -> List<Way> {
+// Drafts that have the same size and bar the same groups can go on alike, so one of them is enough.
+// A tie goes to the one with the larger units.
+fn best_of_each_kind(take drafts: List<Draft>) -> List<Draft> {
   claim never panics
-  claim every way in result { (old ways).has(way) }
+  claim every draft in result { (old drafts).has(draft) }
 
-  ways.sort_by(way => (way.rung.size, -way.rung.gain, way.others[..]))
-  ways.dedup_by(way => way.rung.size)
-  ways
+  drafts.sort_by(it => (it.way.rung.size, it.barred[..], -it.way.rung.gain, it.way.others[..]))
+  drafts.dedup_by(it => (it.way.rung.size, it.barred[..]))
+  drafts
 }

@@ -35,6 +35,18 @@ pub spec fn is_way(groups: [Group], queue: [Size], way: Way) -> Bool {
     and way.rung.size == queued_size(groups, queue[..way.first] + way.others)
 }
 
+spec fn is_draft(groups: [Group], queue: [Size], done: Int, draft: Draft) -> Bool {
+  require 0 <= done <= queue.size, every i in queue { i < groups.size }
+
+  draft.way.first == 0
+    and is_way(groups, queue[..done], draft.way)
+    and every later in queue[done..] {
+      draft.barred.has(later) or every i in queue[..done] {
+        if ranks_above(groups[i], groups[later]) { draft.way.others.has(i) }
+      }
+    }
+}
+
 proof fn first_keep_order(groups: [Group], queue: [Size], count: Int) {
   require is_rising(queue), 0 <= count <= queue.size, every i in queue { i < groups.size }
   claim keeps_order(groups, queue, queue[..count])
