@@ -25,7 +25,6 @@ pub fn is_gap(groups: [Group], low: Int, high: Int) -> Bool {
   proof quotas_rise(groups, low, lowest, high, highest)
   proof rises_are_small(groups, lowest, high, highest)
   ladders = List.filled_by(groups.size, i => ladder_between(groups[i], lowest[i], highest[i]))
-  prove are_between(groups, lowest, highest, ladders)
   proof ladders_rise(groups, lowest, highest, ladders, groups.size)
 
   spare = rounding.spare_shares(groups, low, lowest)

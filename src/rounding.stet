@@ -123,7 +123,6 @@ fn options_of(groups: [Group], exact: [Quota], queues: [List<Size>]) -> List<Lis
   claim never panics
   claim are_options(groups, queues, result)
 
-  prove every queue in queues { queued_size(groups, queue) <= member_count(groups) }
   queues.map(queue => ways.of(groups, exact, queue))
 }
 

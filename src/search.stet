@@ -164,14 +164,12 @@ fn add_ladder(edit words: List<u64>, ladder: Ladder, largest: Size, rise: Size) 
 
     spec above = words
     for at, rung in ladder {
-      invariant words.size == above.size
       invariant every size: Int {
         is_set(words, size)
           == (is_set(above, size)
             or any taken in 1..at + 1 { has_bit(word, size - height(ladder, taken) - from * 64) })
       }
 
-      prove height(ladder, at + 1) == rung.size
       set_bits(edit words, from * 64 + rung.size, word)
     }
   }
@@ -211,7 +209,6 @@ pub fn best_climb(ladders: [Ladder], size: Size) -> List<Size> {
 
   // Halving saves keeping a table of choices, which would take gigabytes for a city.
   half = ladders.size / 2
-  prove ladders[..half] + ladders[half..] == ladders
   first_size = best_split(ladders[..half], ladders[half..], size)
   first = best_climb(ladders[..half], first_size)
   second = best_climb(ladders[half..], size - first_size)
@@ -226,7 +223,6 @@ fn rungs_to_reach(ladder: Ladder, size: Size) -> Size {
 
   var best = 0, best_gain = unreachable
   for at, rung in ladder {
-    invariant 0 <= best <= at
     invariant if best > 0 {
       height(ladder, best) == size
     } else {
@@ -249,7 +245,6 @@ fn best_split(first: [Ladder], second: [Ladder], size: Size) -> Size {
   claim result <= size and can_reach(first, result) and can_reach(second, size - result)
 
   proof splits(first, second, size)
-  prove total_size(first + second) == total_size(first) + total_size(second)
   second_gains = best_gains(second, size)
   var best: Size? = none, best_gain: i128 = 0
   for part, first_gain in best_gains(first, size) {
@@ -292,15 +287,7 @@ fn best_gains(ladders: [Ladder], limit: Size) -> List<i128> {
   }
 
   var gains: List<i128> = [0]
-  for at, ladder in ladders {
-    invariant gains.size <= limit + 1 and are_in_range(gains)
-    invariant every size: Int {
-      has_gain(gains, size) == (size <= limit and can_reach(ladders[..at], size))
-    }
-
-    add_gains(edit gains, ladder, limit)
-    prove ladders[..at + 1][..at] == ladders[..at] and ladders[..at + 1].last() == ladder
-  }
+  for ladder in ladders { add_gains(edit gains, ladder, limit) }
 
   gains
 }
@@ -320,7 +307,6 @@ fn add_gains(edit gains: List<i128>, ladder: Ladder, limit: Size) {
   gains.grow_to(min(sizes_before + full_size(ladder), limit + 1), unreachable)
   spec room = gains.size
   for from in reverse 0..sizes_before {
-    invariant every size in 0..from { gains[size] == before[size] }
     invariant every size in 0..room {
       has_gain(gains, size)
         == (has_gain(before, size) or any count in 1..ladder.size + 1 {
@@ -344,14 +330,7 @@ inline fn climb_from(edit gains: [i128], ladder: Ladder, from: Int) {
   }
 
   start = gains[from]
-  for at, rung in ladder {
-    invariant every size in 0..gains.size {
-      has_gain(gains, size)
-        == (has_gain(old gains, size)
-          or any count in 1..at + 1 { size == from + height(ladder, count) })
-    }
-
-    prove height(ladder, at + 1) == rung.size
+  for rung in ladder {
     to = from + rung.size
     if to < gains.size and start + rung.gain > gains[to] { gains[to] = start + rung.gain }
   }

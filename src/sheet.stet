@@ -146,18 +146,11 @@ fn read_rows(text: Str) -> List<Row> {
   header: List<Text> = if has_header { reader.row } else { [] }
   names = header.map(name => unicode.name_key(name))
   check_header(names, reader.line)
-  prove table.size > 0 and are_cells(header, table[0])
-  prove every at, name in names {
-    every column: Column { is_heading(table[0][at], column) == (name == column.name) }
-  }
 
   while next_filled(edit reader) {
-    invariant is_plain(reader) and rows.size < table.size
     invariant unread(reader) == table[rows.size + 1..]
-    invariant every i, row in rows { row.is_from(table[0], table[i + 1]) }
 
     spec record = table[rows.size + 1]
-    prove are_cells(reader.row, record)
     row = Row.of(reader.line, names, reader.row)
     prove row.is_from(table[0], record) by { row_is_from(row, names, reader.row, table[0], record) }
     rows.push(row)

@@ -50,7 +50,6 @@ fn largest_first(groups: [Group], exact: [Quota], queue: [Size]) -> List<Way> {
     invariant rung.size == queued_size(groups, queue[..at])
     invariant every way in ways { is_way(groups, queue, way) }
 
-    proof first_keep_order(groups, queue, at + 1)
     rung = raised(rung, groups[i], exact[i])
     ways.push(Way { first: at + 1, rung })
   }
@@ -68,6 +67,7 @@ fn best_of_each_size(groups: [Group], exact: [Quota], queue: [Size]) -> List<Way
 
   var drafts: List<Draft> = [Draft { way: Way { rung: ground }, barred: [] }]
   for at in 0..queue.size {
+    // Each draft is in order so far, and stays so with any later group that it doesn't bar.
     invariant every draft in drafts { is_draft(groups, queue, at, draft) }
 
     drafts = best_of_each_kind(decide_next(groups, exact, queue, at, drafts))
@@ -95,8 +95,6 @@ fn decide_next(
   prove queue[..at + 1] == queue[..at] + [next]
   var decided = List<Draft>()
   for draft in drafts {
-    invariant every done in decided { is_draft(groups, queue, at + 1, done) }
-
     Draft { way, barred } = draft
     proof next_keeps_order(groups, queue[..at], next, way.others)
     down = Draft { way, barred: later.filter(i => barred.has(i) or behind.has(i)) }

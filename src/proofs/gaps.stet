@@ -49,10 +49,6 @@ proof fn total_rises(groups: [Group], a: Rate, b: Rate) {
   total_rises(rest, a, b)
   share_rises(last, a, b)
   each = b.exact_share(last) * a.area - a.exact_share(last) * b.area
-  prove a.exact_total(groups) == a.exact_total(rest) + a.exact_share(last) * last.members.size
-  prove b.exact_total(groups) == b.exact_total(rest) + b.exact_share(last) * last.members.size
-  prove more
-    == b.exact_total(rest) * a.area - a.exact_total(rest) * b.area + each * last.members.size
   prove each <= each * last.members.size
 }
 
@@ -81,7 +77,6 @@ proof fn one_quota_rises(
   } else {
     // The larger pool has the lower rate only if every group is held at a limit.
     total_rises(groups, b, a)
-    prove low * a.area * b.area <= high * b.area * a.area
   }
 
   quota_rises(lower, higher)
@@ -117,7 +112,6 @@ proof fn rises_fit(rate: Rate, groups: [Group], lowest: [Quota], highest: [Quota
   if count == 0 { return }
   i = count - 1
   rises_fit(rate, groups, lowest, highest, i)
-  prove (highest[i].rounded_up() - lowest[i].whole) * rate.area <= rate.exact_share(groups[i])
   prove rise(groups[i], lowest[i], highest[i]) * rate.area
     <= rate.exact_share(groups[i]) * groups[i].members.size
 }
@@ -182,7 +176,6 @@ proof fn shares_are_reached(
   at = count - 1
   shares_are_reached(groups, lowest, highest, ladders, shares, at)
   extra = shares[at] - lowest[at].whole
-  prove ladders[..count][..at] == ladders[..at] and ladders[..count].last() == ladders[at]
   prove search.height(ladders[at], extra) == extra * groups[at].members.size
 }
 

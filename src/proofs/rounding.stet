@@ -240,7 +240,6 @@ proof fn picking_adds(rounding: Rounding, done: Int, picked: [Size], size: Int) 
   prove last < rounding.groups.size
     and rounding.quotas[last].remainder > 0
     and rounding.quotas[last].whole < max_shares
-  prove not is_chosen(rounding.queues, done, last)
   up = rounding.quotas[last].whole + 1
   prove every shares: List<Shares> {
     if rounding.is_partial(done, rest, size + queued_size(rounding.groups, rest), shares) {
@@ -248,12 +247,6 @@ proof fn picking_adds(rounding: Rounding, done: Int, picked: [Size], size: Int) 
     }
   } by {
     one_group_more(rounding.groups, shares, shares.with_item_at(last, up), last)
-    prove rounding.is_partial(
-      done,
-      picked,
-      size + queued_size(rounding.groups, picked),
-      shares.with_item_at(last, up),
-    )
   }
 }
 
@@ -262,15 +255,10 @@ proof fn reaching_rounds(rounding: Rounding, done: Int, size: Int) {
   claim rounding.has_partial(done, [], size)
   decreases done
 
-  if done == 0 {
-    prove rounding.is_partial(0, [], 0, rounding.quotas.map(quota => quota.whole))
-    return
-  }
+  if done == 0 { return }
 
   at = done - 1
   ladder = rounding.ladders[at]
-  prove rounding.ladders[..done][..at] == rounding.ladders[..at]
-    and rounding.ladders[..done].last() == ladder
   prove every count in 0..ladder.size + 1 {
     if search.can_reach(rounding.ladders[..at], size - search.height(ladder, count)) {
       rounding.has_partial(done, [], size)

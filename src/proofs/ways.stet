@@ -47,11 +47,6 @@ spec fn is_draft(groups: [Group], queue: [Size], done: Int, draft: Draft) -> Boo
     }
 }
 
-proof fn first_keep_order(groups: [Group], queue: [Size], count: Int) {
-  require is_rising(queue), 0 <= count <= queue.size, every i in queue { i < groups.size }
-  claim keeps_order(groups, queue, queue[..count])
-}
-
 proof fn next_keeps_order(groups: [Group], earlier: [Size], next: Size, chosen: [Size]) {
   require keeps_order(groups, earlier, chosen), next < groups.size, every i in earlier { i < next }
   claim keeps_order(groups, earlier + [next], chosen)
