@@ -4,21 +4,8 @@
 - **How far above its exact share may a reserve go?** Here, any distance, with no warning. Of
   100,000 shares, 900 identical flats get 110 each, and the reserve for 4 more gets 1,000 where 442
   are due. Once built, those 4 get 250 each. The alternative is to refuse and suggest other totals.
-- **What makes two units identical?** Here, having the same weighted area, in any phase. A new unit
-  needn't match a registered twin, and gets no warning if it's far off. If 20 flats are registered
-  with 4,900 each of 100,000, then 20 new ones just like them get 100 each.
-- **How far may rounding go?** Here, to the whole number just below or just above a unit's exact
-  share. Going further would hit more totals, and be less fair. As it is, about half of random
-  four-tower developments with nothing unbuilt are refused a total of 100,000.
-- **What if two registered units of a phase are already out of order?** They can't change, so the
-  schedule is printed with a warning. Every pair that includes a new unit is kept in order.
-- **May the search leave out some roundings?** Here, in one case. Take the new units whose exact
-  shares lie between the same two whole numbers, and the phases that identical ones among them link.
-  If those phases have more than 16 different areas there, they're ranked there as one phase, since
-  the roundings can double with each area. That's stricter than SPEC.md, so it can pick a less fair
-  rounding without saying so, or refuse a total that would work. Such a refusal says that it may.
-- **Must a reserve divide evenly when its phase is built?** Here, no: it's one block, sized by the
-  planned area, since plans change. So the last phase may still need another total.
+- **Must a new unit be near its registered twin?** Here, no, and it gets no warning. If 20 flats are
+  registered with 4,900 each of 100,000, then 20 new ones just like them get 100 each.
 - **How far away may a suggested total be?** Here, 1,000 shares, or twice the number of units and
   reserves if that's more. It's counted from the stated total, or from the nearest one that the
   units' limits allow. So 500 flats of 50 beside a mall of 120,000 get no suggestion for 100,000,
@@ -41,5 +28,6 @@
 - Headings, words and names match whatever their case and outer spaces. Empty rows are skipped.
 - Names also match whatever their invisible marks, and however their words are spaced.
 - An unknown column, a value with no heading and a unit named twice in a phase are all refused.
-  That includes a named unbuilt row.
+  That includes unbuilt rows, even with a placeholder such as "TBD". Blank names may repeat.
 - A phase may have both built and unbuilt rows. Its reserve isn't ranked against its units.
+- A reserve is one block, which needn't divide evenly when its phase is built.
