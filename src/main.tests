@@ -164,6 +164,64 @@ test "registered units that are out of order are kept, with one warning a phase"
   })
 }
 
+fn twin_warning(area: Str, shares: Int, registered: Int) -> Text {
+  "Warning: a new unit of weighted area {area} gets {shares}, but an identical one is registered "
+    + "with {registered}. Check the total and the unbuilt areas.\n"
+}
+
+test "new units that are far from their registered twins get one warning" with scenarios {
+  input = header + "A,1,50,4900\nA,2,50,4900\nB,1,50,\nB,2,50,"
+  stdout = """
+    Phase  Unit  Status      Weighted area  Exact share  Shares
+    A      1     registered             50                 4900
+    A      2     registered             50                 4900
+    B      1     new                    50       100.00     100
+    B      2     new                    50       100.00     100
+
+    Phase  Registered  New  Reserved  Shares
+    A            9800    0         0    9800
+    B               0  200         0     200
+    Total        9800  200         0   10000
+
+    """
+  with_tool(() => {
+    expect run_command("- --total 10000", input: input)
+      == CommandResult { stdout, stderr: twin_warning("50", 100, 4900) }
+  })
+}
+
+// Returns standard error for one new unit that gets `shares`, beside twins that are registered.
+fn beside_twins(shares: Int, registered: [Int]) -> Text {
+  var input = header + "B,1,76.50,\n"
+  for at, held in registered { input += "A,{at},76.5,{held}\n" }
+  result = run_command("- --csv --total {shares + registered.sum()}", input: input)
+  expect result.exit_code == 0 and csv.rows(result.stdout, ',')[1][5] == "{shares}"
+  result.stderr
+}
+
+test "a twin is far if it's off by more than a share, and 1% of what's registered" with scenarios {
+  with_tool(() => {
+    for (shares, held) in [(202, 200), (198, 200), (6, 5), (4, 5), (5, 5)] {
+      expect beside_twins(shares, [held]) == ""
+    }
+
+    for (shares, held) in [(203, 200), (197, 200), (200, 198), (7, 5), (1, 999_999_999_999)] {
+      expect beside_twins(shares, [held]) == twin_warning("76.5", shares, held)
+    }
+  })
+}
+
+test "the furthest of the far twins is named, or the smaller of two" with scenarios {
+  with_tool(() => {
+    expect beside_twins(100, [110, 90, 95]) == twin_warning("76.5", 100, 90)
+    expect beside_twins(100, [95, 90, 110]) == twin_warning("76.5", 100, 90)
+    expect beside_twins(100, [90, 111, 100]) == twin_warning("76.5", 100, 111)
+
+    // 10,101 is further, but it's within its own 1%.
+    expect beside_twins(10_000, [10_101, 9900]) == twin_warning("76.5", 10_000, 9900)
+  })
+}
+
 test "a direction mark doesn't put a unit in another phase" with scenarios {
   input = header + "المرسى,1,50,40\nالمرسى\u{200f},2,60,\nB,1,120,"
   with_tool(() => {
