@@ -1,6 +1,10 @@
 // These tests run the real main on a simulated machine.
 import csv
+import random
 import server/scenarios { CommandResult, run_command, start_command }
+import ./lots { Lot }
+import ./model
+import ./samples
 
 const estate = """
   phase,unit,kind,area,balcony,status,shares
@@ -287,3 +291,69 @@ test "every row reaches both formats, and the subtotals" (drawn: DrawnRows) with
 }
 
 fn squeezed(line: Str) -> Text { line.words().list().join(" ") }
+
+// A few floor plans, of which some were registered within a few shares of `rate` for each of area.
+fn partly_registered(rate: Int, edit rng: random.Rng) -> List<Lot> {
+  var all = List<Lot>()
+  for _ in 0..=rng.below(12) {
+    (phase, area) = ("{rng.below(6)}", 8 + rng.below(4))
+    all += if rng.below(2) == 0 {
+      samples.registered(phase, area, area * rate - 5 + rng.below(11))
+    } else {
+      samples.new(phase, area, 1 + rng.below(9))
+    }
+  }
+
+  rng.shuffle(edit all)
+  for phase in ["Z", "0", "Y"] {
+    if rng.below(2) == 0 { all += samples.unbuilt(phase, 1 + rng.below(20)) }
+  }
+
+  all
+}
+
+fn as_file(all: [Lot]) -> Text {
+  var text = "phase,unit,area,status,shares\n"
+  for at, lot in all {
+    text += "{lot.phase},{at},{model.area_of(lot)},"
+    text += match lot.status {
+      :new => "new,\n"
+      :registered(held) => "registered,{held}\n"
+      :unbuilt(_) => "unbuilt,\n"
+    }
+  }
+
+  text
+}
+
+test "a schedule gets just the model's warnings, and a refusal gets none" with scenarios {
+  var rng = random.new(7), quiet = 0, refused = 0, several_twins = 0
+  with_tool(
+    () => for _ in 0..1000 {
+      rate = 1 + rng.below(40)
+      all = partly_registered(rate, edit rng)
+      total = rate * all.sum(lot => model.area_of(lot)) + rng.below(20)
+      result = run_command("- --total {total} --csv", input: as_file(all))
+      if result.exit_code == 1 {
+        expect result.stderr.count("Warning:") == result.stderr.count("Warning: in phase")
+        refused += 1
+        continue
+      }
+
+      shares =
+        csv.rows(result.stdout, ',')[1..].map(row => row[5].to_int() else panic("not shares"))
+      twins = model.far_twins(all, shares)
+      var expected = ""
+      for line in result.stderr.lines() {
+        if line.starts_with("Warning: in phase") { expected += "{line}\n" }
+      }
+
+      for (area, given, held) in twins { expected += twin_warning("{area}", given, held) }
+      expect result.exit_code == 0 and result.stderr == expected
+      quiet += Int(expected.is_empty())
+      several_twins += Int(twins.size > 1)
+    }
+  )
+
+  expect quiet > 100 and refused > 20 and several_twins > 100
+}

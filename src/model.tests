@@ -34,7 +34,7 @@ fn limits_of(all: [Lot]) -> List<Limits>? {
 data Exact { dues: List<Int>, scale: Int }
 
 // The samples' areas are whole numbers.
-fn area_of(lot: Lot) -> Int { lot.area.units / 10_000_000 }
+pub fn area_of(lot: Lot) -> Int { lot.area.units / 10_000_000 }
 
 fn at_rate(all: [Lot], limits: [Limits], shares: Int, per_area: Int) -> Exact {
   dues = List.filled_by(all.size, i => {
@@ -123,6 +123,24 @@ fn fairest(all: [Lot], exact: Exact, total: Int) -> List<List<Int>> {
   ways
     .filter(way => way.sum() == best.sum() and exact.error(way) == exact.error(best))
     .map(way => with_rest_reserved(all, way, total))
+}
+
+// Returns the area, the new shares and the registered shares of each warning about twins.
+pub fn far_twins(all: [Lot], shares: [Int]) -> List<(Int, Int, Int)> {
+  var found = Set<(Int, Int, Int)>()
+  for i, lot in all {
+    if lot.status is not :new { continue }
+    var far = List<Int>()
+    for other in all {
+      :registered(held) = other.status else continue
+      if other.area == lot.area and (held - shares[i]).abs() > max(1, held / 100) { far.push(held) }
+    }
+
+    named = far.min_by(held => (-(held - shares[i]).abs(), held)) else continue
+    found.add((area_of(lot), shares[i], named))
+  }
+
+  found.keys().sorted()
 }
 
 // What the comparisons have met, so that a test can tell that its developments are varied.
