@@ -1,6 +1,7 @@
 import cli
 import io
 import system
+import ./lopsided
 import ./lots { Shares, Weight }
 import ./report
 import ./schedule { Development }
@@ -56,13 +57,18 @@ fn main() -> u8 {
     return stop(bad_input, "line {e.line}: {e.reason}")
   }
 
-  for inversion in lots.registered_inversions(all) { io.print_error(report.warning(inversion)) }
+  for inversion in lots.registered_inversions(all) {
+    io.print_error(report.inversion_warning(inversion))
+  }
 
   development = Development(all) catch e { return stop(no_schedule, report.conflict(e)) }
   divided = development.divide(options.total) else {
     io.print_error(report.refusal(development, options.total))
     return no_schedule
   }
+
+  // These come before the schedule, so that they're given even if its reader stops early.
+  for twins in lopsided.far_twins(divided) { io.print_error(report.twin_warning(twins)) }
 
   output = if options.csv { report.as_csv(divided) } else { report.as_table(divided) }
   io.write_stdout(output) catch e { return stop(output_lost, "the schedule is incomplete: {e}") }

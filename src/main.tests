@@ -44,7 +44,8 @@ test "prints the schedule, and each phase's subtotals" with scenarios {
 
     """
   with_tool(() => {
-    expect run_command(estate_options) == CommandResult { stdout }
+    expect run_command(estate_options)
+      == CommandResult { stdout, stderr: twin_warning("50", 13, 20) }
   })
 }
 

@@ -4,7 +4,8 @@ part specs/report
 import csv
 import unicode
 import ./groups { Conflict }
-import ./lots { Inversion, Lot, Shares }
+import ./lopsided { Twins }
+import ./lots { Inversion, Lot, Shares, WeightedArea }
 import ./quotas { Quota }
 import ./schedule { Development, Schedule }
 
@@ -51,10 +52,11 @@ fn lot_row(lot: Lot, quota: Quota?, shares: Shares) -> List<Text> {
     :unbuilt(_) => "reserved"
   }
 
-  area = lot.area.text().without_trailing_zeros()
   exact: Text = if quota is some(due) { to_two_places(due) } else { "" }
-  [lot.phase, lot.name, status, area, exact, "{shares}"]
+  [lot.phase, lot.name, status, area_text(lot.area), exact, "{shares}"]
 }
+
+fn area_text(area: WeightedArea) -> Text { area.text().without_trailing_zeros() }
 
 type Hundredths = Decimal(2)
 
@@ -153,8 +155,13 @@ pub fn conflict(found: Conflict) -> Text {
     + "{found.least} and at most {found.most} shares to stay in order with the registered units"
 }
 
-pub fn warning(inversion: Inversion) -> Text {
+pub fn inversion_warning(inversion: Inversion) -> Text {
   Inversion { smaller, larger } = inversion
   "Warning: in phase {larger.phase}, unit {larger.name} is larger than unit {smaller.name} but is "
     + "registered with fewer shares. Check the areas and weights."
+}
+
+pub fn twin_warning(twins: Twins) -> Text {
+  "Warning: a new unit of weighted area {area_text(twins.area)} gets {twins.new}, but an identical "
+    + "one is registered with {twins.registered}. Check the total and the unbuilt areas."
 }

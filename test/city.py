@@ -23,7 +23,7 @@ def run(units, total):
 
 def check_schedule(units, total):
     result = run(units, total)
-    assert (result.returncode, result.stderr) == (0, ""), result.stderr
+    assert result.returncode == 0, result.stderr
     shares = [int(row["Shares"]) for row in csv.DictReader(result.stdout.splitlines())]
     assert len(shares) == len(units) and sum(shares) == total
 
@@ -40,6 +40,15 @@ def check_schedule(units, total):
         assert share >= previous.get(phase, 1)
         previous[phase] = share
 
+    # In these cities, all the registered units of an area have the same shares.
+    registered = {area: held for _, area, _, held in units if held and area in twins}
+    assert result.stderr.splitlines() == [
+        f"Warning: a new unit of weighted area {area / 100:g} gets {twins[area]}, but an identical "
+        f"one is registered with {held}. Check the total and the unbuilt areas."
+        for area, held in sorted(registered.items())
+        if abs(twins[area] - held) > max(1, Fraction(held, 100))
+    ], result.stderr[:1000]
+
 
 def surveyed_city():
     rng = random.Random(1)
@@ -47,6 +56,14 @@ def surveyed_city():
     units = [(0, area, "registered", area // 150) for area in areas[:5000]]
     units += [(rng.randrange(1, 10), area, "new", "") for area in areas[5000:]]
     check_schedule(units + [(10, 90_000_000, "unbuilt", "")], 10_000_000)
+
+
+def undervalued_city():
+    """Each of 20,000 areas is registered with about half of what its new twins get."""
+    areas = range(5000, 25000)
+    units = [(0, area, "registered", area // 150) for area in areas]
+    units += [(phase, area, "new", "") for area in areas for phase in range(1, 5)]
+    check_schedule(units, sum(area // 150 for area in areas) + 16_000_000)
 
 
 def identical_city():
@@ -81,6 +98,7 @@ def city_of_few_plans(plans):
 
 
 surveyed_city()
+undervalued_city()
 identical_city()
 lopsided_city()
 for count in (1, 2, 3):

@@ -1,0 +1,88 @@
+// Finds the shares that follow the rules, but that a user should hear of before filing them.
+import ./lots { Lot, Shares, WeightedArea }
+import ./schedule { Schedule }
+
+// The shares of a new unit, and of a registered one with the same area.
+pub data Twins { area: WeightedArea, new: Shares, registered: Shares }
+
+fn Twins.distance(self) -> Int { (@new - @registered).abs() }
+fn Twins.are_far(self) -> Bool { @distance() > 1 and 100 * @distance() > @registered }
+
+// Returns one pair for each area that has any far ones, smallest area first.
+pub fn far_twins(schedule: Schedule) -> List<Twins> {
+  claim never panics
+  claim every named in result { named.are_far_in(schedule, schedule.lots) }
+  claim every pair: Twins {
+    if pair.are_far_in(schedule, schedule.lots) {
+      any named in result { named.stands_for(pair) }
+    }
+  }
+
+  claim every later in 0..result.size {
+    every at in 0..later { result[at].area < result[later].area }
+  }
+
+  new_shares = new_shares_by_area(schedule)
+  var furthest = Map<WeightedArea, Twins>()
+  for at, lot in schedule.lots {
+    invariant every area, named in furthest {
+      named.area == area and named.are_far_in(schedule, schedule.lots)
+    }
+
+    invariant every pair: Twins {
+      if pair.are_far_in(schedule, schedule.lots[..at]) {
+        furthest.get(pair.area) is some(named) and named.stands_for(pair)
+      }
+    }
+
+    registered = lot.registered_shares() else continue
+    new = new_shares.get(lot.area) else continue
+    pair = Twins { area: lot.area, new, registered }
+    if not pair.are_far() { continue }
+
+    edit named = furthest.get_or_insert(lot.area, pair)
+    if (pair.distance(), -pair.registered) > (named.distance(), -named.registered) { named = pair }
+  }
+
+  furthest.values().sorted_by(named => named.area.units)
+}
+
+fn new_shares_by_area(schedule: Schedule) -> Map<WeightedArea, Shares> {
+  claim never panics
+  claim every area, shares in result { has_new(schedule, area, shares) }
+  claim every i, lot in schedule.lots {
+    if lot.status is :new { result.get(lot.area) == schedule.shares[i] }
+  }
+
+  var by_area = Map<WeightedArea, Shares>()
+  for at, lot in schedule.lots {
+    invariant every area, shares in by_area { has_new(schedule, area, shares) }
+    invariant every i, done in schedule.lots[..at] {
+      if done.status is :new { by_area.get(done.area) == schedule.shares[i] }
+    }
+
+    if lot.is_new() { by_area[lot.area] = schedule.shares[at] }
+  }
+
+  by_area
+}
+
+spec fn has_new(schedule: Schedule, area: WeightedArea, shares: Shares) -> Bool {
+  any i, lot in schedule.lots {
+    lot.area == area and lot.status is :new and schedule.shares[i] == shares
+  }
+}
+
+// The schedule has the new unit, `lots` has the registered one, and they're far apart.
+spec fn Twins.are_far_in(self, schedule: Schedule, lots: [Lot]) -> Bool {
+  has_new(schedule, @area, @new)
+    and (any lot in lots { lot.area == @area and lot.status == :registered(@registered) })
+    and not (@registered - 1 <= @new <= @registered + 1)
+    and not (99 * @registered <= 100 * @new <= 101 * @registered)
+}
+
+// It's of the same area, and further apart, or as far with no more registered shares.
+spec fn Twins.stands_for(self, other: Twins) -> Bool {
+  further = (@new - @registered).abs() - (other.new - other.registered).abs()
+  @area == other.area and (further > 0 or (further == 0 and @registered <= other.registered))
+}
