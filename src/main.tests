@@ -227,6 +227,73 @@ test "the furthest of the far twins is named, or the smaller of two" with scenar
   })
 }
 
+fn reserve_warning(phase: Str, shares: Int, exact: Str) -> Text {
+  "Warning: the reserve for phase {phase} gets {shares}, but its exact share is {exact}. Another "
+    + "total may be fairer.\n"
+}
+
+// Returns a file of new flats of 50 in phase A, followed by these rows.
+fn flats(count: Int, rows: Str) -> Text {
+  "phase,unit,area,status,shares\n" + List.filled_by(count, i => "A,{i + 1},50,,\n").join("") + rows
+}
+
+test "a reserve that's far above its exact share gets a warning" with scenarios {
+  input = flats(9, "B,,50,unbuilt,\n")
+  stdout = """
+    Phase  Unit  Status    Weighted area  Exact share  Shares
+    A      1     new                  50        10.50      10
+    A      2     new                  50        10.50      10
+    A      3     new                  50        10.50      10
+    A      4     new                  50        10.50      10
+    A      5     new                  50        10.50      10
+    A      6     new                  50        10.50      10
+    A      7     new                  50        10.50      10
+    A      8     new                  50        10.50      10
+    A      9     new                  50        10.50      10
+    B            reserved             50        10.50      15
+
+    Phase  Registered  New  Reserved  Shares
+    A               0   90         0      90
+    B               0    0        15      15
+    Total           0   90        15     105
+
+    """
+  rounded_up = "\u{feff}Phase,Unit,Status,Weighted area,Exact share,Shares\r\n"
+    + List.filled_by(9, i => "A,{i + 1},new,50,10.10,10\r\n").join("")
+    + "B,,reserved,50,10.10,11\r\n"
+  with_tool(() => {
+    expect run_command("- --total 105", input: input)
+      == CommandResult { stdout, stderr: reserve_warning("B", 15, "10.50") }
+    expect run_command("- --total 101 --csv", input: input) == CommandResult { stdout: rounded_up }
+  })
+}
+
+// Returns standard error for a reserve of this area, beside flats of 50.
+fn beside_flats(count: Int, area: Str, total: Int) -> Text {
+  run_command("- --total {total}", input: flats(count, "B,,{area},unbuilt,")).stderr
+}
+
+test "a reserve is far if it's over by more than a share and 1%, unrounded" with scenarios {
+  with_tool(() => {
+    // It gets 11, where it's due exactly 10 and then a little less.
+    expect beside_flats(9, "450", 20) == ""
+    expect beside_flats(9, "449.9", 20) == reserve_warning("B", 11, "10.00")
+
+    // It gets 202, where it's due exactly 200 and then a little less.
+    expect beside_flats(6, "7500", 208) == ""
+    expect beside_flats(6, "7499.9", 208) == reserve_warning("B", 202, "200.00")
+  })
+}
+
+test "a reserve's warning is one line, and names its phase as the table does" with scenarios {
+  input = flats(9, "\"B\u{200f}\nwest\",,50,unbuilt,")
+  with_tool(() => {
+    result = run_command("- --total 105", input: input)
+    expect result.stderr == reserve_warning("B\u{fffd}west", 15, "10.50")
+    expect result.stdout.contains("\nB\u{fffd}west  ")
+  })
+}
+
 test "a direction mark doesn't put a unit in another phase" with scenarios {
   input = header + "المرسى,1,50,40\nالمرسى\u{200f},2,60,\nB,1,120,"
   with_tool(() => {
