@@ -395,7 +395,7 @@ fn as_file(all: [Lot]) -> Text {
 }
 
 test "a schedule gets just the model's warnings, and a refusal gets none" with scenarios {
-  var rng = random.new(7), quiet = 0, refused = 0, several_twins = 0
+  var rng = random.new(7), quiet = 0, refused = 0, several_twins = 0, several_reserves = 0, both = 0
   with_tool(
     () => for _ in 0..1000 {
       rate = 1 + rng.below(40)
@@ -410,18 +410,21 @@ test "a schedule gets just the model's warnings, and a refusal gets none" with s
 
       shares =
         csv.rows(result.stdout, ',')[1..].map(row => row[5].to_int() else panic("not shares"))
-      twins = model.far_twins(all, shares)
+      (twins, reserves) = (model.far_twins(all, shares), model.high_reserves(all, shares))
       var expected = ""
       for line in result.stderr.lines() {
         if line.starts_with("Warning: in phase") { expected += "{line}\n" }
       }
 
       for (area, given, held) in twins { expected += twin_warning("{area}", given, held) }
+      for (phase, given, exact) in reserves { expected += reserve_warning(phase, given, exact) }
       expect result.exit_code == 0 and result.stderr == expected
       quiet += Int(expected.is_empty())
       several_twins += Int(twins.size > 1)
+      several_reserves += Int(reserves.size > 1)
+      both += Int(twins.size > 0 and reserves.size > 0)
     }
   )
 
-  expect quiet > 100 and refused > 20 and several_twins > 100
+  expect quiet > 100 and refused > 20 and several_twins > 100 and several_reserves > 5 and both > 20
 }

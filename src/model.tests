@@ -143,6 +143,21 @@ pub fn far_twins(all: [Lot], shares: [Int]) -> List<(Int, Int, Int)> {
   found.keys().sorted()
 }
 
+// Returns the phase, the shares and the exact share of each warning about a reserve.
+pub fn high_reserves(all: [Lot], shares: [Int]) -> List<(Text, Int, Text)> {
+  limits = limits_of(all) else panic("there's a schedule")
+  exact = exact_shares(all, limits, shares.sum()) else panic("there's a schedule")
+  var found = List<(Text, Int, Text)>()
+  for i, due in exact.dues {
+    if is_reserve(all[i]) and shares[i] * exact.scale - due > max(exact.scale, due / 100) {
+      hundredths = (200 * due + exact.scale) / (2 * exact.scale)
+      found.push((all[i].phase, shares[i], "{hundredths / 100}.{(hundredths % 100).zero_pad(2)}"))
+    }
+  }
+
+  found
+}
+
 // What the comparisons have met, so that a test can tell that its developments are varied.
 data Met { refusals: Int = 0, limits: Int = 0, overtakings: Int = 0, leftovers: Int = 0 }
 
