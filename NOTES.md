@@ -1,9 +1,6 @@
 # Notes
 
 ## Open questions
-- **How far above its exact share may a reserve go?** Here, any distance, with no warning. Of
-  100,000 shares, 900 identical flats get 110 each, and the reserve for 4 more gets 1,000 where 442
-  are due. Once built, those 4 get 250 each. The alternative is to refuse and suggest other totals.
 - **How far away may a suggested total be?** Here, 1,000 shares, or twice the number of units and
   reserves if that's more. It's counted from the stated total, or from the nearest one that the
   units' limits allow. So 500 flats of 50 beside a mall of 120,000 get no suggestion for 100,000,
@@ -17,8 +14,8 @@
 5. Nobody is left without a share, and rounding never costs a unit or an unbuilt phase a whole share.
 6. A total that's suggested to me works, and mine is refused only if no rounding hits it, unless
    I'm told that there were too many to try.
-7. I'm warned whenever my schedule has a new unit far from a registered twin, and get no such
-   warning otherwise. A warning never changes the schedule or the exit code.
+7. I'm warned whenever a new unit is far from a registered twin or a reserve is far above its due,
+   and get neither warning otherwise. A warning never changes the schedule or the exit code.
 
 ## Other rules
 - Between equally fair roundings, larger units are favored. The order of the rows never decides.
@@ -31,3 +28,4 @@
   That includes unbuilt rows, even with a placeholder such as "TBD". Blank names may repeat.
 - A phase may have both built and unbuilt rows. Its reserve isn't ranked against its units.
 - A reserve is one block, which needn't divide evenly when its phase is built.
+- A reserve's warning names its phase as the table does, so a line break in the name can't split it.

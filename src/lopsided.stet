@@ -1,5 +1,6 @@
 // Finds the shares that follow the rules, but that a user should hear of before filing them.
 import ./lots { Lot, Shares, WeightedArea }
+import ./quotas { Quota }
 import ./schedule { Schedule }
 
 // The shares of a new unit, and of a registered one with the same area.
@@ -85,4 +86,45 @@ spec fn Twins.are_far_in(self, schedule: Schedule, lots: [Lot]) -> Bool {
 spec fn Twins.stands_for(self, other: Twins) -> Bool {
   further = (@new - @registered).abs() - (other.new - other.registered).abs()
   @area == other.area and (further > 0 or (further == 0 and @registered <= other.registered))
+}
+
+// Returns the positions of the reserves that are far above their exact shares.
+pub fn high_reserves(schedule: Schedule) -> List<Size> {
+  claim never panics
+  claim every i in result { i < schedule.lots.size and is_high_reserve(schedule, i) }
+  claim every i in 0..schedule.lots.size {
+    if is_high_reserve(schedule, i) { result.has(i) }
+  }
+
+  claim every later in 0..result.size {
+    every at in 0..later { result[at] < result[later] }
+  }
+
+  List.filled_by(schedule.lots.size, i => Size(i)).filter(i => {
+    not schedule.lots[i].is_built()
+      and schedule.quotas[i] is some(exact)
+      and is_far_above(schedule.shares[i], exact)
+  })
+}
+
+// Multiplying the shares by the denominator, as the claim does, could overflow.
+fn is_far_above(shares: Shares, exact: Quota) -> Bool {
+  claim never panics
+  claim result == is_high(shares, exact)
+
+  shares > exact.whole + 1
+    and 100 * shares - 101 * exact.whole > 101 * exact.remainder / exact.denominator
+}
+
+spec fn is_high(shares: Shares, exact: Quota) -> Bool {
+  excess = shares * exact.denominator - exact.numerator()
+  excess > exact.denominator and 100 * excess > exact.numerator()
+}
+
+spec fn is_high_reserve(schedule: Schedule, i: Size) -> Bool {
+  require i < schedule.lots.size
+
+  schedule.lots[i].status is :unbuilt(_)
+    and schedule.quotas[i] is some(exact)
+    and is_high(schedule.shares[i], exact)
 }

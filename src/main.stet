@@ -1,7 +1,6 @@
 import cli
 import io
 import system
-import ./lopsided
 import ./lots { Shares, Weight }
 import ./report
 import ./schedule { Development }
@@ -40,6 +39,14 @@ fn main() -> u8 {
       and printed == (if stated.csv { report.as_csv(made) } else { report.as_table(made) }).bytes
   }
 
+  // Nobody gets a schedule without its warnings.
+  claim before io.write_stdout(_) {
+    last Development.divide returned some(made)
+      and last report.lopsided_warnings(checked) returned warnings
+      and identical(checked, made)
+      and every warning in warnings { io.print_error(warning) called }
+  }
+
   claim never uses Stdout except [io.write_stdout, cli.read, cli.report]
   claim io.write_stdout.calls.size <= 1
 
@@ -68,7 +75,7 @@ fn main() -> u8 {
   }
 
   // These come before the schedule, so that they're given even if its reader stops early.
-  for twins in lopsided.far_twins(divided) { io.print_error(report.twin_warning(twins)) }
+  for warning in report.lopsided_warnings(divided) { io.print_error(warning) }
 
   output = if options.csv { report.as_csv(divided) } else { report.as_table(divided) }
   io.write_stdout(output) catch e { return stop(output_lost, "the schedule is incomplete: {e}") }

@@ -10,7 +10,7 @@ pub const max_area: i128 = i128(max_lots) << 63
 // What each member of a group is due: `whole + remainder / denominator`.
 // The quotas of one division all have the same denominator.
 pub data Quota { whole: Shares, remainder: i128, denominator: i128 }
-  where 0 <= remainder < denominator
+  where 0 <= remainder < denominator <= max_area
 
 pub spec fn Quota.numerator(self) -> Int { @whole * @denominator + @remainder }
 pub spec fn Quota.rounded_up(self) -> Int { @whole + Int(@remainder > 0) }

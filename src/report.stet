@@ -161,7 +161,21 @@ pub fn inversion_warning(inversion: Inversion) -> Text {
     + "registered with fewer shares. Check the areas and weights."
 }
 
-pub fn twin_warning(twins: Twins) -> Text {
+// Returns a line for each warning about the schedule's shares.
+pub fn lopsided_warnings(schedule: Schedule) -> List<Text> {
+  lopsided.far_twins(schedule).map(twins => twin_warning(twins))
+    + lopsided.high_reserves(schedule).map(i => reserve_warning(schedule, i))
+}
+
+fn twin_warning(twins: Twins) -> Text {
   "Warning: a new unit of weighted area {area_text(twins.area)} gets {twins.new}, but an identical "
     + "one is registered with {twins.registered}. Check the total and the unbuilt areas."
+}
+
+fn reserve_warning(schedule: Schedule, i: Size) -> Text {
+  // A name may have a line break, which a table replaces.
+  phase = unicode.format_table([[schedule.lots[i].phase]], [])
+  exact = schedule.quotas[i] else panic("a reserve has an exact share")
+  "Warning: the reserve for phase {phase.trim_end()} gets {schedule.shares[i]}, but its exact "
+    + "share is {to_two_places(exact)}. Another total may be fairer."
 }
