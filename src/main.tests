@@ -294,6 +294,21 @@ test "a reserve's warning is one line, and names its phase as the table does" wi
   })
 }
 
+test "flats beside a mall get suggestions as far as 5% from the total" with scenarios {
+  cases = [
+    (144_000, 100_000, "Nearby totals that work: 98743, 98744, 101356, 101357"),
+    (749_000, 99_287, "Nearby totals that work: 104251"),
+    (749_000, 99_286, "No nearby total works either."),
+  ]
+  reason = "no rounding keeps identical units equal and each phase in order"
+  with_tool(() => {
+    for (mall, total, advice) in cases {
+      expect run_command("- --total {total}", input: flats(20, "A,Mall,{mall},,"))
+        == stopped(1, ["No schedule totals {total}: {reason}.", advice])
+    }
+  })
+}
+
 test "a direction mark doesn't put a unit in another phase" with scenarios {
   input = header + "المرسى,1,50,40\nالمرسى\u{200f},2,60,\nB,1,120,"
   with_tool(() => {
