@@ -204,10 +204,12 @@ fn compare_schedule(all: [Lot], total: Shares, edit met: Met) {
 fn compare_suggestions(all: [Lot], total: Shares) {
   limits = limits_of(all) else return
   (least, most) = (limits.sum(it => it.least), limits.sum(it => it.most))
+  start = total.clamp(least, most)
+  reach = [1000, 2 * all.size, min(start * 5 / 100, 100_000)].max() else panic("there are three")
   var closest = List<Int>()
   for step in [-1, 1] {
     var other = if step < 0 { min(total - 1, most) } else { max(total + 1, least) }, found = 0
-    while found < 2 and max(least, 1) <= other <= most {
+    while found < 2 and max(least, 1) <= other <= most and (other - start).abs() <= reach {
       exact = exact_shares(all, limits, other) else panic("the limits allow this total")
       if not fairest(all, exact, other).is_empty() {
         closest.push(other)
@@ -289,6 +291,16 @@ test "towers that share floor plans get the model's suggestions" {
   for _ in 0..1000 {
     all = towers(edit rng)
     compare_suggestions(all, likely_total(all, edit rng))
+  }
+}
+
+// The totals that work are thousands apart, so some are within reach and some aren't.
+test "flats beside a mall get the model's suggestions" {
+  var rng = random.new(8)
+  for _ in 0..40 {
+    var all = new("A", 1, 3 + rng.below(3)) + new("A", 2000 + rng.below(18_000))
+    if rng.below(2) == 0 { all += registered("old", 30, 1 + rng.below(100_000)) }
+    compare_suggestions(all, 10_000 + rng.below(90_000))
   }
 }
 

@@ -213,6 +213,14 @@ pub fn Development.nearby_totals(self, total: Shares) -> List<Shares> {
     }
   }
 
+  // A nearby total that works is left out only if its side already has two.
+  claim every other in result { @is_nearby(total, other) }
+  claim every other: Shares {
+    if other != total and @is_nearby(total, other) and @can_divide(other) {
+      result.has(other) or result.count(found => (found < total) == (other < total)) == 2
+    }
+  }
+
   if @lots.is_empty() or @least_total() > max_shares { return [] }
   (least, most) = (Int(@least_total()), Int(min(@most_total(), max_shares)))
 
@@ -244,6 +252,14 @@ pub fn Development.nearby_totals(self, total: Shares) -> List<Shares> {
   }
 
   below.reversed() + above
+}
+
+spec fn Development.is_nearby(self, total: Shares, other: Shares) -> Bool {
+  center = max(@least_total(), min(total, @most_total()))
+  distance = (other - center).abs()
+  distance <= 1000
+    or distance <= 2 * @lots.size
+    or (100 * distance <= 5 * center and distance <= 100_000)
 }
 
 fn Development.can_divide(self, total: Shares) -> Bool { @rounding(total) is not none }
