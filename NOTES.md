@@ -1,10 +1,7 @@
 # Notes
 
 ## Open questions
-- **How far away may a suggested total be?** Here, 1,000 shares, or twice the number of units and
-  reserves if that's more. It's counted from the stated total, or from the nearest one that the
-  units' limits allow. So 500 flats of 50 beside a mall of 120,000 get no suggestion for 100,000,
-  though a total 1.4% away works. The alternative is a percentage of the total.
+None.
 
 ## Rules that must always hold
 1. The assigned and reserved shares add up to exactly the total that I stated.
@@ -12,8 +9,9 @@
 3. Nobody in my phase gets more shares than I do for a smaller weighted area.
 4. My registered shares never change.
 5. Nobody is left without a share, and rounding never costs a unit or an unbuilt phase a whole share.
-6. A total that's suggested to me works, and mine is refused only if no rounding hits it, unless
-   I'm told that there were too many to try.
+6. A total that's suggested to me works, and no nearer one on that side that would be accepted is
+   passed over. Mine is refused only if no rounding hits it, unless I'm told that there were too
+   many to try.
 7. I'm warned whenever a new unit is far from a registered twin or a reserve is far above its due,
    and get neither warning otherwise. A warning never changes the schedule or the exit code.
 

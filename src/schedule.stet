@@ -217,16 +217,20 @@ pub fn Development.nearby_totals(self, total: Shares) -> List<Shares> {
   claim every other in result { @is_nearby(total, other) }
   claim every other: Shares {
     if other != total and @is_nearby(total, other) and @can_divide(other) {
-      result.has(other) or result.count(found => (found < total) == (other < total)) == 2
+      result.has(other)
+        or (other < total and result.count(found => found < total) == 2)
+        or (other > total and result.count(found => found > total) == 2)
     }
   }
 
   if @lots.is_empty() or @least_total() > max_shares { return [] }
   (least, most) = (Int(@least_total()), Int(min(@most_total(), max_shares)))
 
-  // If all the units are identical, the totals that work are as far apart as there are units.
-  reach = max(1000, suggestions_each_way * @lots.size)
   center = total.clamp(least, most)
+
+  // If all the units are identical, the totals that work are as far apart as there are units.
+  // Beside one huge unit, they can be much further apart.
+  reach = max(max(1000, suggestions_each_way * @lots.size), min(center / 20, 100_000))
   var below = List<Shares>(), above = List<Shares>()
   var stretch = Stretch { first: 1, last: 0, is_gap: false }
   for other in reverse max(center - reach, least)..min(total, most + 1) {
@@ -251,6 +255,8 @@ pub fn Development.nearby_totals(self, total: Shares) -> List<Shares> {
     if @can_divide_within(other, edit stretch) { above.push(other) }
   }
 
+  prove below.reversed().count(found => found < total) == below.size
+  prove above.count(found => found > total) == above.size
   below.reversed() + above
 }
 

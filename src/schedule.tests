@@ -87,4 +87,22 @@ test "suggestions start from the nearest total that the limits allow" {
   expect Development(registered("A", 50, max_shares) + new("B", 50)).nearby_totals(10) == []
 }
 
+// The 20 flats are due one share each of every `period`, and the mall can make up less than one in
+// all. So the totals that work are less than `period / 20` from its multiples.
+fn flats_and_mall(period: Int) -> List<Lot> { new("A", 1, 20) + new("A", period - 20) }
+
+test "suggestions reach 5% of the total, rounded down, on each side" {
+  development = Development(flats_and_mall(19_000))
+  expect development.nearby_totals(100_998) == [95_949]
+  expect development.nearby_totals(each(100_999, 107_667)) == []
+  expect development.nearby_totals(107_668) == [113_051]
+}
+
+test "the 5% is at most 100,000 shares" {
+  development = Development(flats_and_mall(1_000_000))
+  expect development.nearby_totals(3_149_999) == [3_049_999]
+  expect development.nearby_totals(each(3_150_000, 3_850_000)) == []
+  expect development.nearby_totals(3_850_001) == [3_950_001]
+}
+
 test "no total suits an empty development" { expect Development([]).nearby_totals(10) == [] }

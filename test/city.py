@@ -1,5 +1,5 @@
 #!/usr/bin/env python3
-"""Runs the built program on cities of 100,000 units, and checks the rules on what it prints."""
+"""Runs the built program on cities of up to 100,000 units, and checks what it prints."""
 import csv
 import os
 import random
@@ -83,6 +83,16 @@ def lopsided_city():
     assert result.stderr.endswith("work: 958340, 958342, 1064205, 1064206\n"), result.stderr
 
 
+def city_with_mall():
+    """The flats are due 2.5 each, and no total within the longest reach works."""
+    rng = random.Random(3)
+    units = [(1, 5000, "new", "")] * 40_000
+    units += [(1, rng.randrange(4000, 6000), "new", "") for _ in range(2000)]
+    result = run(units + [(1, 10_000_000_000, "new", "")], 5_100_000)
+    assert (result.returncode, result.stdout) == (1, "")
+    assert result.stderr.endswith("No nearby total works either.\n"), result.stderr
+
+
 def city_of_few_plans(plans):
     """Nearly all of its units have one of a few plans, so few totals work."""
     rng = random.Random(plans)
@@ -101,5 +111,6 @@ surveyed_city()
 undervalued_city()
 identical_city()
 lopsided_city()
+city_with_mall()
 for count in (1, 2, 3):
     city_of_few_plans(count)
