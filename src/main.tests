@@ -294,6 +294,25 @@ test "a reserve's warning is one line, and names its phase as the table does" wi
   })
 }
 
+test "warnings come in order, even if the schedule's reader has gone" with scenarios {
+  input = flats(9, "Z,,25,unbuilt,\nB,,25,unbuilt,\nA,x,50,,30\nA,y,60,,20")
+  with_tool(() => {
+    tool = start_command("- --total 155")
+    tool.close_output()
+    tool.type_text(input)
+    tool.close_input()
+    expect tool.wait_for_exit(1s) == 3
+    expect tool.stderr()
+      == [
+        warning("y", "x") + "\n",
+        twin_warning("50", 10, 30),
+        reserve_warning("Z", 7, "5.25"),
+        reserve_warning("B", 8, "5.25"),
+        "shares: the schedule is incomplete: \"standard output\": it's closed\n",
+      ].join("")
+  })
+}
+
 test "flats beside a mall get suggestions as far as 5% from the total" with scenarios {
   cases = [
     (144_000, 100_000, "Nearby totals that work: 98743, 98744, 101356, 101357"),
