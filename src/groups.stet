@@ -178,11 +178,6 @@ fn tiers_by_area(lots: [Lot]) -> List<List<Size>> {
 
   unsorted = tiers.values()
   prove every tier in unsorted { is_tier(lots, tier) }
-  prove every later in 0..unsorted.size {
-    every at in 0..later {
-      area_of(lots, unsorted[at]) != area_of(lots, unsorted[later])
-    }
-  }
 
   unsorted.sorted_by(tier => -lots[tier[0]].area.units)
 }

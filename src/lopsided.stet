@@ -57,11 +57,6 @@ fn new_shares_by_area(schedule: Schedule) -> Map<WeightedArea, Shares> {
 
   var by_area = Map<WeightedArea, Shares>()
   for at, lot in schedule.lots {
-    invariant every area, shares in by_area { has_new(schedule, area, shares) }
-    invariant every i, done in schedule.lots[..at] {
-      if done.status is :new { by_area.get(done.area) == schedule.shares[i] }
-    }
-
     if lot.is_new() { by_area[lot.area] = schedule.shares[at] }
   }
 

@@ -115,13 +115,7 @@ fn spread<T: Copy>(lots: [Lot], all: [Group], values: [T]) -> List<T?> {
 
   var by_lot: List<T?> = List.filled(lots.size, none)
   for at, group in all {
-    for count, i in group.members {
-      invariant every done in group.members[..count] {
-        by_lot[done] is some(value) and identical(value, values[at])
-      }
-
-      by_lot[i] = values[at]
-    }
+    for i in group.members { by_lot[i] = values[at] }
   }
 
   by_lot

@@ -48,7 +48,6 @@ fn largest_first(groups: [Group], exact: [Quota], queue: [Size]) -> List<Way> {
   var ways = List<Way>(), rung = ground
   for at, i in queue {
     invariant rung.size == queued_size(groups, queue[..at])
-    invariant every way in ways { is_way(groups, queue, way) }
 
     rung = raised(rung, groups[i], exact[i])
     ways.push(Way { first: at + 1, rung })

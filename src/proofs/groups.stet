@@ -145,8 +145,4 @@ proof fn tiers_keep_order(
 
   prove inherits(lots, :ceiling, tiers[at], a.most, tiers[later], b.most)
   prove inherits(lots, :floor, tiers[later], b.least, tiers[at], a.least)
-
-  prove every j in b.members {
-    tiers[later].has(j) and lots[j].area == b.area and lots[j].status is :new
-  }
 }

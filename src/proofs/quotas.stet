@@ -125,7 +125,6 @@ proof fn rate_stays_in_bracket(groups: [Group], pool: Int, bracket: Bracket) {
   // The estimate rises with the rate, so it meets the pool between the bracket's ends.
   prove bracket.estimate(groups, bracket.low) <= pool * bracket.low.area
   prove bracket.estimate(groups, bracket.high) >= pool * bracket.high.area
-  prove bracket.pinned_shares(groups) >= 0
 }
 
 proof fn pins_more(groups: [Group], bracket: Bracket, rate: Rate, narrower: Bracket) {

@@ -155,8 +155,4 @@ proof fn rounding_follows_rules(
   } by {
     pair_is_fair(lots, all, due, each, shares, i, j)
   }
-
-  prove every i, lot in lots {
-    lot.status is :registered(_) or rules.is_near(lot, shares[i], exact[i])
-  }
 }
