@@ -4,6 +4,7 @@
 None.
 
 ## Rules that must always hold
+A planned unit counts as new in all of these.
 1. The assigned and reserved shares add up to exactly the total that I stated.
 2. My new unit gets the same shares as every identical new unit.
 3. Nobody in my phase gets more shares than I do for a smaller weighted area.
@@ -12,18 +13,27 @@ None.
 6. A total that's suggested to me works, and no nearer one on that side that would be accepted is
    passed over. Mine is refused only if no rounding hits it, unless I'm told that there were too
    many to try.
-7. I'm warned whenever a new unit is far from a registered twin or a reserve is far above its due,
-   and get neither warning otherwise. A warning never changes the schedule or the exit code.
+7. I'm warned whenever a new unit is far from a registered twin, a reserve is far above its exact
+   share or a promise is far from its due, and get none of these warnings otherwise. A warning never
+   changes the schedule or the exit code.
+8. My unit gets exactly what it, or any identical new unit, was promised.
+9. If I run the next file with the same total and weights, with any of its planned rows changed to
+   new, it's never refused, and every unit keeps its shares.
+10. No refusal blames the registered shares alone for a limit that comes from a promise.
 
 ## Other rules
 - Between equally fair roundings, larger units are favored. The order of the rows never decides.
 - A unit or a reserve that's held at a limit isn't rounded away from it.
-- A limit that a registered unit puts on a new one also binds that unit's twins in other phases.
+- A limit that a registered or promised unit puts on a new one also binds that unit's twins in other
+  phases.
+- A promise doesn't have to match a registered unit of the same area. If they're far, I'm warned.
+- If a file has several conflicts, unequal promises are reported first, then a promise that's out of
+  order, and then a unit that no share fits between registered ones.
 - Shares that no rounding can place are split among the unbuilt phases by their weighted areas.
 - Headings, words and names match whatever their case and outer spaces. Empty rows are skipped.
 - Names also match whatever their invisible marks, and however their words are spaced.
 - An unknown column, a value with no heading and a unit named twice in a phase are all refused.
   That includes unbuilt rows, even with a placeholder such as "TBD". Blank names may repeat.
-- A phase may have both built and unbuilt rows. Its reserve isn't ranked against its units.
+- A phase's reserve isn't ranked against its units.
 - A reserve is one block, which needn't divide evenly when its phase is built.
 - A reserve's warning names its phase as the table does, so a line break in the name can't split it.
