@@ -39,7 +39,7 @@ fn groups_of_twins(lots: [Lot]) -> List<Group> {
     }
   }
 
-  claim if succeeds { member_count(result) <= lots.count(lot => lot.is_built()) }
+  claim if succeeds { member_count(result) <= lots.count(lot => lot.is_unit()) }
 
   tiers = tiers_by_area(lots)
   ceilings = inherited_limits(lots, tiers, :ceiling)
@@ -132,14 +132,14 @@ fn number_phases(lots: [Lot], members: [Size], edit numbers: Map<Text, Size>) ->
 fn reserves(lots: [Lot]) -> List<Group> {
   claim every group in result { is_group(lots, group) and is_reserve(lots, group) }
   claim every i, lot in lots {
-    lot.is_built() or any group in result { group.members.has(i) }
+    lot.is_unit() or any group in result { group.members.has(i) }
   }
 
   claim every later in 0..result.size {
     every at in 0..later { result[at].members != result[later].members }
   }
 
-  claim member_count(result) == lots.count(lot => not lot.is_built())
+  claim member_count(result) == lots.count(lot => not lot.is_unit())
 
   var groups = List<Group>()
   for i, lot in lots {
@@ -154,26 +154,26 @@ fn reserves(lots: [Lot]) -> List<Group> {
   groups.sorted_by(group => lots[group.members[0]].phase[..])
 }
 
-// Returns the positions of the built lots of each area, largest area first.
+// Returns the positions of the units of each area, largest area first.
 fn tiers_by_area(lots: [Lot]) -> List<List<Size>> {
   claim are_tiers(lots, result)
-  claim result.sum(tier => tier.size) == lots.count(lot => lot.is_built())
+  claim result.sum(tier => tier.size) == lots.count(lot => lot.is_unit())
 
   var tiers = Map<WeightedArea, List<Size>>()
   for i, lot in lots {
     invariant every area, tier in tiers {
       tier.size > 0
         and are_positions(lots[..i], tier)
-        and every j in tier { lots[j].is_built() and lots[j].area == area }
+        and every j in tier { lots[j].is_unit() and lots[j].area == area }
     }
 
     invariant every j in 0..i {
-      if lots[j].is_built() { tiers.get(lots[j].area) is some(tier) and tier.has(j) }
+      if lots[j].is_unit() { tiers.get(lots[j].area) is some(tier) and tier.has(j) }
     }
 
-    invariant tiers.values().sum(tier => tier.size) == lots[..i].count(done => done.is_built())
+    invariant tiers.values().sum(tier => tier.size) == lots[..i].count(done => done.is_unit())
 
-    if lot.is_built() { tiers.get_or_insert(lot.area, []).push(i) }
+    if lot.is_unit() { tiers.get_or_insert(lot.area, []).push(i) }
   }
 
   unsorted = tiers.values()

@@ -9,7 +9,7 @@ test "new units of one area form a group, whatever their phase" {
   expect gather(lots).map(group => group.members) == [[2], [0, 3], [1]]
 }
 
-test "every unit needs a share, even if it's only planned" {
+test "every unit needs a share, even if it's unbuilt" {
   expect limits(new("A", 50) + unbuilt("B", 500, 8)) == [(1, max_shares), (8, max_shares)]
 }
 

@@ -96,7 +96,7 @@ pub fn high_reserves(schedule: Schedule) -> List<Size> {
   }
 
   List.filled_by(schedule.lots.size, i => Size(i)).filter(i => {
-    not schedule.lots[i].is_built()
+    not schedule.lots[i].is_unit()
       and schedule.quotas[i] is some(exact)
       and is_far_above(schedule.shares[i], exact)
   })

@@ -13,13 +13,13 @@ pub type Weight = Factor where 0 <= it <= 100
 // This has the places of an Area and a Weight together, so weighting never rounds.
 pub type WeightedArea = Decimal(7)
 
-pub type Status = new | registered(Shares) | unbuilt(planned_units: Shares)
+pub type Status = new | registered(Shares) | unbuilt(rows: Shares)
 
-// A built unit, or all that's still unbuilt of one phase.
+// A unit, or all that's still unbuilt of one phase.
 pub data Lot { phase: Text, name: Text, area: WeightedArea, status: Status } where area > 0
 
 pub fn Lot.is_new(self) -> Bool { @status is :new }
-pub fn Lot.is_built(self) -> Bool { @status is not :unbuilt(_) }
+pub fn Lot.is_unit(self) -> Bool { @status is not :unbuilt(_) }
 
 pub fn Lot.registered_shares(self) -> Shares? {
   if @status is :registered(held) { held } else { none }

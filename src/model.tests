@@ -14,7 +14,7 @@ fn limits_of(all: [Lot]) -> List<Limits>? {
   var limits = all.map(lot => match lot.status {
     :new => Limits { least: 1, most: no_limit }
     :registered(held) => Limits { least: held, most: held }
-    :unbuilt(planned) => Limits { least: planned, most: no_limit }
+    :unbuilt(rows) => Limits { least: rows, most: no_limit }
   })
 
   for _ in all {

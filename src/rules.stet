@@ -134,19 +134,19 @@ fn never_falls(ranked: [Holding]) -> Bool {
   }
 
   // The most shares so far in each phase.
-  var most_built = Map<Text, Int>(), most_new = Map<Text, Int>()
+  var most_any = Map<Text, Int>(), most_new = Map<Text, Int>()
   for at, holding in ranked {
     invariant every i in 0..at {
-      if ranked[i].lot.is_built() { covers(most_built, ranked[i]) }
+      if ranked[i].lot.is_unit() { covers(most_any, ranked[i]) }
     }
 
     invariant every i in 0..at {
       if ranked[i].lot.is_new() { covers(most_new, ranked[i]) }
     }
 
-    invariant every phase, most in most_built {
+    invariant every phase, most in most_any {
       any i in 0..at {
-        ranked[i].lot.is_built() and ranked[i].lot.phase == phase and ranked[i].shares == most
+        ranked[i].lot.is_unit() and ranked[i].lot.phase == phase and ranked[i].shares == most
       }
     }
 
@@ -157,11 +157,11 @@ fn never_falls(ranked: [Holding]) -> Bool {
     }
 
     Holding { lot, shares } = holding
-    if not lot.is_built() { continue }
-    built = most_built.get(lot.phase) else 0
+    if not lot.is_unit() { continue }
+    of_any = most_any.get(lot.phase) else 0
     new = most_new.get(lot.phase) else 0
-    if shares < new or (lot.is_new() and shares < built) { return false }
-    most_built[lot.phase] = max(built, shares)
+    if shares < new or (lot.is_new() and shares < of_any) { return false }
+    most_any[lot.phase] = max(of_any, shares)
     if lot.is_new() { most_new[lot.phase] = shares }
   }
 

@@ -13,6 +13,6 @@ pub fn registered(phase: Str, area: Int, shares: Shares) -> List<Lot> {
   [lot(phase, area, :registered(shares))]
 }
 
-pub fn unbuilt(phase: Str, area: Int, planned_units: Shares = 1) -> List<Lot> {
-  [lot(phase, area, :unbuilt(planned_units))]
+pub fn unbuilt(phase: Str, area: Int, rows: Shares = 1) -> List<Lot> {
+  [lot(phase, area, :unbuilt(rows))]
 }

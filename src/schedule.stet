@@ -31,7 +31,7 @@ pub type Development {
 }
   claim @lots.size <= max_lots and groups.is_grouping(@lots, @groups) and quotas.are_valid(@groups)
   claim @registered == @lots.sum(lot => lot.registered_shares() else 0)
-  claim @has_reserve == @lots.any(lot => not lot.is_built())
+  claim @has_reserve == @lots.any(lot => not lot.is_unit())
 
 pub fn Development.new(take lots: List<Lot>) -> Development {
   proved require lots.size <= max_lots
@@ -39,7 +39,7 @@ pub fn Development.new(take lots: List<Lot>) -> Development {
   claim if succeeds { result.lots == old lots }
 
   registered = lots.sum(lot => i128(lot.registered_shares() else 0))
-  has_reserve = lots.any(lot => not lot.is_built())
+  has_reserve = lots.any(lot => not lot.is_unit())
   Development { groups: groups.gather(lots), lots, registered, has_reserve }
 }
 
@@ -135,7 +135,7 @@ fn shares_of_lots(lots: [Lot], all: [Group], each: [Shares]) -> List<Shares> {
 type Whole = Decimal(0)
 
 spec fn unbuilt_area(lots: [Lot]) -> Int {
-  range_list(0, lots.size).sum(i => if lots[i].is_built() { 0 } else { lots[i].area.units })
+  range_list(0, lots.size).sum(i => if lots[i].is_unit() { 0 } else { lots[i].area.units })
 }
 
 spec fn is_fair_part(part: Int, shares: Int, area: Int, whole_area: Int) -> Bool {
@@ -144,18 +144,18 @@ spec fn is_fair_part(part: Int, shares: Int, area: Int, whole_area: Int) -> Bool
 
 fn add_to_reserves(lots: [Lot], edit shares: [Shares], leftover: Size) {
   proved require shares.size == lots.size and shares.sum() + leftover <= max_shares
-  proved require leftover == 0 or lots.any(lot => not lot.is_built())
+  proved require leftover == 0 or lots.any(lot => not lot.is_unit())
   claim never panics
   claim shares.sum() == (old shares).sum() + leftover
   claim only_reserves_grow(lots, old shares, shares)
 
   // Each reserve gets its part by area, to within less than one share.
   claim every i, lot in lots {
-    lot.is_built()
+    lot.is_unit()
       or is_fair_part(shares[i] - (old shares)[i], leftover, lot.area.units, unbuilt_area(lots))
   }
 
-  prove every lot in lots { lot.is_built() or unbuilt_area(lots) > 0 }
+  prove every lot in lots { lot.is_unit() or unbuilt_area(lots) > 0 }
   if leftover == 0 { return }
   reserves = reserve_positions(lots)
   areas = reserves.map(i => lots[i].area.units)
@@ -178,8 +178,8 @@ fn add_to_reserves(lots: [Lot], edit shares: [Shares], leftover: Size) {
 // These are sorted, so that the order of the file's rows never decides a tie.
 fn reserve_positions(lots: [Lot]) -> List<Size> {
   claim never panics
-  claim every i in result { i < lots.size and not lots[i].is_built() }
-  claim every i, lot in lots { lot.is_built() or result.has(i) }
+  claim every i in result { i < lots.size and not lots[i].is_unit() }
+  claim every i, lot in lots { lot.is_unit() or result.has(i) }
   claim every later in 0..result.size {
     every at in 0..later { result[at] != result[later] }
   }
@@ -188,7 +188,7 @@ fn reserve_positions(lots: [Lot]) -> List<Size> {
 
   List
     .filled_by(lots.size, i => Size(i))
-    .filter(i => not lots[i].is_built())
+    .filter(i => not lots[i].is_unit())
     .sorted_by(i => lots[i].phase[..])
 }
 

@@ -63,7 +63,7 @@ test "unbuilt phases keep what no rounding can place" {
 
 // The units are due 1.9 each, and the reserves exactly 10, 60 and 20. Rounding the units up takes
 // 20 shares, so the 18 that are left go to the reserves.
-test "what no rounding can place is split by area, and not by planned units" {
+test "what no rounding can place is split by area, and not by rows" {
   reserves = unbuilt("B", 100, 9) + unbuilt("C", 600) + unbuilt("D", 200)
   expect divided(reserves + new("A", 19, 20), 128).starts_with("[12, 72, 24, 1,")
 }

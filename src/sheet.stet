@@ -20,7 +20,7 @@ table Column | is_required: Bool {
   shares     | false
 }
 
-// Returns the built units in the order of their rows, and then a lot for each unbuilt phase.
+// Returns the units in the order of their rows, and then a lot for each unbuilt phase.
 pub fn read_lots(text: Str, weights: Weights, max_rows: Size = lots.max_lots) -> List<Lot> {
   claim if succeeds { result.size <= max_rows }
 
@@ -85,7 +85,7 @@ fn lot_for_each(rows: [Row], weights: Weights) -> List<Lot> {
     phase: Text = spellings.get_or_insert(phase_key, row.cell(:phase))
     lot = Lot { phase, name: row.cell(:unit), area: row.area(weights), status: row.status() }
     if unit_key.is_empty() {
-      if lot.is_built() { fail row.blank(:unit) }
+      if lot.is_unit() { fail row.blank(:unit) }
     } else if first_lines.get((phase_key, unit_key)) is some(first) {
       fail row.invalid("unit {lot.name} is already on line {first}")
     } else {
@@ -101,37 +101,37 @@ fn lot_for_each(rows: [Row], weights: Weights) -> List<Lot> {
 // `each[i]` is the lot of `rows[i]`.
 fn pool_unbuilt(rows: [Row], take each: List<Lot>) -> List<Lot> {
   require each.size == rows.size
-  proved require every lot in each { lot.is_built() or lot.status == :unbuilt(1) }
+  proved require every lot in each { lot.is_unit() or lot.status == :unbuilt(1) }
   claim if succeeds { is_pooled(old each, result) and result.size <= rows.size }
 
   var unbuilt = Map<Text, Lot>()
   for at, lot in each {
     invariant every phase, reserve in unbuilt { is_unbuilt_in(reserve, phase) }
-    invariant unbuilt.size + each[..at].count(done => done.is_built()) <= at
+    invariant unbuilt.size + each[..at].count(done => done.is_unit()) <= at
     invariant every phase: Text {
       unbuilt_area(unbuilt.values(), phase) == unbuilt_area(each[..at], phase)
     }
 
     invariant every phase: Text {
-      planned_units(unbuilt.values(), phase) == planned_units(each[..at], phase)
+      unbuilt_rows(unbuilt.values(), phase) == unbuilt_rows(each[..at], phase)
     }
 
     invariant every phase: Text {
       unbuilt.values().count(reserve => is_unbuilt_in(reserve, phase)) == Int(unbuilt.has(phase))
     }
 
-    if not lot.is_built() { unbuilt[lot.phase] = rows[at].add_plan(lot, unbuilt) }
+    if not lot.is_unit() { unbuilt[lot.phase] = rows[at].add_unbuilt(lot, unbuilt) }
   }
 
-  built = each.into_filtered(lot => lot.is_built())
+  units = each.into_filtered(lot => lot.is_unit())
   reserves = unbuilt.values()
-  prove built.filter(lot => lot.is_built()) == built
-  prove reserves.filter(lot => lot.is_built()) == []
-  prove (built + reserves).filter(lot => lot.is_built()) == built
-  prove every phase: Text { unbuilt_area(built, phase) == 0 }
-  prove every phase: Text { planned_units(built, phase) == 0 }
-  prove every phase: Text { built.count(lot => is_unbuilt_in(lot, phase)) == 0 }
-  built + reserves
+  prove units.filter(lot => lot.is_unit()) == units
+  prove reserves.filter(lot => lot.is_unit()) == []
+  prove (units + reserves).filter(lot => lot.is_unit()) == units
+  prove every phase: Text { unbuilt_area(units, phase) == 0 }
+  prove every phase: Text { unbuilt_rows(units, phase) == 0 }
+  prove every phase: Text { units.count(lot => is_unbuilt_in(lot, phase)) == 0 }
+  units + reserves
 }
 
 // There's a cell for each Column, which is empty if the file doesn't have that column.
@@ -287,11 +287,11 @@ fn Row.shares(self) -> Shares {
   fail @invalid("shares '{text}' isn't a whole number from 1 to {max_shares}")
 }
 
-// Returns the phase's unbuilt lot, with this row's planned unit added to it.
-fn Row.add_plan(self, planned: Lot, unbuilt: Map<Text, Lot>) -> Lot {
-  earlier = unbuilt.get(planned.phase) else return Lot { ..planned, name: "" }
+// Returns the phase's unbuilt lot, with this row's lot added to it.
+fn Row.add_unbuilt(self, lot: Lot, unbuilt: Map<Text, Lot>) -> Lot {
+  earlier = unbuilt.get(lot.phase) else return Lot { ..lot, name: "" }
   :unbuilt(count) = earlier.status else panic("these lots are all unbuilt")
-  area = earlier.area.checked_add(planned.area)
-    else fail @invalid("the unbuilt area of phase {planned.phase} is too large")
+  area = earlier.area.checked_add(lot.area)
+    else fail @invalid("the unbuilt area of phase {lot.phase} is too large")
   Lot { ..earlier, area, status: :unbuilt(count + 1) }
 }

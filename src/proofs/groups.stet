@@ -5,17 +5,17 @@ spec fn area_of(lots: [Lot], tier: [Size]) -> Int {
   if tier.size > 0 and tier[0] < lots.size { lots[tier[0]].area.units } else { 0 }
 }
 
-// It has all the built lots of one area.
+// It has all the units of one area.
 spec fn is_tier(lots: [Lot], tier: [Size]) -> Bool {
   tier.size > 0 and are_positions(lots, tier) and every i, lot in lots {
-    tier.has(i) == (lot.is_built() and lot.area.units == area_of(lots, tier))
+    tier.has(i) == (lot.is_unit() and lot.area.units == area_of(lots, tier))
   }
 }
 
 spec fn are_tiers(lots: [Lot], tiers: [List<Size>]) -> Bool {
   (every tier in tiers { is_tier(lots, tier) })
     and (every i, lot in lots {
-      if lot.is_built() {
+      if lot.is_unit() {
         any tier in tiers { tier.has(i) }
       }
     })

@@ -22,7 +22,7 @@ spec fn are_handed_out(lots: [Lot], all: [Group], each: [Shares], shares: [Share
 
 spec fn only_reserves_grow(lots: [Lot], before: [Shares], after: [Shares]) -> Bool {
   before.size == lots.size and after.size == lots.size and every i, lot in lots {
-    after[i] >= before[i] and (after[i] == before[i] or not lot.is_built())
+    after[i] >= before[i] and (after[i] == before[i] or not lot.is_unit())
   }
 }
 
@@ -94,7 +94,7 @@ proof fn shares_add_up(lots: [Lot], all: [Group], each: [Shares], shares: [Share
     == shares.map(share => Int(share))
 }
 
-// A new unit is treated fairly beside any other built lot.
+// A new unit is treated fairly beside any other unit.
 proof fn pair_is_fair(
   lots: [Lot],
   all: [Group],
@@ -107,7 +107,7 @@ proof fn pair_is_fair(
   require groups.is_grouping(lots, all),
     rounding.is_rounding(all, due, each),
     are_handed_out(lots, all, each, shares)
-  require i < lots.size, j < lots.size, lots[i].is_new(), lots[j].is_built()
+  require i < lots.size, j < lots.size, lots[i].is_new(), lots[j].is_unit()
   claim if lots[j].is_new() and lots[i].area == lots[j].area { shares[i] == shares[j] }
   claim if lots[i].phase == lots[j].phase and lots[i].area > lots[j].area { shares[i] >= shares[j] }
   claim if lots[i].phase == lots[j].phase and lots[i].area < lots[j].area { shares[i] <= shares[j] }
@@ -142,7 +142,7 @@ proof fn rounding_follows_rules(
   shares_add_up(lots, all, each, shares)
   prove every i in 0..lots.size {
     every j in 0..lots.size {
-      if lots[i].is_new() and lots[j].is_built() {
+      if lots[i].is_new() and lots[j].is_unit() {
         (lots[i].area != lots[j].area or not lots[j].is_new() or shares[i] == shares[j])
           and (lots[i].phase != lots[j].phase
             or lots[i].area <= lots[j].area

@@ -27,29 +27,29 @@ spec fn Row.has_status(self, status: Status) -> Bool {
   match status {
     :new => @cell(:shares).is_empty() and (@says(:status, "") or @says(:status, "new"))
     :registered(held) => @cell(:shares).to_int() == held
-    :unbuilt(planned) => @cell(:shares).is_empty() and @says(:status, "unbuilt") and planned == 1
+    :unbuilt(count) => @cell(:shares).is_empty() and @says(:status, "unbuilt") and count == 1
   }
 }
 
 spec fn Row.says(self, column: Column, word: Str) -> Bool { @cell(column).lower_ascii() == word }
 
-// The built lots are kept as they are. Each phase with unbuilt lots gets just one, which has all of
-// their area and their planned units.
+// The units are kept as they are. Each phase with unbuilt lots gets just one, which has all of
+// their area and their rows.
 spec fn is_pooled(each: [Lot], pooled: [Lot]) -> Bool {
-  pooled.filter(lot => lot.is_built()) == each.filter(lot => lot.is_built()) and every phase: Text {
+  pooled.filter(lot => lot.is_unit()) == each.filter(lot => lot.is_unit()) and every phase: Text {
     unbuilt_area(pooled, phase) == unbuilt_area(each, phase)
-      and planned_units(pooled, phase) == planned_units(each, phase)
+      and unbuilt_rows(pooled, phase) == unbuilt_rows(each, phase)
       and pooled.count(lot => is_unbuilt_in(lot, phase)) <= 1
   }
 }
 
-spec fn is_unbuilt_in(lot: Lot, phase: Text) -> Bool { not lot.is_built() and lot.phase == phase }
+spec fn is_unbuilt_in(lot: Lot, phase: Text) -> Bool { not lot.is_unit() and lot.phase == phase }
 
 spec fn unbuilt_area(all: [Lot], phase: Text) -> Int {
   all.sum(lot => if is_unbuilt_in(lot, phase) { lot.area.units } else { 0 })
 }
 
-spec fn planned_units(all: [Lot], phase: Text) -> Int {
+spec fn unbuilt_rows(all: [Lot], phase: Text) -> Int {
   all.sum(lot => if lot.phase == phase and lot.status is :unbuilt(count) { count } else { 0 })
 }
 
