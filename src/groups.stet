@@ -29,7 +29,7 @@ fn groups_of_twins(lots: [Lot]) -> List<Group> {
 
   claim if succeeds {
     every i, lot in lots {
-      lot.status is not :new or any group in result { group.members.has(i) }
+      not lot.is_new() or any group in result { group.members.has(i) }
     }
   }
 
@@ -64,7 +64,7 @@ fn groups_of_twins(lots: [Lot]) -> List<Group> {
 
     invariant every done in tiers[..at] {
       every i in done {
-        lots[i].status is not :new or any group in groups { group.members.has(i) }
+        not lots[i].is_new() or any group in groups { group.members.has(i) }
       }
     }
 
@@ -106,7 +106,7 @@ fn groups_of_twins(lots: [Lot]) -> List<Group> {
 fn new_members(lots: [Lot], tier: [Size]) -> List<Size> {
   proved require are_positions(lots, tier)
   claim are_positions(lots, result) and result.size <= tier.size
-  claim every i, lot in lots { result.has(i) == (tier.has(i) and lot.status is :new) }
+  claim every i, lot in lots { result.has(i) == (tier.has(i) and lot.is_new()) }
 
   tier.filter(i => lots[i].is_new())
 }
@@ -225,7 +225,7 @@ fn inherited_limits(lots: [Lot], tiers: [List<Size>], bound: Bound) -> List<Shar
 fn tightest_limit(lots: [Lot], tier: [Size], bound: Bound, by_phase: Map<Text, Shares>) -> Shares {
   proved require every i in tier { i < lots.size }
   claim every i in tier {
-    if lots[i].status is :new { bound.is_within(result, bound.of(by_phase, lots[i].phase)) }
+    if lots[i].is_new() { bound.is_within(result, bound.of(by_phase, lots[i].phase)) }
   }
 
   var limit: Shares = bound.loosest

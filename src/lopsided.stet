@@ -52,7 +52,7 @@ fn new_shares_by_area(schedule: Schedule) -> Map<WeightedArea, Shares> {
   claim never panics
   claim every area, shares in result { has_new(schedule, area, shares) }
   claim every i, lot in schedule.lots {
-    if lot.status is :new { result.get(lot.area) == schedule.shares[i] }
+    if lot.is_new() { result.get(lot.area) == schedule.shares[i] }
   }
 
   var by_area = Map<WeightedArea, Shares>()
@@ -65,7 +65,7 @@ fn new_shares_by_area(schedule: Schedule) -> Map<WeightedArea, Shares> {
 
 spec fn has_new(schedule: Schedule, area: WeightedArea, shares: Shares) -> Bool {
   any i, lot in schedule.lots {
-    lot.area == area and lot.status is :new and schedule.shares[i] == shares
+    lot.area == area and lot.is_new() and schedule.shares[i] == shares
   }
 }
 

@@ -13,12 +13,14 @@ pub type Weight = Factor where 0 <= it <= 100
 // This has the places of an Area and a Weight together, so weighting never rounds.
 pub type WeightedArea = Decimal(7)
 
-pub type Status = new | registered(Shares) | unbuilt(rows: Shares)
+pub type Status = new | planned | registered(Shares) | unbuilt(rows: Shares)
 
 // A unit, or all that's still unbuilt of one phase.
 pub data Lot { phase: Text, name: Text, area: WeightedArea, status: Status } where area > 0
 
-pub fn Lot.is_new(self) -> Bool { @status is :new }
+// A planned unit is divided just as a new one is, so it counts as new.
+pub fn Lot.is_new(self) -> Bool { @status is :new | :planned }
+
 pub fn Lot.is_unit(self) -> Bool { @status is not :unbuilt(_) }
 
 pub fn Lot.registered_shares(self) -> Shares? {

@@ -49,6 +49,46 @@ test "prints the schedule, and each phase's subtotals" with scenarios {
   })
 }
 
+test "planned units are listed with the others, and counted as reserved" with scenarios {
+  input = """
+    phase,unit,area,status
+    A,1,50,new
+    A,2,50,new
+    B,1,50,planned
+    B,2,80,planned
+    B,,120,unbuilt
+    A,3,70,new
+    """
+  stdout = """
+    Phase  Unit  Status    Weighted area  Exact share  Shares
+    A      1     new                  50       119.05     119
+    A      2     new                  50       119.05     119
+    B      1     planned              50       119.05     119
+    B      2     planned              80       190.48     190
+    A      3     new                  70       166.67     167
+    B            reserved            120       285.71     286
+
+    Phase  Registered  New  Reserved  Shares
+    A               0  405         0     405
+    B               0    0       595     595
+    Total           0  405       595    1000
+
+    """
+  with_tool(() => {
+    expect run_command("- --total 1000", input: input) == CommandResult { stdout }
+  })
+}
+
+test "planned units don't take the shares that no rounding places" with scenarios {
+  input = flats(2, "B,1,50,planned,\nB,2,50,planned,\nB,3,50,planned,")
+  with_tool(() => {
+    expect run_command("- --total 103", input: input) == stopped(1, [
+      "No schedule totals 103: no rounding keeps identical units equal and each phase in order.",
+      "Nearby totals that work: 95, 100, 105, 110",
+    ])
+  })
+}
+
 test "suggests totals if no rounding works" with scenarios {
   with_tool(() => {
     expect run_command("- --total 100", input: header + "A,1,50,\nA,2,50,\nA,3,50,") == stopped(1, [
@@ -420,6 +460,7 @@ fn as_file(all: [Lot]) -> Text {
     text += "{lot.phase},{at},{model.area_of(lot)},"
     text += match lot.status {
       :new => "new,\n"
+      :planned => "planned,\n"
       :registered(held) => "registered,{held}\n"
       :unbuilt(_) => "unbuilt,\n"
     }
@@ -433,7 +474,7 @@ test "a schedule gets just the model's warnings, and a refusal gets none" with s
   with_tool(
     () => for _ in 0..1000 {
       rate = 1 + rng.below(40)
-      all = partly_registered(rate, edit rng)
+      all = model.with_plans(partly_registered(rate, edit rng), edit rng)
       total = rate * all.sum(lot => model.area_of(lot)) + rng.below(20)
       result = run_command("- --total {total} --csv", input: as_file(all))
       if result.exit_code == 1 {

@@ -9,17 +9,20 @@ data Limits { least: Int, most: Int }
 
 const no_limit = 1_000_000
 
+// Every rule about new units covers planned ones too.
+fn is_open(lot: Lot) -> Bool { lot.status is :new | :planned }
+
 // Tightens the new units' limits until no pair changes them. Returns none if no share fits a unit.
 fn limits_of(all: [Lot]) -> List<Limits>? {
   var limits = all.map(lot => match lot.status {
-    :new => Limits { least: 1, most: no_limit }
+    :new | :planned => Limits { least: 1, most: no_limit }
     :registered(held) => Limits { least: held, most: held }
     :unbuilt(rows) => Limits { least: rows, most: no_limit }
   })
 
   for _ in all {
     for i, a in all {
-      if a.status is not :new { continue }
+      if not is_open(a) { continue }
       for j, b in all {
         if not is_fair_pair(a, 1, b, 2) { limits[i].least = max(limits[i].least, limits[j].least) }
         if not is_fair_pair(a, 2, b, 1) { limits[i].most = min(limits[i].most, limits[j].most) }
@@ -77,7 +80,7 @@ fn Exact.error(self, shares: [Int]) -> Int {
 fn is_fair_pair(a: Lot, a_shares: Int, b: Lot, b_shares: Int) -> Bool {
   if a.status is :unbuilt(_) or b.status is :unbuilt(_) { return true }
   if a.status is :registered(_) and b.status is :registered(_) { return true }
-  if a.status is :new and b.status is :new and a.area == b.area { return a_shares == b_shares }
+  if is_open(a) and is_open(b) and a.area == b.area { return a_shares == b_shares }
   a.phase != b.phase or (a.area.units - b.area.units) * (a_shares - b_shares) >= 0
 }
 
@@ -129,7 +132,7 @@ fn fairest(all: [Lot], exact: Exact, total: Int) -> List<List<Int>> {
 pub fn far_twins(all: [Lot], shares: [Int]) -> List<(Int, Int, Int)> {
   var found = Set<(Int, Int, Int)>()
   for i, lot in all {
-    if lot.status is not :new { continue }
+    if not is_open(lot) { continue }
     var far = List<Int>()
     for other in all {
       :registered(held) = other.status else continue
@@ -163,7 +166,7 @@ data Met { refusals: Int = 0, limits: Int = 0, overtakings: Int = 0, leftovers: 
 
 // Some new unit was rounded past one that was due more.
 fn has_overtaking(all: [Lot], exact: Exact, shares: [Shares]) -> Bool {
-  units = List.filled_by(all.size, i => i).filter(i => all[i].status is :new)
+  units = List.filled_by(all.size, i => i).filter(i => is_open(all[i]))
   units.any(i => units.any(j => exact.dues[i] < exact.dues[j] and shares[i] > shares[j]))
 }
 
@@ -329,6 +332,30 @@ test "tangled developments get the model's schedules and suggestions" {
   }
 
   expect met.refusals > 50 and met.limits > 200 and met.leftovers > 10
+}
+
+// Makes about half of the new units planned.
+pub fn with_plans(all: [Lot], edit rng: random.Rng) -> List<Lot> {
+  var changed = copy all
+  for edit lot in changed {
+    if is_open(lot) and rng.below(2) == 0 { lot.status = :planned }
+  }
+
+  changed
+}
+
+test "planned units get just what they would if they were new" {
+  var rng = random.new(9), met = Met {}
+  for _ in 0..1000 {
+    all = towers(edit rng)
+    (mixed, total) = (with_plans(all, edit rng), likely_total(all, edit rng))
+    compare_schedule(mixed, total, edit met)
+    compare_suggestions(mixed, total)
+    development = Development(all) catch _ { continue }
+    expect Development(mixed).divide(total)?.shares == development.divide(total)?.shares
+  }
+
+  expect met.refusals > 100 and met.limits > 100 and met.leftovers > 10
 }
 
 // `stet test --for` tries new seeds here.

@@ -48,6 +48,7 @@ fn lot_row(lot: Lot, quota: Quota?, shares: Shares) -> List<Text> {
 
   status = match lot.status {
     :new => "new"
+    :planned => "planned"
     :registered(_) => "registered"
     :unbuilt(_) => "reserved"
   }
@@ -72,7 +73,7 @@ fn Subtotal.add(edit self, lot: Lot, shares: Shares) {
   match lot.status {
     :registered(_) => @registered += shares
     :new => @new += shares
-    :unbuilt(_) => @reserved += shares
+    :planned | :unbuilt(_) => @reserved += shares
   }
 }
 

@@ -17,12 +17,14 @@ spec fn registered_are_kept(lots: [Lot], shares: [Shares]) -> Bool {
   }
 }
 
+spec fn counts_as_new(lot: Lot) -> Bool { lot.status is :new | :planned }
+
 spec fn twins_are_equal(lots: [Lot], shares: [Shares]) -> Bool {
   require shares.size == lots.size
 
   every i in 0..lots.size {
     every j in 0..lots.size {
-      if lots[i].status is :new and lots[j].status is :new and lots[i].area == lots[j].area {
+      if counts_as_new(lots[i]) and counts_as_new(lots[j]) and lots[i].area == lots[j].area {
         shares[i] == shares[j]
       }
     }
@@ -42,7 +44,9 @@ spec fn larger_never_get_fewer(lots: [Lot], shares: [Shares]) -> Bool {
 // Two registered units aren't compared, since neither can change.
 spec fn are_compared(a: Lot, b: Lot) -> Bool {
   a.phase == b.phase
-    and (a.status, b.status) is (:new, :new) | (:new, :registered(_)) | (:registered(_), :new)
+    and (counts_as_new(a) or counts_as_new(b))
+    and a.status is not :unbuilt(_)
+    and b.status is not :unbuilt(_)
 }
 
 // Every lot that isn't registered has an exact share, and gets less than one share below it. A new

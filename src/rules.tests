@@ -1,4 +1,4 @@
-import ./samples { new, registered, unbuilt }
+import ./samples { new, planned, registered, unbuilt }
 
 test "assigned and reserved shares have to add up" {
   lots = new("A", 50) + unbuilt("B", 50)
@@ -26,6 +26,13 @@ test "a larger unit can't get fewer within a phase" {
   expect check(new("A", 60) + new("A", 50), [5, 5], 10)
   expect check(new("A", 60) + new("B", 50), [4, 6], 10)
   expect check(registered("A", 60, 4) + registered("A", 50, 6), [4, 6], 10)
+}
+
+test "a planned unit is held to the rules for new ones" {
+  expect not check(new("A", 50) + planned("B", 50), [4, 6], 10)
+  expect not check(planned("A", 60) + new("A", 50), [4, 6], 10)
+  expect not check(registered("A", 60, 4) + planned("A", 50), [4, 6], 10)
+  expect check(new("A", 50) + planned("B", 50), [5, 5], 10)
 }
 
 test "rounding can't cost a whole share, and can give one only to a reserve" {

@@ -9,6 +9,10 @@ pub fn new(phase: Str, area: Int, count: Size = 1) -> List<Lot> {
   List.filled(count, lot(phase, area, :new))
 }
 
+pub fn planned(phase: Str, area: Int, count: Size = 1) -> List<Lot> {
+  List.filled(count, lot(phase, area, :planned))
+}
+
 pub fn registered(phase: Str, area: Int, shares: Shares) -> List<Lot> {
   [lot(phase, area, :registered(shares))]
 }

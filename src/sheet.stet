@@ -274,10 +274,12 @@ fn Row.status(self) -> Status {
   match @cell(:status).lower_ascii() {
     "registered" => :registered(@shares())
     "" if has_shares => :registered(@shares())
-    "new" | "unbuilt" if has_shares => fail @invalid("only a registered unit can have shares")
+    "new" | "planned" | "unbuilt" if has_shares =>
+      fail @invalid("only a registered unit can have shares")
     "" | "new" => :new
+    "planned" => :planned
     "unbuilt" => :unbuilt(1)
-    else => fail @invalid("status '{@cell(:status)}' isn't new, registered or unbuilt")
+    else => fail @invalid("status '{@cell(:status)}' isn't new, planned, registered or unbuilt")
   }
 }
 

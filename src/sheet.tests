@@ -57,12 +57,14 @@ test "a wrong header is refused" {
 
 test "a wrong row is refused" {
   expect problem(header + ",1,,50,,,") == "2: phase is blank"
-  expect problem(header + "A,,,50,,,") == "2: unit is blank"
+  expect problem(header + "A,,,50,,{each("", "planned")},") == "2: unit is blank"
   expect problem(header + "A,1,,0,5,,") == "2: area has to be above 0"
   expect problem(header + "A,1,villa,50,,,") == "2: kind 'villa' isn't apartment or shop"
-  expect problem(header + "A,1,,50,,sold,") == "2: status 'sold' isn't new, registered or unbuilt"
+  expect problem(header + "A,1,,50,,sold,")
+    == "2: status 'sold' isn't new, planned, registered or unbuilt"
   expect problem(header + "A,1,,50,,registered,") == "2: shares is blank"
   expect problem(header + "A,1,,50,,new,4") == "2: only a registered unit can have shares"
+  expect problem(header + "A,1,,50,,planned,4") == "2: only a registered unit can have shares"
   expect problem(header + "A,1,,50,,unbuilt,4") == "2: only a registered unit can have shares"
   expect problem(header + "A,x,,50,,,\na,X,,60,,,") == "3: unit X is already on line 2"
   expect problem(header + "A,\"1,,50,,,") == "2: a quote isn't closed"

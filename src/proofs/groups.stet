@@ -56,10 +56,7 @@ spec fn inherits(
 ) -> Bool {
   every i in tier {
     every j in heirs {
-      if i < lots.size
-          and j < lots.size
-          and lots[j].status is :new
-          and lots[i].phase == lots[j].phase {
+      if i < lots.size and j < lots.size and lots[j].is_new() and lots[i].phase == lots[j].phase {
         bound.is_within(heirs_limit, lots[i].registered_shares() else limit)
       }
     }
@@ -78,7 +75,7 @@ spec fn are_limits(lots: [Lot], tiers: [List<Size>], floors: [Shares], ceilings:
 spec fn is_group_of(lots: [Lot], tier: [Size], least: Shares, most: Shares, group: Group) -> Bool {
   group.members.size > 0
     and are_positions(lots, group.members)
-    and (every i, lot in lots { group.members.has(i) == (tier.has(i) and lot.status is :new) })
+    and (every i, lot in lots { group.members.has(i) == (tier.has(i) and lot.is_new()) })
     and group.area.units == area_of(lots, tier)
     and group.least == least
     and group.most == most

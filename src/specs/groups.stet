@@ -32,7 +32,7 @@ pub spec fn are_positions(lots: [Lot], positions: [Size]) -> Bool {
 // It has all the new units of its area, and its limits keep them in order with the registered ones.
 pub spec fn is_twins(lots: [Lot], group: Group) -> Bool {
   (every i, lot in lots {
-    group.members.has(i) == (lot.status is :new and lot.area == group.area)
+    group.members.has(i) == (lot.is_new() and lot.area == group.area)
   })
     and every i in group.members {
       i < lots.size and every other in lots { allows(other, lots[i].phase, group) }
@@ -60,7 +60,7 @@ pub spec fn comes_before(lots: [Lot], earlier: Group, later: Group) -> Bool {
       i != j
         and i < lots.size
         and j < lots.size
-        and if lots[i].status is :new and lots[j].status is :new {
+        and if lots[i].is_new() and lots[j].is_new() {
           earlier.area > later.area
             and (lots[i].phase != lots[j].phase or ranks_above(earlier, later))
         }

@@ -5,14 +5,16 @@ spec fn shows_lot(row: [Text], lot: Lot, shares: Shares) -> Bool {
   row.size == 6
     and row[0] == lot.phase
     and row[1] == lot.name
-    and row[2] == heading_of(lot)
+    and row[2] == status_of(lot)
     and row[3] == lot.area.text().without_trailing_zeros()
     and parsed_int(row[5]) == shares
 }
 
-spec fn heading_of(lot: Lot) -> Str {
+spec fn status_of(lot: Lot) -> Str {
   if lot.status is :new {
     "new"
+  } else if lot.status is :planned {
+    "planned"
   } else if lot.status is :unbuilt(_) {
     "reserved"
   } else {
@@ -20,13 +22,18 @@ spec fn heading_of(lot: Lot) -> Str {
   }
 }
 
-// Adds up the shares of one status among the first `count` lots, in one phase or in all of them.
-spec fn shares_of(schedule: Schedule, status: Str, phase: Text?, count: Int) -> Int {
+// The summary's column for this lot.
+spec fn heading_of(lot: Lot) -> Str {
+  if lot.status is :planned { "reserved" } else { status_of(lot) }
+}
+
+// Adds up the shares under one heading among the first `count` lots, in one phase or in all.
+spec fn shares_of(schedule: Schedule, heading: Str, phase: Text?, count: Int) -> Int {
   require count <= schedule.lots.size
 
   range_list(0, count).sum(i => {
     lot = schedule.lots[i]
-    is_counted = heading_of(lot) == status and (phase is none or phase == lot.phase)
+    is_counted = heading_of(lot) == heading and (phase is none or phase == lot.phase)
     if is_counted { schedule.shares[i] } else { 0 }
   })
 }

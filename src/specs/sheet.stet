@@ -26,6 +26,7 @@ spec fn Row.thousandths(self, column: Column) -> Int {
 spec fn Row.has_status(self, status: Status) -> Bool {
   match status {
     :new => @cell(:shares).is_empty() and (@says(:status, "") or @says(:status, "new"))
+    :planned => @cell(:shares).is_empty() and @says(:status, "planned")
     :registered(held) => @cell(:shares).to_int() == held
     :unbuilt(count) => @cell(:shares).is_empty() and @says(:status, "unbuilt") and count == 1
   }
