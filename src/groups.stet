@@ -1,4 +1,4 @@
-// Gathers the lots that are rounded together, and finds what the registered units allow them.
+// Gathers the lots that are rounded together, and finds the limits on their shares.
 part specs/groups, proofs/groups
 
 import ./lots { Lot, Shares, WeightedArea, max_shares }
@@ -192,6 +192,7 @@ fn Bound.tighter(self, a: Shares, b: Shares) -> Shares {
 }
 
 // Returns, for the new units of each tier, the tightest limit that the earlier tiers put on them.
+// A promise in the tier itself is both a floor and a ceiling.
 // New units pass their limit on, which carries it to the other phases that they have twins in.
 fn inherited_limits(lots: [Lot], tiers: [List<Size>], bound: Bound) -> List<Shares> {
   proved require every tier in tiers {
@@ -232,6 +233,7 @@ fn tightest_limit(lots: [Lot], tier: [Size], bound: Bound, by_phase: Map<Text, S
   for i in tier {
     if lots[i].is_new() {
       limit = bound.tighter(limit, by_phase.get(lots[i].phase) else bound.loosest)
+      limit = bound.tighter(limit, lots[i].promise() else bound.loosest)
     }
   }
 

@@ -1,4 +1,4 @@
-import ./samples { new, registered, unbuilt }
+import ./samples { new, promised, registered, unbuilt }
 
 fn limits(lots: [Lot]) -> List<(Shares, Shares)> {
   gather(lots).map(group => (group.least, group.most))
@@ -27,6 +27,11 @@ test "a twin carries a limit into its own phase" {
     + new("B", 50)
     + new("B", 70)
   expect limits(lots) == [(10, max_shares), (10, 20), (1, 20)]
+}
+
+test "a promise fixes its twins, and limits the other units of their phases" {
+  lots = promised("A", 50, 15) + new("B", 30) + new("B", 50) + new("B", 70) + new("C", 60)
+  expect limits(lots) == [(15, max_shares), (1, max_shares), (15, 15), (1, 15)]
 }
 
 test "no share fits between registered units that are out of order" {

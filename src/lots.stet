@@ -13,18 +13,27 @@ pub type Weight = Factor where 0 <= it <= 100
 // This has the places of an Area and a Weight together, so weighting never rounds.
 pub type WeightedArea = Decimal(7)
 
-pub type Status = new | planned | registered(Shares) | unbuilt(rows: Shares)
+pub type Status =
+  | new(promise: Shares?)
+  | planned(promise: Shares?)
+  | registered(Shares)
+  | unbuilt(rows: Shares)
 
 // A unit, or all that's still unbuilt of one phase.
 pub data Lot { phase: Text, name: Text, area: WeightedArea, status: Status } where area > 0
 
 // A planned unit is divided just as a new one is, so it counts as new.
-pub fn Lot.is_new(self) -> Bool { @status is :new | :planned }
+pub fn Lot.is_new(self) -> Bool { @status is :new(_) | :planned(_) }
 
 pub fn Lot.is_unit(self) -> Bool { @status is not :unbuilt(_) }
 
 pub fn Lot.registered_shares(self) -> Shares? {
   if @status is :registered(held) { held } else { none }
+}
+
+// The promise on the lot's own row. It binds the identical new units too.
+pub fn Lot.promise(self) -> Shares? {
+  if @status is :new(promise) | :planned(promise) { promise } else { none }
 }
 
 // Two registered units of one phase, of which the larger has fewer shares.

@@ -9,7 +9,8 @@ import ./sheet { Weights }
 // Divides a development into whole-number ownership shares that total exactly.
 //
 // FILE is CSV, with a row for each unit. It needs the columns phase, unit and area, and may have
-// kind (apartment or shop), balcony, status (new, planned, registered or unbuilt) and shares.
+// kind (apartment or shop), balcony, status (new, planned, registered or unbuilt), shares and
+// promised.
 data Options {
   file: cli.FileOrDash,
   total: Shares,            // the number of shares in the whole development

@@ -89,6 +89,44 @@ test "planned units don't take the shares that no rounding places" with scenario
   })
 }
 
+const promise_header = "phase,unit,area,status,shares,promised\n"
+
+test "promises are kept, and are the units' exact shares" with scenarios {
+  input = """
+    \u{feff}phase,unit,kind,area,balcony,status,shares,promised
+    A,1,,70,,registered,91,
+    A,2,,105,,registered,135,
+    A,3,,95,,registered,122,
+    A,4,,95,,registered,122,
+    A,5,,95,,registered,122,
+    B,1,,70,,new,,91
+    B,2,,70,,new,,91
+    B,3,,70,,new,,91
+    B,4,,105,,new,,135
+    """.replace("\n", "\r\n")
+  stdout = """
+    Phase  Unit  Status      Weighted area  Exact share  Shares
+    A      1     registered             70                   91
+    A      2     registered            105                  135
+    A      3     registered             95                  122
+    A      4     registered             95                  122
+    A      5     registered             95                  122
+    B      1     new                    70        91.00      91
+    B      2     new                    70        91.00      91
+    B      3     new                    70        91.00      91
+    B      4     new                   105       135.00     135
+
+    Phase  Registered  New  Reserved  Shares
+    A             592    0         0     592
+    B               0  408         0     408
+    Total         592  408         0    1000
+
+    """
+  with_tool(() => {
+    expect run_command("- --total 1000", input: input) == CommandResult { stdout }
+  })
+}
+
 test "suggests totals if no rounding works" with scenarios {
   with_tool(() => {
     expect run_command("- --total 100", input: header + "A,1,50,\nA,2,50,\nA,3,50,") == stopped(1, [
@@ -152,6 +190,10 @@ test "wrong input exits with 2" with scenarios {
     expect run_command("x --total 9") == stopped(2, ["shares: \"x\": no such file or folder"])
     expect run_command("estate.csv --total 9")
       == stopped(2, ["shares: line 3: a balcony needs --balcony-weight"])
+    expect run_command(
+      "- --total 200",
+      input: promise_header + "A,1,50,new,,100\nA,2,50,registered,100,100",
+    ) == stopped(2, ["shares: line 3: only a new or planned unit can have a promise"])
     for options in ["", "--total 0", "--total 1000000000001", "--total 9 --shop-weight -1"] {
       expect run_command("- {options}", input: header + "A,1,50,").exit_code == 2
     }
@@ -459,8 +501,8 @@ fn as_file(all: [Lot]) -> Text {
   for at, lot in all {
     text += "{lot.phase},{at},{model.area_of(lot)},"
     text += match lot.status {
-      :new => "new,\n"
-      :planned => "planned,\n"
+      :new(_) => "new,\n"
+      :planned(_) => "planned,\n"
       :registered(held) => "registered,{held}\n"
       :unbuilt(_) => "unbuilt,\n"
     }

@@ -10,12 +10,15 @@ data Limits { least: Int, most: Int }
 const no_limit = 1_000_000
 
 // Every rule about new units covers planned ones too.
-fn is_open(lot: Lot) -> Bool { lot.status is :new | :planned }
+fn is_open(lot: Lot) -> Bool { lot.status is :new(_) | :planned(_) }
 
 // Tightens the new units' limits until no pair changes them. Returns none if no share fits a unit.
 fn limits_of(all: [Lot]) -> List<Limits>? {
   var limits = all.map(lot => match lot.status {
-    :new | :planned => Limits { least: 1, most: no_limit }
+    :new(promise) | :planned(promise) => Limits {
+      least: promise else 1,
+      most: promise else no_limit,
+    }
     :registered(held) => Limits { least: held, most: held }
     :unbuilt(rows) => Limits { least: rows, most: no_limit }
   })
@@ -162,7 +165,14 @@ pub fn high_reserves(all: [Lot], shares: [Int]) -> List<(Text, Int, Text)> {
 }
 
 // What the comparisons have met, so that a test can tell that its developments are varied.
-data Met { refusals: Int = 0, limits: Int = 0, overtakings: Int = 0, leftovers: Int = 0 }
+data Met {
+  conflicts: Int = 0,
+  refusals: Int = 0,
+  limits: Int = 0,
+  promises: Int = 0,
+  overtakings: Int = 0,
+  leftovers: Int = 0,
+}
 
 // Some new unit was rounded past one that was due more.
 fn has_overtaking(all: [Lot], exact: Exact, shares: [Shares]) -> Bool {
@@ -173,6 +183,7 @@ fn has_overtaking(all: [Lot], exact: Exact, shares: [Shares]) -> Bool {
 fn compare_schedule(all: [Lot], total: Shares, edit met: Met) {
   limits = limits_of(all) else {
     expect Development(all) fails _
+    met.conflicts += 1
     return
   }
 
@@ -200,6 +211,7 @@ fn compare_schedule(all: [Lot], total: Shares, edit met: Met) {
       met.limits += 1
     }
 
+    if all[i].promise() is not none { met.promises += 1 }
     if divided.shares[i] > due.ceil_div(exact.scale) { met.leftovers += 1 }
   }
 }
@@ -334,11 +346,23 @@ test "tangled developments get the model's schedules and suggestions" {
   expect met.refusals > 50 and met.limits > 200 and met.leftovers > 10
 }
 
+// Promises some new units about `rate` shares for each 8 of area.
+pub fn with_promises(all: [Lot], rate: Int, edit rng: random.Rng) -> List<Lot> {
+  var changed = copy all
+  for edit lot in changed {
+    if is_open(lot) and rng.below(8) == 0 {
+      lot.status = :new(max(1, area_of(lot) * rate / 8 - 1 + rng.below(3)))
+    }
+  }
+
+  changed
+}
+
 // Makes about half of the new units planned.
 pub fn with_plans(all: [Lot], edit rng: random.Rng) -> List<Lot> {
   var changed = copy all
   for edit lot in changed {
-    if is_open(lot) and rng.below(2) == 0 { lot.status = :planned }
+    if lot.status is :new(promise) and rng.below(2) == 0 { lot.status = :planned(promise) }
   }
 
   changed
@@ -358,10 +382,25 @@ test "planned units get just what they would if they were new" {
   expect met.refusals > 100 and met.limits > 100 and met.leftovers > 10
 }
 
+test "developments with promises get the model's schedules and suggestions" {
+  var rng = random.new(10), met = Met {}
+  for _ in 0..1000 {
+    tall = with_plans(with_promises(towers(edit rng), 1, edit rng), edit rng)
+    tangled = with_plans(with_promises(tangled_lots(edit rng), 8, edit rng), edit rng)
+    for (all, total) in [(tall, likely_total(tall, edit rng)), (tangled, 1 + rng.below(80))] {
+      compare_schedule(all, total, edit met)
+      compare_suggestions(all, total)
+    }
+  }
+
+  expect met.conflicts > 200 and met.refusals > 100 and met.promises > 200 and met.leftovers > 10
+}
+
 // `stet test --for` tries new seeds here.
 test "any seed agrees with the model" (seed: u32) {
   var rng = random.new(seed), met = Met {}
-  for all in [towers(edit rng), tangled_lots(edit rng)] {
+  promising = with_plans(with_promises(tangled_lots(edit rng), 8, edit rng), edit rng)
+  for all in [towers(edit rng), tangled_lots(edit rng), promising] {
     total = 1 + rng.below(150)
     compare_schedule(all, total, edit met)
     compare_suggestions(all, total)

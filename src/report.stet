@@ -47,8 +47,8 @@ fn lot_row(lot: Lot, quota: Quota?, shares: Shares) -> List<Text> {
   claim shows_lot(result, lot, shares)
 
   status = match lot.status {
-    :new => "new"
-    :planned => "planned"
+    :new(_) => "new"
+    :planned(_) => "planned"
     :registered(_) => "registered"
     :unbuilt(_) => "reserved"
   }
@@ -72,8 +72,8 @@ data Subtotal { registered: Int = 0, new: Int = 0, reserved: Int = 0 }
 fn Subtotal.add(edit self, lot: Lot, shares: Shares) {
   match lot.status {
     :registered(_) => @registered += shares
-    :new => @new += shares
-    :planned | :unbuilt(_) => @reserved += shares
+    :new(_) => @new += shares
+    :planned(_) | :unbuilt(_) => @reserved += shares
   }
 }
 

@@ -7,6 +7,7 @@ pub spec fn follows_rules(lots: [Lot], shares: [Shares], total: Int) -> Bool {
   shares.size == lots.size
     and shares.sum() == total
     and registered_are_kept(lots, shares)
+    and promises_are_kept(lots, shares)
     and twins_are_equal(lots, shares)
     and larger_never_get_fewer(lots, shares)
 }
@@ -17,7 +18,13 @@ spec fn registered_are_kept(lots: [Lot], shares: [Shares]) -> Bool {
   }
 }
 
-spec fn counts_as_new(lot: Lot) -> Bool { lot.status is :new | :planned }
+spec fn promises_are_kept(lots: [Lot], shares: [Shares]) -> Bool {
+  every i, lot in lots {
+    if lot.status is :new(some(promise)) | :planned(some(promise)) { shares.get(i) == promise }
+  }
+}
+
+spec fn counts_as_new(lot: Lot) -> Bool { lot.status is :new(_) | :planned(_) }
 
 spec fn twins_are_equal(lots: [Lot], shares: [Shares]) -> Bool {
   require shares.size == lots.size
@@ -83,6 +90,7 @@ pub fn check(lots: [Lot], shares: [Shares], total: Shares) -> Bool {
   shares.size == lots.size
     and shares.sum(share => i128(share)) == total
     and check_registered(lots, shares)
+    and check_promises(lots, shares)
     and check_twins(lots, shares)
     and check_order(lots, shares)
 }
@@ -93,6 +101,17 @@ fn check_registered(lots: [Lot], shares: [Shares]) -> Bool {
 
   for i, lot in lots {
     if lot.status is :registered(held) and shares[i] != held { return false }
+  }
+
+  true
+}
+
+fn check_promises(lots: [Lot], shares: [Shares]) -> Bool {
+  require shares.size == lots.size
+  claim result == promises_are_kept(lots, shares)
+
+  for i, lot in lots {
+    if lot.promise() is some(promise) and shares[i] != promise { return false }
   }
 
   true

@@ -1,4 +1,4 @@
-import ./samples { new, planned, registered, unbuilt }
+import ./samples { new, planned, promised, registered, unbuilt }
 
 test "assigned and reserved shares have to add up" {
   lots = new("A", 50) + unbuilt("B", 50)
@@ -11,6 +11,12 @@ test "registered shares have to stay" {
   lots = registered("A", 50, 4) + new("B", 50)
   expect check(lots, [4, 6], 10)
   expect not check(lots, [5, 5], 10)
+}
+
+test "a promise has to be kept" {
+  lots = promised("A", 50, 4) + new("B", 60)
+  expect check(lots, [4, 6], 10)
+  expect not check(lots, each([5, 5], [3, 7]), 10)
 }
 
 test "new twins have to be equal in any phase, but needn't match a registered one" {

@@ -6,11 +6,15 @@ pub fn lot(phase: Str, area: Int, status: Status) -> Lot {
 }
 
 pub fn new(phase: Str, area: Int, count: Size = 1) -> List<Lot> {
-  List.filled(count, lot(phase, area, :new))
+  List.filled(count, lot(phase, area, :new(none)))
 }
 
 pub fn planned(phase: Str, area: Int, count: Size = 1) -> List<Lot> {
-  List.filled(count, lot(phase, area, :planned))
+  List.filled(count, lot(phase, area, :planned(none)))
+}
+
+pub fn promised(phase: Str, area: Int, shares: Shares) -> List<Lot> {
+  [lot(phase, area, :planned(shares))]
 }
 
 pub fn registered(phase: Str, area: Int, shares: Shares) -> List<Lot> {

@@ -18,6 +18,7 @@ table Column | is_required: Bool {
   balcony    | false
   status     | false
   shares     | false
+  promised   | false
 }
 
 // Returns the units in the order of their rows, and then a lot for each unbuilt phase.
@@ -271,22 +272,32 @@ fn Row.status(self) -> Status {
   claim if succeeds { @has_status(result) }
 
   has_shares = not @cell(:shares).is_empty()
-  match @cell(:status).lower_ascii() {
-    "registered" => :registered(@shares())
-    "" if has_shares => :registered(@shares())
+  status: Status = match @cell(:status).lower_ascii() {
+    "registered" => :registered(@shares(:shares))
+    "" if has_shares => :registered(@shares(:shares))
     "new" | "planned" | "unbuilt" if has_shares =>
       fail @invalid("only a registered unit can have shares")
-    "" | "new" => :new
-    "planned" => :planned
+    "" | "new" => :new(@promise())
+    "planned" => :planned(@promise())
     "unbuilt" => :unbuilt(1)
     else => fail @invalid("status '{@cell(:status)}' isn't new, planned, registered or unbuilt")
   }
+
+  if status is :registered(_) | :unbuilt(_) and not @cell(:promised).is_empty() {
+    fail @invalid("only a new or planned unit can have a promise")
+  }
+
+  status
 }
 
-fn Row.shares(self) -> Shares {
-  text = @required(:shares)
+fn Row.promise(self) -> Shares? {
+  if @cell(:promised).is_empty() { none } else { @shares(:promised) }
+}
+
+fn Row.shares(self, column: Column) -> Shares {
+  text = @required(column)
   if text.to_int() is some(number) and Shares.of(number) is some(shares) { return shares }
-  fail @invalid("shares '{text}' isn't a whole number from 1 to {max_shares}")
+  fail @invalid("{column.name} '{text}' isn't a whole number from 1 to {max_shares}")
 }
 
 // Returns the phase's unbuilt lot, with this row's lot added to it.

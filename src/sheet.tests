@@ -18,7 +18,7 @@ const sample = header + """
 test "areas are weighted, and each phase's unbuilt rows are pooled" {
   expect read_lots(sample, usual) == [
     Lot { phase: "Marina", name: "101", area: 85, status: :registered(7) },
-    Lot { phase: "Marina", name: "S1", area: 124.3, status: :new },
+    Lot { phase: "Marina", name: "S1", area: 124.3, status: :new(none) },
     Lot { phase: "Other", name: "101", area: 80, status: :registered(9) },
     Lot { phase: "Later", name: "", area: 1650, status: :unbuilt(2) },
   ]
@@ -28,7 +28,7 @@ test "three columns are enough, as a spreadsheet saves them" {
   expect read_lots("\u{feff}Area,Unit,Phase,\r\n50,شقة,1,\r\n", Weights {
     balcony: none,
     shop: none,
-  }) == [Lot { phase: "1", name: "شقة", area: 50, status: :new }]
+  }) == [Lot { phase: "1", name: "شقة", area: 50, status: :new(none) }]
 }
 
 test "an empty row above the header, or a line of spaces, is skipped" {
@@ -52,7 +52,7 @@ test "a wrong header is refused" {
   expect problem("phase,unit,area,\nA,1,50,7") == "2: column 4 has a value but no heading"
   expect problem("phase,unit,area,Area") == "1: two columns have the same name"
   expect problem("phase,unit,area,share")
-    == "1: the column 'share' isn't one of phase, unit, area, kind, balcony, status, shares"
+    == "1: the column 'share' isn't one of phase, unit, area, kind, balcony, status, shares, promised"
 }
 
 test "a wrong row is refused" {
@@ -70,6 +70,19 @@ test "a wrong row is refused" {
   expect problem(header + "A,\"1,,50,,,") == "2: a quote isn't closed"
   expect problem(header + each("A,1,,50,,", "A,1,,1,200,,,"))
     == "2: a row has a different number of cells than the header"
+}
+
+test "only a new or planned unit has a promise, which is a number of shares" {
+  top = "phase,unit,area,status,shares,Promised\n"
+  expect read_lots(top + "A,1,50,,,7\nA,2,50,Planned,, 8 \nA,3,50,new,,", usual)
+      .map(lot => lot.status)
+    == [:new(7), :planned(8), :new(none)]
+  expect problem(top + "A,1,50,{each("registered,9", ",9", "unbuilt,")},9")
+    == "2: only a new or planned unit can have a promise"
+
+  bad = each("0", "1.5", "1000000000001", "many")
+  expect problem(top + "A,1,50,planned,,{bad}")
+    == "2: promised '{bad}' isn't a whole number from 1 to 1000000000000"
 }
 
 test "a unit can't be named twice, even if it's unbuilt" {

@@ -11,9 +11,9 @@ spec fn shows_lot(row: [Text], lot: Lot, shares: Shares) -> Bool {
 }
 
 spec fn status_of(lot: Lot) -> Str {
-  if lot.status is :new {
+  if lot.status is :new(_) {
     "new"
-  } else if lot.status is :planned {
+  } else if lot.status is :planned(_) {
     "planned"
   } else if lot.status is :unbuilt(_) {
     "reserved"
@@ -24,7 +24,7 @@ spec fn status_of(lot: Lot) -> Str {
 
 // The summary's column for this lot.
 spec fn heading_of(lot: Lot) -> Str {
-  if lot.status is :planned { "reserved" } else { status_of(lot) }
+  if lot.status is :planned(_) { "reserved" } else { status_of(lot) }
 }
 
 // Adds up the shares under one heading among the first `count` lots, in one phase or in all.

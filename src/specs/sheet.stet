@@ -25,11 +25,19 @@ spec fn Row.thousandths(self, column: Column) -> Int {
 
 spec fn Row.has_status(self, status: Status) -> Bool {
   match status {
-    :new => @cell(:shares).is_empty() and (@says(:status, "") or @says(:status, "new"))
-    :planned => @cell(:shares).is_empty() and @says(:status, "planned")
-    :registered(held) => @cell(:shares).to_int() == held
-    :unbuilt(count) => @cell(:shares).is_empty() and @says(:status, "unbuilt") and count == 1
+    :new(promise) => @has_numbers(none, promise) and (@says(:status, "") or @says(:status, "new"))
+    :planned(promise) => @has_numbers(none, promise) and @says(:status, "planned")
+    :registered(held) => @has_numbers(held, none)
+    :unbuilt(count) => @has_numbers(none, none) and @says(:status, "unbuilt") and count == 1
   }
+}
+
+spec fn Row.has_numbers(self, shares: Shares?, promise: Shares?) -> Bool {
+  @holds(:shares, shares) and @holds(:promised, promise)
+}
+
+spec fn Row.holds(self, column: Column, number: Shares?) -> Bool {
+  if number is some(typed) { @cell(column).to_int() == typed } else { @cell(column).is_empty() }
 }
 
 spec fn Row.says(self, column: Column, word: Str) -> Bool { @cell(column).lower_ascii() == word }
