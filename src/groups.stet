@@ -12,8 +12,13 @@ pub data Group {
   most: Shares,
 }
 
-// No total can help this unit: smaller units have more shares than larger ones.
-pub data Conflict { lot: Lot, least: Shares, most: Shares }
+// Why no total can work.
+pub type Conflict =
+  | unequal_promises(Promise, Promise)                           // to identical units
+  | promise_out_of_order(Promise, neighbor: Lot, limit: Shares)  // which the neighbor puts on it
+  | no_room(Lot, least: Shares, most: Shares)                    // between registered units
+
+pub data Promise { lot: Lot, shares: Shares }
 
 // Returns the groups of new units from the largest area to the smallest, and then the unbuilt lots.
 pub fn gather(lots: [Lot]) -> List<Group> {
@@ -44,6 +49,7 @@ fn groups_of_twins(lots: [Lot]) -> List<Group> {
   tiers = tiers_by_area(lots)
   ceilings = inherited_limits(lots, tiers, :ceiling)
   floors = inherited_limits(lots, tiers.reversed(), :floor).reversed()
+  check_promises(lots, tiers, floors, ceilings)
 
   var groups = List<Group>(), phase_numbers = Map<Text, Size>()
   spec var sources = range_list(0, 0)  // the tier that each group came from
@@ -73,7 +79,7 @@ fn groups_of_twins(lots: [Lot]) -> List<Group> {
     members = new_members(lots, tier)
     first = members.first() else continue
     (least, most) = (floors[at], ceilings[at])
-    if least > most { fail Conflict { lot: lots[first], least, most } }
+    if least > most { fail Conflict.no_room(lots[first], least, most) }
 
     phases = number_phases(lots, members, edit phase_numbers)
     groups.push(Group { members, phases, area: lots[first].area, least, most })
@@ -101,6 +107,52 @@ fn groups_of_twins(lots: [Lot]) -> List<Group> {
   }
 
   groups
+}
+
+// Fails if a promise has a part in any conflict, so that the registered units aren't blamed for it.
+// Limits are passed both up and down, so such a conflict shows in the promise's own tier.
+fn check_promises(lots: [Lot], tiers: [List<Size>], floors: [Shares], ceilings: [Shares]) {
+  proved require floors.size == tiers.size and ceilings.size == tiers.size
+  proved require every tier in tiers {
+    every i in tier { i < lots.size }
+  }
+
+  for tier in tiers {
+    promises = promises_in(lots, tier)
+    if promises.first_where(it => it.shares != promises[0].shares) is some(other) {
+      fail Conflict.unequal_promises(promises[0], other)
+    }
+  }
+
+  // A promise that's outside its tier's limits has a neighbor in some phase that put them there.
+  for at, tier in tiers {
+    if floors[at] <= ceilings[at] { continue }
+    promises = promises_in(lots, tier)
+    first = promises.first() else continue
+    phases = Set.of(tier.filter(i => lots[i].is_new()).map(i => copy lots[i].phase))
+    for other, neighbors in tiers {
+      if other == at { continue }
+      (bound, passed_on) = if other < at {
+        (Bound.ceiling, ceilings[other])
+      } else {
+        (Bound.floor, floors[other])
+      }
+
+      for i in neighbors {
+        limit = lots[i].registered_shares() else passed_on
+        if bound.tighter(first.shares, limit) != first.shares and phases.has(lots[i].phase) {
+          closest = promises.first_where(it => it.lot.phase == lots[i].phase) else first
+          fail Conflict.promise_out_of_order(closest, lots[i], limit)
+        }
+      }
+    }
+  }
+}
+
+fn promises_in(lots: [Lot], tier: [Size]) -> List<Promise> {
+  proved require every i in tier { i < lots.size }
+
+  tier.filter_map(i => lots[i].promise().map(shares => Promise { lot: lots[i], shares }))
 }
 
 fn new_members(lots: [Lot], tier: [Size]) -> List<Size> {

@@ -36,5 +36,5 @@ test "a promise fixes its twins, and limits the other units of their phases" {
 
 test "no share fits between registered units that are out of order" {
   lots = registered("A", 40, 20) + new("A", 50) + registered("A", 60, 10)
-  expect gather(lots) fails Conflict { least: 20, most: 10, .. }
+  expect gather(lots) fails :no_room(_, 20, 10)
 }

@@ -185,6 +185,56 @@ test "names a unit that no share fits" with scenarios {
   })
 }
 
+test "names the units whose promises no total can keep" with scenarios {
+  in_order = "shares to stay in order with"
+  cases: List<(Text, Text)> = [
+    (
+      "C,1,50,new,,\nA,1,50,new,,100\nB,1,50,planned,,101\nB,2,60,planned,,99",
+      "unit 1 of phase A is promised 100, but the identical unit 1 of phase B is promised 101",
+    ),
+    (
+      "A,1,50,new,,100\nB,1,50,planned,,\nB,2,60,planned,,99\nC,,100,unbuilt,,",
+      "unit 2 of phase B is promised 99, but its area has to get at least 100 {in_order} unit 1 of phase B",
+    ),
+    // Unit 2 has no room either, but that's the promise's doing.
+    (
+      "A,1,70,,10,\nA,2,60,new,,\nB,2,60,new,,\nC,3,50,planned,,20\nB,3,50,planned,,20",
+      "unit 3 of phase B is promised 20, but its area has to get at most 10 {in_order} unit 2 of phase B",
+    ),
+    (
+      "A,1,40,,20,\nA,2,50,new,,\nB,3,50,planned,,19",
+      "unit 3 of phase B is promised 19, but its area has to get at least 20 {in_order} unit 1 of phase A",
+    ),
+  ]
+  with_tool(() => {
+    for (rows, reason) in cases {
+      expect run_command("- --total 1000", input: promise_header + rows)
+        == stopped(1, ["shares: no total works: {reason}"])
+    }
+  })
+}
+
+test "says when promises rule a total out, and suggests totals that keep them" with scenarios {
+  with_tool(() => {
+    twins = promise_header + "A,1,50,registered,100,\nB,1,50,new,,100\nC,1,50,planned,,"
+    expect run_command("- --total 310", input: twins) == stopped(1, [
+      "No schedule totals 310: the registered and promised shares allow at most 300.",
+      "Nearby totals that work: 300",
+      "Registered units would keep their shares, but as a part of a different total.",
+    ])
+
+    pair = promise_header + "A,1,60,planned,,30\nA,2,50,new,,"
+    expect run_command("- --total 61", input: pair) == stopped(1, [
+      "No schedule totals 61: the promised shares allow at most 60.",
+      "Nearby totals that work: 59, 60",
+    ])
+    expect run_command("- --total 30", input: pair) == stopped(1, [
+      "No schedule totals 30: the units need at least 31 shares.",
+      "Nearby totals that work: 31, 32",
+    ])
+  })
+}
+
 test "wrong input exits with 2" with scenarios {
   with_tool(() => {
     expect run_command("x --total 9") == stopped(2, ["shares: \"x\": no such file or folder"])

@@ -1,6 +1,7 @@
 // Compares the schedules with a slow model that tries every way to round every lot. It's written
 // from SPEC.md, README.md and NOTES.md, and shares no code with the program.
 import random
+import ./groups { Conflict }
 import ./lots { Lot, Shares }
 import ./samples { new, registered, unbuilt }
 import ./schedule { Development }
@@ -12,8 +13,14 @@ const no_limit = 1_000_000
 // Every rule about new units covers planned ones too.
 fn is_open(lot: Lot) -> Bool { lot.status is :new(_) | :planned(_) }
 
-// Tightens the new units' limits until no pair changes them. Returns none if no share fits a unit.
+// Returns none if no share fits a unit.
 fn limits_of(all: [Lot]) -> List<Limits>? {
+  limits = tightest_limits(all)
+  if limits.any(it => it.least > it.most) { none } else { limits }
+}
+
+// Tightens the new units' limits until no pair changes them.
+fn tightest_limits(all: [Lot]) -> List<Limits> {
   var limits = all.map(lot => match lot.status {
     :new(promise) | :planned(promise) => Limits {
       least: promise else 1,
@@ -33,7 +40,7 @@ fn limits_of(all: [Lot]) -> List<Limits>? {
     }
   }
 
-  if limits.any(it => it.least > it.most) { none } else { limits }
+  limits
 }
 
 // Each lot's exact share is `dues[i] / scale`.
@@ -180,11 +187,41 @@ fn has_overtaking(all: [Lot], exact: Exact, shares: [Shares]) -> Bool {
   units.any(i => units.any(j => exact.dues[i] < exact.dues[j] and shares[i] > shares[j]))
 }
 
+// What a refusal says is true, and is enough to rule out every total.
+fn check_blame(all: [Lot], conflict: Conflict) {
+  match conflict {
+    :unequal_promises(a, b) => {
+      expect all.has(a.lot) and all.has(b.lot) and a.lot.area == b.lot.area
+      expect a.lot.promise() == a.shares and b.lot.promise() == b.shares and a.shares != b.shares
+    }
+    :promise_out_of_order(promise, neighbor, limit) => {
+      expect all.has(promise.lot) and promise.lot.promise() == promise.shares
+      twin = all.first_where(
+        it => is_open(it) and it.area == promise.lot.area and it.phase == neighbor.phase
+      ) else panic("the neighbor shares no phase with the promise")
+      expect not is_fair_pair(twin, promise.shares, neighbor, limit)
+      range = tightest_limits(all)[all.find(neighbor) else panic("no such unit")]
+      expect limit == if neighbor.area < twin.area { range.least } else { range.most }
+    }
+    :no_room(lot, least, most) => {
+      unpromised =
+        all.map(it => if is_open(it) { Lot { ..it, status: :new(none) } } else { copy it })
+      expect tightest_limits(unpromised)[all.find(lot) else panic("no such unit")]
+        == Limits { least, most }
+      expect least > most
+    }
+  }
+}
+
 fn compare_schedule(all: [Lot], total: Shares, edit met: Met) {
   limits = limits_of(all) else {
-    expect Development(all) fails _
-    met.conflicts += 1
-    return
+    _ = Development(all) catch e {
+      check_blame(all, e)
+      met.conflicts += 1
+      return
+    }
+
+    panic("no share fits some unit")
   }
 
   found = Development(all).divide(total)

@@ -3,7 +3,7 @@ part specs/report
 
 import csv
 import unicode
-import ./groups { Conflict }
+import ./groups { Conflict, Promise }
 import ./lopsided { Twins }
 import ./lots { Inversion, Lot, Shares, WeightedArea }
 import ./quotas { Quota }
@@ -143,7 +143,7 @@ fn why_refused(development: Development, total: Shares) -> Text {
   reason: Text = if total < development.least_total() {
     "the units need at least {development.least_total()} shares"
   } else if total > development.most_total() {
-    "the registered shares allow at most {development.most_total()}"
+    "the {fixed_shares(development)} shares allow at most {development.most_total()}"
   } else {
     "no rounding keeps identical units equal and each phase in order"
   }
@@ -151,9 +151,32 @@ fn why_refused(development: Development, total: Shares) -> Text {
   "No schedule totals {total}: {reason}."
 }
 
+fn fixed_shares(development: Development) -> Str {
+  if development.lots.all(lot => lot.promise() is none) { return "registered" }
+  if development.registered == 0 { "promised" } else { "registered and promised" }
+}
+
 pub fn conflict(found: Conflict) -> Text {
-  "no total works: unit {found.lot.name} of phase {found.lot.phase} would need at least "
-    + "{found.least} and at most {found.most} shares to stay in order with the registered units"
+  reason: Text = match found {
+    :unequal_promises(a, b) => "{promise_text(a)}, but the identical {promise_text(b)}"
+    :promise_out_of_order(promise, neighbor, limit) => {
+      side = if limit > promise.shares { "at least" } else { "at most" }
+      "{promise_text(promise)}, but its area has to get {side} {limit} shares to stay in order "
+        + "with {unit_text(neighbor)}"
+    }
+    :no_room(lot, least, most) => {
+      "{unit_text(lot)} would need at least {least} and at most {most} shares to stay in order "
+        + "with the registered units"
+    }
+  }
+
+  "no total works: {reason}"
+}
+
+fn unit_text(lot: Lot) -> Text { "unit {lot.name} of phase {lot.phase}" }
+
+fn promise_text(promise: Promise) -> Text {
+  "{unit_text(promise.lot)} is promised {promise.shares}"
 }
 
 pub fn inversion_warning(inversion: Inversion) -> Text {
