@@ -1,5 +1,5 @@
 // Finds the shares that follow the rules, but that a user should hear of before filing them.
-import ./lots { Lot, Shares, WeightedArea }
+import ./lots { Lot, Shares, WeightedArea, max_shares }
 import ./quotas { Quota }
 import ./schedule { Schedule }
 
@@ -122,4 +122,81 @@ spec fn is_high_reserve(schedule: Schedule, i: Size) -> Bool {
   schedule.lots[i].status is :unbuilt(_)
     and schedule.quotas[i] is some(exact)
     and is_high(schedule.shares[i], exact)
+}
+
+// A promise, and the due of a unit of its area, which is `due / denominator`.
+pub data Stale { area: WeightedArea, promise: Shares, due: i128, denominator: i128 }
+
+// Returns one for each area whose promise is far from its due, smallest area first.
+pub fn stale_promises(schedule: Schedule) -> List<Stale> {
+  claim never panics
+  claim every found in result {
+    any lot in schedule.lots { is_stale(schedule, lot) and found.describes(schedule, lot) }
+  }
+
+  claim every lot in schedule.lots {
+    if is_stale(schedule, lot) {
+      any found in result { found.area == lot.area }
+    }
+  }
+
+  claim every later in 0..result.size {
+    every at in 0..later { result[at].area < result[later].area }
+  }
+
+  pool = schedule.total - schedule.lots.sum(lot => i128(lot.registered_shares() else 0))
+  denominator = schedule.lots.sum(lot => i128(unregistered_area(lot)))
+  var by_area = Map<WeightedArea, Stale>()
+  for lot in schedule.lots {
+    promise = lot.promise() else continue
+    due = pool * lot.area.units
+    if is_far_from(promise, due, denominator) {
+      by_area[lot.area] = Stale { area: lot.area, promise, due, denominator }
+    }
+  }
+
+  by_area.values().sorted_by(found => found.area.units)
+}
+
+fn unregistered_area(lot: Lot) -> Int {
+  if lot.status is :registered(_) { 0 } else { lot.area.units }
+}
+
+// Multiplying the promise by the denominator, as the claim does, could overflow.
+fn is_far_from(promise: Shares, due: i128, denominator: i128) -> Bool {
+  proved require 0 <= due <= i128(max_shares) << 63 and denominator > 0
+  claim never panics
+  claim result == is_far(promise, due, denominator)
+
+  is_above = promise - 1 > due / denominator and 100 * promise > 101 * due / denominator
+  is_below =
+    promise + 1 <= (due - 1) / denominator and 100 * promise <= (99 * due - 1) / denominator
+  is_above or is_below
+}
+
+spec fn is_far(promise: Int, due: Int, denominator: Int) -> Bool {
+  distance = (promise * denominator - due).abs()
+  distance > denominator and 100 * distance > due
+}
+
+// The area of all the lots that aren't registered.
+spec fn open_area(schedule: Schedule) -> Int {
+  schedule.lots.sum(lot => if lot.status is :registered(_) { 0 } else { lot.area.units })
+}
+
+// The lot's part of what the registered units leave, times `open_area`.
+spec fn due_of(schedule: Schedule, lot: Lot) -> Int {
+  (schedule.total - schedule.lots.sum(other => other.registered_shares() else 0)) * lot.area.units
+}
+
+spec fn is_stale(schedule: Schedule, lot: Lot) -> Bool {
+  lot.status is :new(some(promise)) | :planned(some(promise))
+    and is_far(promise, due_of(schedule, lot), open_area(schedule))
+}
+
+spec fn Stale.describes(self, schedule: Schedule, lot: Lot) -> Bool {
+  @area == lot.area
+    and lot.promise() == @promise
+    and @due == due_of(schedule, lot)
+    and @denominator == open_area(schedule)
 }

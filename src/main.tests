@@ -426,6 +426,56 @@ test "a reserve's warning is one line, and names its phase as the table does" wi
   })
 }
 
+fn stale_warning(area: Str, promise: Int, due: Str) -> Text {
+  "Warning: weighted area {area} is promised {promise}, but is due {due}. Check its area and its "
+    + "promise.\n"
+}
+
+test "a promise that's far from its due is kept, with a warning" with scenarios {
+  input = """
+    phase,unit,area,status,promised
+    A,1,60,planned,130
+    B,1,60,new,
+    B,2,62,new,
+    C,1,100,planned,190
+    C,2,218,planned,
+    """
+  stdout = """
+    \u{feff}Phase,Unit,Status,Weighted area,Exact share,Shares
+    A,1,planned,60,130.00,130
+    B,1,new,60,130.00,130
+    B,2,new,62,130.00,130
+    C,1,planned,100,190.00,190
+    C,2,planned,218,420.00,420
+
+    """.replace("\n", "\r\n")
+  stderr = stale_warning("60", 130, "120.00") + stale_warning("100", 190, "200.00")
+  with_tool(() => {
+    expect run_command("- --total 1000 --csv", input: input) == CommandResult { stdout, stderr }
+  })
+}
+
+// Returns standard error for a unit of 76.5, beside a reserve of this area and 7 registered shares.
+fn beside_reserve(promise: Int, area: Str, left: Int) -> Text {
+  input = promise_header + "A,1,76.50,planned,,{promise}\nB,,{area},unbuilt,,\nC,1,9,,7,"
+  run_command("- --total {left + 7}", input: input).stderr
+}
+
+test "a promise is far if it's off by more than a share and 1%, unrounded" with scenarios {
+  with_tool(() => {
+    for (promise, due) in [(202, 200), (198, 200), (6, 5), (4, 5)] {
+      expect beside_reserve(promise, "76.5", 2 * due) == ""
+
+      // The due moves a little further away.
+      area = if promise > due { "76.501" } else { "76.499" }
+      expect beside_reserve(promise, area, 2 * due) == stale_warning("76.5", promise, "{due}.00")
+    }
+
+    expect beside_reserve(2, "100000000", 10) == stale_warning("76.5", 2, "0.00")
+    expect beside_reserve(1, "76.5", 999_999_999_993) == stale_warning("76.5", 1, "499999999996.50")
+  })
+}
+
 test "warnings come in order, even if the schedule's reader has gone" with scenarios {
   input = flats(9, "Z,,25,unbuilt,\nB,,25,unbuilt,\nA,x,50,,30\nA,y,60,,20")
   with_tool(() => {
@@ -547,15 +597,17 @@ fn partly_registered(rate: Int, edit rng: random.Rng) -> List<Lot> {
 }
 
 fn as_file(all: [Lot]) -> Text {
-  var text = "phase,unit,area,status,shares\n"
+  var text = copy promise_header
   for at, lot in all {
     text += "{lot.phase},{at},{model.area_of(lot)},"
     text += match lot.status {
-      :new(_) => "new,\n"
-      :planned(_) => "planned,\n"
-      :registered(held) => "registered,{held}\n"
-      :unbuilt(_) => "unbuilt,\n"
+      :new(_) => "new,,"
+      :planned(_) => "planned,,"
+      :registered(held) => "registered,{held},"
+      :unbuilt(_) => "unbuilt,,"
     }
+
+    text += if lot.promise() is some(promise) { "{promise}\n" } else { "\n" }
   }
 
   text
@@ -563,10 +615,16 @@ fn as_file(all: [Lot]) -> Text {
 
 test "a schedule gets just the model's warnings, and a refusal gets none" with scenarios {
   var rng = random.new(7), quiet = 0, refused = 0, several_twins = 0, several_reserves = 0, both = 0
+  var several_stale = 0, all_three = 0
   with_tool(
-    () => for _ in 0..1000 {
+    () => for round in 0..2000 {
       rate = 1 + rng.below(40)
-      all = model.with_plans(partly_registered(rate, edit rng), edit rng)
+      var all = partly_registered(rate, edit rng)
+      if round % 2 == 1 {
+        all = model.with_promises(all, 8 * rate + rng.below(3), edit rng)
+      }
+
+      all = model.with_plans(all, edit rng)
       total = rate * all.sum(lot => model.area_of(lot)) + rng.below(20)
       result = run_command("- --total {total} --csv", input: as_file(all))
       if result.exit_code == 1 {
@@ -585,13 +643,22 @@ test "a schedule gets just the model's warnings, and a refusal gets none" with s
 
       for (area, given, held) in twins { expected += twin_warning("{area}", given, held) }
       for (phase, given, exact) in reserves { expected += reserve_warning(phase, given, exact) }
+      stale = model.stale_promises(all, total)
+      for (area, promise, due) in stale { expected += stale_warning("{area}", promise, due) }
       expect result.exit_code == 0 and result.stderr == expected
       quiet += Int(expected.is_empty())
       several_twins += Int(twins.size > 1)
       several_reserves += Int(reserves.size > 1)
       both += Int(twins.size > 0 and reserves.size > 0)
+      several_stale += Int(stale.size > 1)
+      all_three += Int(twins.size > 0 and reserves.size > 0 and stale.size > 0)
     }
   )
 
-  expect quiet > 100 and refused > 20 and several_twins > 100 and several_reserves > 5 and both > 20
+  expect quiet > 200
+    and refused > 40
+    and several_twins > 200
+    and several_reserves > 10
+    and both > 40
+  expect several_stale > 10 and all_three > 0
 }

@@ -163,12 +163,34 @@ pub fn high_reserves(all: [Lot], shares: [Int]) -> List<(Text, Int, Text)> {
   var found = List<(Text, Int, Text)>()
   for i, due in exact.dues {
     if is_reserve(all[i]) and shares[i] * exact.scale - due > max(exact.scale, due / 100) {
-      hundredths = (200 * due + exact.scale) / (2 * exact.scale)
-      found.push((all[i].phase, shares[i], "{hundredths / 100}.{(hundredths % 100).zero_pad(2)}"))
+      found.push((all[i].phase, shares[i], two_places(due, exact.scale)))
     }
   }
 
   found
+}
+
+fn two_places(due: Int, scale: Int) -> Text {
+  hundredths = (200 * due + scale) / (2 * scale)
+  "{hundredths / 100}.{(hundredths % 100).zero_pad(2)}"
+}
+
+// Returns the area, the promise and the due of each warning about a promise.
+pub fn stale_promises(all: [Lot], total: Int) -> List<(Int, Int, Text)> {
+  var left = total, scale = 0, found = Set<(Int, Int, Text)>()
+  for lot in all {
+    if lot.status is :registered(held) { left -= held } else { scale += area_of(lot) }
+  }
+
+  for lot in all {
+    :new(some(promise)) | :planned(some(promise)) = lot.status else continue
+    due = left * area_of(lot)
+    if (promise * scale - due).abs() > max(scale, due / 100) {
+      found.add((area_of(lot), promise, two_places(due, scale)))
+    }
+  }
+
+  found.keys().sorted()
 }
 
 // What the comparisons have met, so that a test can tell that its developments are varied.
@@ -383,12 +405,13 @@ test "tangled developments get the model's schedules and suggestions" {
   expect met.refusals > 50 and met.limits > 200 and met.leftovers > 10
 }
 
-// Promises some new units about `rate` shares for each 8 of area.
+// Promises some new units about `rate` shares for each 8 of area. Most twins' promises agree.
 pub fn with_promises(all: [Lot], rate: Int, edit rng: random.Rng) -> List<Lot> {
-  var changed = copy all
+  var changed = copy all, by_area = Map<Int, Int>()
   for edit lot in changed {
     if is_open(lot) and rng.below(8) == 0 {
-      lot.status = :new(max(1, area_of(lot) * rate / 8 - 1 + rng.below(3)))
+      drawn = max(1, area_of(lot) * rate / 8 - 1 + rng.below(3))
+      lot.status = :new(by_area.get_or_insert(area_of(lot), drawn) + Int(rng.below(10) == 0))
     }
   }
 

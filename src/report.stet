@@ -4,7 +4,7 @@ part specs/report
 import csv
 import unicode
 import ./groups { Conflict, Promise }
-import ./lopsided { Twins }
+import ./lopsided { Stale, Twins }
 import ./lots { Inversion, Lot, Shares, WeightedArea }
 import ./quotas { Quota }
 import ./schedule { Development, Schedule }
@@ -62,9 +62,13 @@ fn area_text(area: WeightedArea) -> Text { area.text().without_trailing_zeros() 
 type Hundredths = Decimal(2)
 
 fn to_two_places(quota: Quota) -> Text {
-  fraction = (quota.remainder * 100).div_round(quota.denominator, :half_up)
-    else panic("the denominator is positive")
-  Hundredths.units(quota.whole * 100 + Int(fraction)).text()
+  (Hundredths.units(quota.whole * 100) + in_hundredths(quota.remainder, quota.denominator)).text()
+}
+
+fn in_hundredths(numerator: i128, denominator: i128) -> Hundredths {
+  rounded =
+    (numerator * 100).div_round(denominator, :half_up) else panic("the denominator is positive")
+  Hundredths.units(Int(rounded))
 }
 
 data Subtotal { registered: Int = 0, new: Int = 0, reserved: Int = 0 }
@@ -189,6 +193,7 @@ pub fn inversion_warning(inversion: Inversion) -> Text {
 pub fn lopsided_warnings(schedule: Schedule) -> List<Text> {
   lopsided.far_twins(schedule).map(twins => twin_warning(twins))
     + lopsided.high_reserves(schedule).map(i => reserve_warning(schedule, i))
+    + lopsided.stale_promises(schedule).map(stale => stale_warning(stale))
 }
 
 fn twin_warning(twins: Twins) -> Text {
@@ -202,4 +207,9 @@ fn reserve_warning(schedule: Schedule, i: Size) -> Text {
   exact = schedule.quotas[i] else panic("a reserve has an exact share")
   "Warning: the reserve for phase {phase.trim_end()} gets {schedule.shares[i]}, but its exact "
     + "share is {to_two_places(exact)}. Another total may be fairer."
+}
+
+fn stale_warning(stale: Stale) -> Text {
+  "Warning: weighted area {area_text(stale.area)} is promised {stale.promise}, but is due "
+    + "{in_hundredths(stale.due, stale.denominator)}. Check its area and its promise."
 }
