@@ -36,6 +36,15 @@ pub fn Lot.promise(self) -> Shares? {
   if @status is :new(promise) | :planned(promise) { promise } else { none }
 }
 
+// Returns the status in the next phase's file, of a lot that got these shares.
+pub fn Status.carried_forward(self, shares: Shares) -> Status {
+  match self {
+    :new(_) | :registered(_) => :registered(shares)
+    :planned(_) => :planned(shares)
+    :unbuilt(_) => self
+  }
+}
+
 // Two registered units of one phase, of which the larger has fewer shares.
 pub data Inversion { smaller: Lot, larger: Lot }
 

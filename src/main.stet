@@ -17,7 +17,8 @@ data Options {
   balcony_weight: Weight?,  // what balcony area counts for, such as 0.5
   shop_weight: Weight?,     // what a shop's floor area counts for, such as 1.2
   csv: Bool,                // print the schedule as CSV, for a spreadsheet
-}
+  next: Bool,               // print the file for the next phase's run, in place of the schedule
+} where not (csv and next), "give --csv or --next, but not both"
 
 Options is cli.Cli { file as "FILE" }
 
@@ -27,7 +28,7 @@ const output_lost: u8 = 3
 
 fn main() -> u8 {
   // Apart from --help, all that's printed is one schedule of the file's lots, for the stated
-  // weights and total.
+  // weights and total, or the next file that's made from it.
   claim before io.write_stdout(printed) {
     last cli.read<Options>(_, _, _, _, _) returned stated
       and last io.Reader.read_all returned input
@@ -37,7 +38,14 @@ fn main() -> u8 {
       and used == Weights { balcony: stated.balcony_weight, shop: stated.shop_weight }
       and made.lots == listed
       and made.total == stated.total
-      and printed == (if stated.csv { report.as_csv(made) } else { report.as_table(made) }).bytes
+      and printed
+        == (if stated.next {
+          sheet.next_file(read, made)
+        } else if stated.csv {
+          report.as_csv(made)
+        } else {
+          report.as_table(made)
+        }).bytes
   }
 
   // Nobody gets a schedule without its warnings.
@@ -78,7 +86,14 @@ fn main() -> u8 {
   // These come before the schedule, so that they're given even if its reader stops early.
   for warning in report.lopsided_warnings(divided) { io.print_error(warning) }
 
-  output = if options.csv { report.as_csv(divided) } else { report.as_table(divided) }
+  output = if options.next {
+    sheet.next_file(text, divided)
+  } else if options.csv {
+    report.as_csv(divided)
+  } else {
+    report.as_table(divided)
+  }
+
   io.write_stdout(output) catch e { return stop(output_lost, "the schedule is incomplete: {e}") }
   0
 }

@@ -82,7 +82,7 @@ test "planned units are listed with the others, and counted as reserved" with sc
 test "planned units don't take the shares that no rounding places" with scenarios {
   input = flats(2, "B,1,50,planned,\nB,2,50,planned,\nB,3,50,planned,")
   with_tool(() => {
-    expect run_command("- --total 103", input: input) == stopped(1, [
+    expect run_command("- --total 103{each("", " --next")}", input: input) == stopped(1, [
       "No schedule totals 103: no rounding keeps identical units equal and each phase in order.",
       "Nearby totals that work: 95, 100, 105, 110",
     ])
@@ -244,7 +244,13 @@ test "wrong input exits with 2" with scenarios {
       "- --total 200",
       input: promise_header + "A,1,50,new,,100\nA,2,50,registered,100,100",
     ) == stopped(2, ["shares: line 3: only a new or planned unit can have a promise"])
-    for options in ["", "--total 0", "--total 1000000000001", "--total 9 --shop-weight -1"] {
+    for options in [
+      "",
+      "--total 0",
+      "--total 1000000000001",
+      "--total 9 --shop-weight -1",
+      "--total 9 --next --csv",
+    ] {
       expect run_command("- {options}", input: header + "A,1,50,").exit_code == 2
     }
   })
@@ -263,7 +269,7 @@ test "a file that isn't UTF-8 is refused" with scenarios {
 
 test "lost output exits with 3" with scenarios {
   with_tool(() => {
-    for format in ["", " --csv"] {
+    for format in ["", " --csv", " --next"] {
       tool = start_command("- --total 9{format}")
       tool.close_output()
       tool.type_text(header + "A,1,50,")
@@ -661,4 +667,117 @@ test "a schedule gets just the model's warnings, and a refusal gets none" with s
     and several_reserves > 10
     and both > 40
   expect several_stale > 10 and all_three > 0
+}
+
+const next_header = "\u{feff}phase,unit,kind,area,balcony,status,shares,promised\r\n"
+
+test "the next file has each row as it was typed, with its shares carried forward" with scenarios {
+  input = """
+    unit,phase,area,kind,balcony,status,shares
+    1,Creek,80,,10,,1700
+    -101,Marina,60,shop,,new,
+     101 ,Marina,72.50,apartment,8,,
+    ,Dunes,90,,,unbuilt,
+    201,Marina,72.50,apartment,8,,
+    ,,,,,,
+    101,Palm,72.5,,8,planned,
+    102,Palm,45,,,planned,
+    ,Dunes,20,shop,,unbuilt,
+    """
+  stdout = next_header
+    + """
+      Creek,1,,80,10,registered,1700,
+      Marina,-101,shop,60,,registered,1442,
+      Marina,101,apartment,72.50,8,registered,1532,
+      Dunes,,,90,,unbuilt,,
+      Marina,201,apartment,72.50,8,registered,1532,
+      Palm,101,,72.5,8,planned,,1532
+      Palm,102,,45,,planned,,902
+      Dunes,,shop,20,,unbuilt,,
+
+      """.replace("\n", "\r\n")
+  with_tool(() => {
+    expect run_command(
+      "- --total 10923 --balcony-weight 0.5 --shop-weight 1.2 --next",
+      input: input,
+    ) == CommandResult { stdout }
+  })
+}
+
+test "names read back unchanged from the next file, and are quoted only if they have to be"
+    with scenarios {
+  names: List<Text> = [
+    "=B1",
+    "'3-4",
+    "007",
+    "a;b@c",
+    "#1",
+    "a\tb",
+    "\u{feff}x",
+    "شقة\u{200f}",
+    `"a,b"`,
+    `"5"" pipe"`,
+    "\"c\nd\"",
+    "\"e\r\nf\"",
+    "\"g\rh\"",
+  ]
+  var input = "phase,unit,area,status\nMARINA,later,1e1,UNBUILT\n"
+  var stdout = next_header + "MARINA,later,,1e1,,unbuilt,,\r\n"
+  for name in names {
+    input += "{name},{name},10,\nmarina,{name},10,Planned\n"
+    stdout += "{name},{name},,10,,registered,3,\r\nmarina,{name},,10,,planned,,3\r\n"
+  }
+
+  with_tool(() => {
+    options = "- --next --total {3 + 6 * names.size}"
+    expect run_command(options, input: input) == CommandResult { stdout }
+    expect run_command(options, input: stdout) == CommandResult { stdout }
+  })
+}
+
+// Returns the phase, the name and the shares of each unit in a schedule that was printed as CSV.
+fn units_of(printed: Str) -> List<(Text, Text, Text)> {
+  csv.rows(printed, ',')[1..]
+    .filter(row => row[2] != "reserved")
+    .map(row => (copy row[0], copy row[1], copy row[5]))
+}
+
+test "the next file is never refused, and keeps every unit's shares, phase after phase"
+    with scenarios {
+  var rng = random.new(11), refused = 0, with_reserve = 0, without_reserve = 0
+  with_tool(
+    () => for _ in 0..600 {
+      rate = 1 + rng.below(40)
+      var all = model.with_promises(partly_registered(rate, edit rng), 8 * rate, edit rng)
+      all = model.with_plans(all, edit rng)
+      rng.shuffle(edit all)
+      options = "- --total {rate * all.sum(lot => model.area_of(lot)) + rng.below(20)}"
+      var input = as_file(all)
+      first = run_command("{options} --csv", input: input)
+      var next = run_command("{options} --next", input: input)
+      expect next.exit_code == first.exit_code and next.stderr == first.stderr
+      if first.exit_code != 0 {
+        expect next.stdout == ""
+        refused += 1
+        continue
+      }
+
+      for _ in 0..3 {
+        input = next.stdout.lines()
+          .map(line => if rng.below(2) == 0 {
+            line.replace(",planned,", ",new,")
+          } else {
+            copy line
+          })
+          .join("\n")
+        later = run_command("{options} --csv", input: input)
+        expect later.exit_code == 0 and units_of(later.stdout) == units_of(first.stdout)
+        next = run_command("{options} --next", input: input)
+      }
+
+      if all.all(lot => lot.is_unit()) { without_reserve += 1 } else { with_reserve += 1 }
+    }
+  )
+
+  expect refused > 20 and with_reserve > 100 and without_reserve > 10
 }

@@ -1,9 +1,10 @@
-// Reads a development's lots from CSV.
-part specs/sheet, proofs/sheet
+// Reads a development's lots from CSV, and writes the file for its next phase.
+part next, specs/sheet, proofs/sheet
 
 import csv
 import unicode
 import ./lots { Area, Lot, Measure, Shares, Status, Weight, WeightedArea, max_shares }
+import ./schedule { Schedule }
 
 // There are no defaults, since a weight that nobody chose would change everyone's shares.
 pub data Weights { balcony: Weight?, shop: Weight? }
