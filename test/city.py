@@ -10,14 +10,18 @@ UNITS = 100_000
 SECONDS = 60  # for one run, which should take a few
 
 
-def run(units, total):
+def run(units, total, output="--csv"):
     """Each unit is (phase, area in hundredths, status, registered shares or "")."""
     lines = ["phase,unit,area,status,shares"]
     for name, (phase, area, status, held) in enumerate(units):
         lines.append(f"{phase},{name},{area / 100:.2f},{status},{held}")
-    command = [os.environ["PROGRAM"], "-", "--csv", "--total", str(total)]
+    return run_file("\n".join(lines), total, output)
+
+
+def run_file(text, total, output):
+    command = [os.environ["PROGRAM"], "-", output, "--total", str(total)]
     return subprocess.run(
-        command, input="\n".join(lines), capture_output=True, encoding="utf-8", timeout=SECONDS
+        command, input=text, capture_output=True, encoding="utf-8", timeout=SECONDS
     )
 
 
@@ -107,7 +111,26 @@ def city_of_few_plans(plans):
     check_schedule(units, int(rng.choice(suggested)))
 
 
+def planned_city():
+    """Its three phases are settled at the start, and then built one at a time."""
+    rng = random.Random(4)
+    units = [(rng.randrange(3), rng.randrange(4000, 25000), "planned", "") for _ in range(UNITS)]
+    total, text = 10_000_000, run(units, 10_000_000, "--next").stdout
+    promises = [row["promised"] for row in csv.DictReader(text.splitlines())]
+    assert len(promises) == UNITS and sum(map(int, promises)) == total
+
+    for phase in "012":
+        lines = text.splitlines()
+        lines = [line.replace("planned", "new") if line[0] == phase else line for line in lines]
+        result = run_file("\n".join(lines), total, "--next")
+        assert (result.returncode, result.stderr) == (0, ""), result.stderr[:1000]
+        text = result.stdout
+
+    assert [row["shares"] for row in csv.DictReader(text.splitlines())] == promises
+
+
 surveyed_city()
+planned_city()
 undervalued_city()
 identical_city()
 lopsided_city()
