@@ -252,6 +252,7 @@ fn inherited_limits(lots: [Lot], tiers: [List<Size>], bound: Bound) -> List<Shar
   }
 
   claim result.size == tiers.size
+  claim every at, tier in tiers { heeds_promises(lots, bound, tier, result[at]) }
   claim every later in 0..tiers.size {
     every at in 0..later {
       inherits(lots, bound, tiers[at], result[at], tiers[later], result[later])
@@ -277,6 +278,7 @@ fn inherited_limits(lots: [Lot], tiers: [List<Size>], bound: Bound) -> List<Shar
 
 fn tightest_limit(lots: [Lot], tier: [Size], bound: Bound, by_phase: Map<Text, Shares>) -> Shares {
   proved require every i in tier { i < lots.size }
+  claim heeds_promises(lots, bound, tier, result)
   claim every i in tier {
     if lots[i].is_new() { bound.is_within(result, bound.of(by_phase, lots[i].phase)) }
   }

@@ -130,10 +130,7 @@ pub data Stale { area: WeightedArea, promise: Shares, due: i128, denominator: i1
 // Returns one for each area whose promise is far from its due, smallest area first.
 pub fn stale_promises(schedule: Schedule) -> List<Stale> {
   claim never panics
-  claim every found in result {
-    any lot in schedule.lots { is_stale(schedule, lot) and found.describes(schedule, lot) }
-  }
-
+  claim every found in result { found.is_in(schedule) }
   claim every lot in schedule.lots {
     if is_stale(schedule, lot) {
       any found in result { found.area == lot.area }
@@ -146,8 +143,14 @@ pub fn stale_promises(schedule: Schedule) -> List<Stale> {
 
   pool = schedule.total - schedule.lots.sum(lot => i128(lot.registered_shares() else 0))
   denominator = schedule.lots.sum(lot => i128(unregistered_area(lot)))
+  prove pool == left_over(schedule) and denominator == open_area(schedule)
   var by_area = Map<WeightedArea, Stale>()
-  for lot in schedule.lots {
+  for at, lot in schedule.lots {
+    invariant every area, found in by_area { found.area == area and found.is_in(schedule) }
+    invariant every done in schedule.lots[..at] {
+      if is_stale(schedule, done) { by_area.has(done.area) }
+    }
+
     promise = lot.promise() else continue
     due = pool * lot.area.units
     if is_far_from(promise, due, denominator) {
@@ -184,19 +187,20 @@ spec fn open_area(schedule: Schedule) -> Int {
   schedule.lots.sum(lot => if lot.status is :registered(_) { 0 } else { lot.area.units })
 }
 
-// The lot's part of what the registered units leave, times `open_area`.
-spec fn due_of(schedule: Schedule, lot: Lot) -> Int {
-  (schedule.total - schedule.lots.sum(other => other.registered_shares() else 0)) * lot.area.units
+// What the registered units leave.
+spec fn left_over(schedule: Schedule) -> Int {
+  schedule.total - schedule.lots.sum(lot => lot.registered_shares() else 0)
 }
 
 spec fn is_stale(schedule: Schedule, lot: Lot) -> Bool {
   lot.status is :new(some(promise)) | :planned(some(promise))
-    and is_far(promise, due_of(schedule, lot), open_area(schedule))
+    and is_far(promise, left_over(schedule) * lot.area.units, open_area(schedule))
 }
 
-spec fn Stale.describes(self, schedule: Schedule, lot: Lot) -> Bool {
-  @area == lot.area
-    and lot.promise() == @promise
-    and @due == due_of(schedule, lot)
+// Some unit has this area and promise, and the promise is far from this, its due.
+spec fn Stale.is_in(self, schedule: Schedule) -> Bool {
+  (any lot in schedule.lots { lot.area == @area and lot.promise() == @promise })
+    and @due == left_over(schedule) * @area.units
     and @denominator == open_area(schedule)
+    and is_far(@promise, @due, @denominator)
 }

@@ -63,13 +63,26 @@ spec fn inherits(
   }
 }
 
-spec fn are_limits(lots: [Lot], tiers: [List<Size>], floors: [Shares], ceilings: [Shares]) -> Bool {
-  floors.size == tiers.size and ceilings.size == tiers.size and every later in 0..tiers.size {
-    every at in 0..later {
-      inherits(lots, :ceiling, tiers[at], ceilings[at], tiers[later], ceilings[later])
-        and inherits(lots, :floor, tiers[later], floors[later], tiers[at], floors[at])
-    }
+// The limit is as tight as each promise in the tier.
+spec fn heeds_promises(lots: [Lot], bound: Bound, tier: [Size], limit: Shares) -> Bool {
+  every i in tier {
+    if i < lots.size and lots[i].promise() is some(promise) { bound.is_within(limit, promise) }
   }
+}
+
+spec fn are_limits(lots: [Lot], tiers: [List<Size>], floors: [Shares], ceilings: [Shares]) -> Bool {
+  floors.size == tiers.size
+    and ceilings.size == tiers.size
+    and (every at, tier in tiers {
+      heeds_promises(lots, :floor, tier, floors[at])
+        and heeds_promises(lots, :ceiling, tier, ceilings[at])
+    })
+    and every later in 0..tiers.size {
+      every at in 0..later {
+        inherits(lots, :ceiling, tiers[at], ceilings[at], tiers[later], ceilings[later])
+          and inherits(lots, :floor, tiers[later], floors[later], tiers[at], floors[at])
+      }
+    }
 }
 
 spec fn is_group_of(lots: [Lot], tier: [Size], least: Shares, most: Shares, group: Group) -> Bool {

@@ -29,13 +29,16 @@ pub spec fn are_positions(lots: [Lot], positions: [Size]) -> Bool {
   }
 }
 
-// It has all the new units of its area, and its limits keep them in order with the registered ones.
+// It has all the new units of its area. Its limits hold them to their promises, and keep them in
+// order with the registered ones.
 pub spec fn is_twins(lots: [Lot], group: Group) -> Bool {
   (every i, lot in lots {
     group.members.has(i) == (lot.is_new() and lot.area == group.area)
   })
     and every i in group.members {
-      i < lots.size and every other in lots { allows(other, lots[i].phase, group) }
+      i < lots.size
+        and (if lots[i].promise() is some(promise) { group.most <= promise <= group.least })
+        and every other in lots { allows(other, lots[i].phase, group) }
     }
 }
 
