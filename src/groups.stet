@@ -1,7 +1,8 @@
 // Gathers the lots that are rounded together, and finds the limits on their shares.
-part specs/groups, proofs/groups
+part specs/groups, proofs/groups, proofs/limits
 
 import ./lots { Lot, Shares, WeightedArea, max_shares }
+import ./rules
 
 // Identical new units, or one unbuilt lot. `area`, `least` and `most` are for each member.
 pub data Group {
@@ -23,6 +24,7 @@ pub data Promise { lot: Lot, shares: Shares }
 // Returns the groups of new units from the largest area to the smallest, and then the unbuilt lots.
 pub fn gather(lots: [Lot]) -> List<Group> {
   claim if succeeds { is_grouping(lots, result) }
+  claim if fails { is_hopeless(lots) }
 
   groups_of_twins(lots) + reserves(lots)
 }
@@ -45,10 +47,17 @@ fn groups_of_twins(lots: [Lot]) -> List<Group> {
   }
 
   claim if succeeds { member_count(result) <= lots.count(lot => lot.is_unit()) }
+  claim if fails { is_hopeless(lots) }
 
   tiers = tiers_by_area(lots)
   ceilings = inherited_limits(lots, tiers, :ceiling)
   floors = inherited_limits(lots, tiers.reversed(), :floor).reversed()
+  prove every at, tier in tiers {
+    if floors[at] > ceilings[at] and any i in tier { lots[i].is_new() } { is_hopeless(lots) }
+  } by {
+    crossed_limits_are_hopeless(lots, tier, floors[at], ceilings[at])
+  }
+
   check_promises(lots, tiers, floors, ceilings)
 
   var groups = List<Group>(), phase_numbers = Map<Text, Size>()
@@ -112,9 +121,11 @@ fn groups_of_twins(lots: [Lot]) -> List<Group> {
 // Fails if a promise has a part in any conflict, so that the registered units aren't blamed for it.
 // Limits are passed both up and down, so such a conflict shows in the promise's own tier.
 fn check_promises(lots: [Lot], tiers: [List<Size>], floors: [Shares], ceilings: [Shares]) {
-  proved require floors.size == tiers.size and ceilings.size == tiers.size
-  proved require every tier in tiers {
-    every i in tier { i < lots.size }
+  proved require are_tiers(lots, tiers) and are_limits(lots, tiers, floors, ceilings)
+  claim if fails {
+    any at, tier in tiers {
+      floors[at] > ceilings[at] and any i in tier { lots[i].is_new() }
+    }
   }
 
   for tier in tiers {
@@ -151,6 +162,9 @@ fn check_promises(lots: [Lot], tiers: [List<Size>], floors: [Shares], ceilings: 
 
 fn promises_in(lots: [Lot], tier: [Size]) -> List<Promise> {
   proved require every i in tier { i < lots.size }
+  claim every found in result {
+    any i in tier { lots[i].promise() == found.shares }
+  }
 
   tier.filter_map(i => lots[i].promise().map(shares => Promise { lot: lots[i], shares }))
 }
@@ -247,11 +261,9 @@ fn Bound.tighter(self, a: Shares, b: Shares) -> Shares {
 // A promise in the tier itself is both a floor and a ceiling.
 // New units pass their limit on, which carries it to the other phases that they have twins in.
 fn inherited_limits(lots: [Lot], tiers: [List<Size>], bound: Bound) -> List<Shares> {
-  proved require every tier in tiers {
-    every i in tier { i < lots.size }
-  }
-
+  proved require are_in_order(lots, bound, tiers)
   claim result.size == tiers.size
+  claim every at, tier in tiers { binds(lots, bound, tier, result[at]) }
   claim every at, tier in tiers { heeds_promises(lots, bound, tier, result[at]) }
   claim every later in 0..tiers.size {
     every at in 0..later {
@@ -268,9 +280,19 @@ fn inherited_limits(lots: [Lot], tiers: [List<Size>], bound: Bound) -> List<Shar
       }
     }
 
+    invariant every at in 0..done { binds(lots, bound, tiers[at], limits[at]) }
+    invariant every later in done..tiers.size { phases_bind(lots, bound, tiers[later], by_phase) }
+
     limit = tightest_limit(lots, tier, bound, by_phase)
+    proof tightest_binds(lots, bound, tier, by_phase, limit)
     limits.push(limit)
+    spec before = by_phase
     pass_on(lots, tier, bound, limit, edit by_phase)
+    prove every later in done + 1..tiers.size {
+      phases_bind(lots, bound, tiers[later], by_phase)
+    } by {
+      passed_on_binds(lots, bound, tier, limit, before, by_phase, tiers[later])
+    }
   }
 
   limits
@@ -279,6 +301,7 @@ fn inherited_limits(lots: [Lot], tiers: [List<Size>], bound: Bound) -> List<Shar
 fn tightest_limit(lots: [Lot], tier: [Size], bound: Bound, by_phase: Map<Text, Shares>) -> Shares {
   proved require every i in tier { i < lots.size }
   claim heeds_promises(lots, bound, tier, result)
+  claim has_source(lots, bound, tier, by_phase, result)
   claim every i in tier {
     if lots[i].is_new() { bound.is_within(result, bound.of(by_phase, lots[i].phase)) }
   }
@@ -303,12 +326,14 @@ fn pass_on(
 ) {
   proved require every i in tier { i < lots.size }
   claim is_passed_on(lots, bound, tier, limit, by_phase)
+  claim is_all_from(lots, bound, tier, limit, old by_phase, by_phase)
   claim every phase: Text {
     bound.is_within(bound.of(by_phase, phase), bound.of(old by_phase, phase))
   }
 
   for at, i in tier {
     invariant is_passed_on(lots, bound, tier[..at], limit, by_phase)
+    invariant is_all_from(lots, bound, tier[..at], limit, old by_phase, by_phase)
     invariant every phase: Text {
       bound.is_within(bound.of(by_phase, phase), bound.of(old by_phase, phase))
     }

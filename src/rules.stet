@@ -4,8 +4,12 @@ import ./lots { Lot, Shares, WeightedArea }
 import ./quotas { Quota }
 
 pub spec fn follows_rules(lots: [Lot], shares: [Shares], total: Int) -> Bool {
+  shares.sum() == total and is_fair(lots, shares)
+}
+
+// These are the rules that don't depend on the total.
+pub spec fn is_fair(lots: [Lot], shares: [Shares]) -> Bool {
   shares.size == lots.size
-    and shares.sum() == total
     and registered_are_kept(lots, shares)
     and promises_are_kept(lots, shares)
     and twins_are_equal(lots, shares)

@@ -38,6 +38,9 @@ pub fn Development.new(take lots: List<Lot>) -> Development {
   claim never panics
   claim if succeeds { result.lots == old lots }
 
+  // It says that no total works only if that's so.
+  claim if fails { groups.is_hopeless(old lots) }
+
   registered = lots.sum(lot => i128(lot.registered_shares() else 0))
   has_reserve = lots.any(lot => not lot.is_unit())
   Development { groups: groups.gather(lots), lots, registered, has_reserve }

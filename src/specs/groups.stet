@@ -77,3 +77,8 @@ pub spec fn ranks_above(a: Group, b: Group) -> Bool {
     and a.most >= b.most
     and any phase in a.phases { b.phases.has(phase) }
 }
+
+// No shares follow the rules, whatever their total.
+pub spec fn is_hopeless(lots: [Lot]) -> Bool {
+  every shares: List<Shares> { not rules.is_fair(lots, shares) }
+}
