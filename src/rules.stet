@@ -60,6 +60,13 @@ spec fn are_compared(a: Lot, b: Lot) -> Bool {
     and b.status is not :unbuilt(_)
 }
 
+// Each reserve has a share for every one of its rows.
+pub spec fn covers_rows(lots: [Lot], shares: [Shares]) -> Bool {
+  shares.size == lots.size and every i, lot in lots {
+    if lot.status is :unbuilt(rows) { shares[i] >= rows }
+  }
+}
+
 // Every lot that isn't registered has an exact share, and gets less than one share below it. A new
 // unit also gets less than one above it, while a reserve may get what no rounding can place.
 pub spec fn stays_near(lots: [Lot], shares: [Shares], exact: [Quota?]) -> Bool {

@@ -1,5 +1,5 @@
 // Divides a total among a development's lots.
-part proofs/schedule
+part proofs/schedule, proofs/next
 
 import ./gaps
 import ./groups { Group }
@@ -17,10 +17,39 @@ pub type Schedule {
 }
   claim rules.follows_rules(@lots, @shares, @total)
   claim rules.stays_near(@lots, @shares, @quotas)
+  claim rules.covers_rows(@lots, @shares)
 
 // The two harms of an unfair division: an owner has no say, or holds more than there is.
 pub proof fn everyone_owns_a_part(schedule: Schedule) {
   claim every i in 0..schedule.lots.size { 0 < schedule.shares[i] <= schedule.total }
+}
+
+// `next` has the lots of the schedule's next file, with any of its planned units changed to new.
+pub spec fn is_next(schedule: Schedule, next: [Lot]) -> Bool {
+  next.size == schedule.lots.size and every i, lot in schedule.lots {
+    carried = lot.status.carried_forward(schedule.shares[i])
+    next[i].phase == lot.phase
+      and next[i].area == lot.area
+      and (next[i].status == carried
+        or (carried is :planned(promise) and next[i].status == :new(promise)))
+  }
+}
+
+// They're never refused for the same total, and every unit keeps its shares.
+pub proof fn next_keeps_shares(schedule: Schedule, next: List<Lot>) {
+  require is_next(schedule, next), next.size <= max_lots
+  claim Development.new(next) returns development
+    and development.divide(schedule.total) is some(later)
+    and every i, lot in schedule.lots {
+      lot.status is :unbuilt(_) or later.shares[i] == schedule.shares[i]
+    }
+
+  next_is_settled(schedule, next)
+  prove every development: Development {
+    if development.lots == next { development.allows(schedule.total) }
+  } by {
+    settled_total_is_allowed(development, schedule.shares, schedule.total)
+  }
 }
 
 pub type Development {
@@ -79,11 +108,13 @@ fn Development.rounding(self, total: Shares) -> Rounding? {
 
   // With an unbuilt phase, any total will do that leaves each lot its least.
   claim if @has_reserve and total >= @least_total() { result is not none }
+  claim if total == @least_total() { result is not none }
   claim if result is not none { @least_total() <= total <= @most_total() }
   claim result is none or @has_reserve or rounding.can_use_up(@groups, total - @registered)
 
   if total < @registered { return none }
   closest = try Rounding.of(@groups, Int(total - @registered))
+  proof rounding.leftover_is_above_least(closest)
   if closest.leftover > 0 and not @has_reserve { return none }
   proof rounding.no_leftover_uses_up(closest)
   closest
@@ -100,6 +131,7 @@ fn Development.hand_out(self, chosen: Rounding) -> (List<Shares>, List<Quota?>) 
   claim never panics except ["deep recursion"]
   claim rules.follows_rules(@lots, result.0, @registered + chosen.pool)
   claim rules.stays_near(@lots, result.0, result.1)
+  claim rules.covers_rows(@lots, result.0)
   claim is_spread(@groups, chosen.quotas, result.1)
 
   each = chosen.shares()

@@ -295,3 +295,24 @@ pub proof fn no_leftover_uses_up(rounding: Rounding) {
 
   reaching_rounds(rounding, rounding.queues.size, rounding.spare - rounding.leftover)
 }
+
+pub proof fn leftover_is_above_least(rounding: Rounding) {
+  spec groups = rounding.groups
+  claim rounding.leftover <= rounding.pool - groups.sum(group => group.least * group.members.size)
+
+  handed_out_is_within_limits(groups, rounding.quotas.map(quota => quota.whole))
+}
+
+pub proof fn handed_out_is_within_limits(groups: [Group], shares: [Shares]) {
+  require shares.size == groups.size
+  claim if every i, share in shares { share >= groups[i].least } {
+    handed_out(groups, shares) >= groups.sum(group => group.least * group.members.size)
+  }
+
+  claim if every i, share in shares { share == groups[i].least } {
+    handed_out(groups, shares) == groups.sum(group => group.least * group.members.size)
+  }
+
+  if groups.size == 0 { return }
+  handed_out_is_within_limits(groups[..groups.size - 1], shares[..groups.size - 1])
+}
