@@ -280,6 +280,7 @@ fn inherited_limits(lots: [Lot], tiers: [List<Size>], bound: Bound) -> List<Shar
       }
     }
 
+    // No limit is tighter than the rules make it.
     invariant every at in 0..done { binds(lots, bound, tiers[at], limits[at]) }
     invariant every later in done..tiers.size { phases_bind(lots, bound, tiers[later], by_phase) }
 

@@ -299,8 +299,6 @@ pub proof fn no_leftover_uses_up(rounding: Rounding) {
 pub proof fn leftover_is_above_least(rounding: Rounding) {
   spec groups = rounding.groups
   claim rounding.leftover <= rounding.pool - groups.sum(group => group.least * group.members.size)
-
-  handed_out_is_within_limits(groups, rounding.quotas.map(quota => quota.whole))
 }
 
 pub proof fn handed_out_is_within_limits(groups: [Group], shares: [Shares]) {
