@@ -194,16 +194,19 @@ test "names the units whose promises no total can keep" with scenarios {
     ),
     (
       "A,1,50,new,,100\nB,1,50,planned,,\nB,2,60,planned,,99\nC,,100,unbuilt,,",
-      "unit 2 of phase B is promised 99, but its area has to get at least 100 {in_order} unit 1 of phase B",
+      "unit 2 of phase B is promised 99, but its area has to get at least 100 {in_order} "
+        + "unit 1 of phase B",
     ),
     // Unit 2 has no room either, but that's the promise's doing.
     (
       "A,1,70,,10,\nA,2,60,new,,\nB,2,60,new,,\nC,3,50,planned,,20\nB,3,50,planned,,20",
-      "unit 3 of phase B is promised 20, but its area has to get at most 10 {in_order} unit 2 of phase B",
+      "unit 3 of phase B is promised 20, but its area has to get at most 10 {in_order} "
+        + "unit 2 of phase B",
     ),
     (
       "A,1,40,,20,\nA,2,50,new,,\nB,3,50,planned,,19",
-      "unit 3 of phase B is promised 19, but its area has to get at least 20 {in_order} unit 1 of phase A",
+      "unit 3 of phase B is promised 19, but its area has to get at least 20 {in_order} "
+        + "unit 1 of phase A",
     ),
   ]
   with_tool(() => {

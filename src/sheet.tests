@@ -52,7 +52,8 @@ test "a wrong header is refused" {
   expect problem("phase,unit,area,\nA,1,50,7") == "2: column 4 has a value but no heading"
   expect problem("phase,unit,area,Area") == "1: two columns have the same name"
   expect problem("phase,unit,area,share")
-    == "1: the column 'share' isn't one of phase, unit, area, kind, balcony, status, shares, promised"
+    == "1: the column 'share' isn't one of phase, unit, area, kind, balcony, status, shares, "
+      + "promised"
 }
 
 test "a wrong row is refused" {
