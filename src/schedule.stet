@@ -286,6 +286,10 @@ pub fn Development.nearby_totals(self, total: Shares) -> List<Shares> {
 
   prove below.reversed().count(found => found < total) == below.size
   prove above.count(found => found > total) == above.size
+
+  // Without these, the claim that two on a side are enough takes a long search.
+  prove (below.reversed() + above).count(found => found < total) == below.size
+  prove (below.reversed() + above).count(found => found > total) == above.size
   below.reversed() + above
 }
 
