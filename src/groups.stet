@@ -282,6 +282,8 @@ fn inherited_limits(lots: [Lot], tiers: [List<Size>], bound: Bound) -> List<Shar
 
     // No limit is tighter than the rules make it.
     invariant every at in 0..done { binds(lots, bound, tiers[at], limits[at]) }
+
+    // Nor is any that's waiting for a later tier.
     invariant every later in done..tiers.size { phases_bind(lots, bound, tiers[later], by_phase) }
 
     limit = tightest_limit(lots, tier, bound, by_phase)

@@ -124,7 +124,7 @@ proof fn rate_stays_in_bracket(groups: [Group], pool: Int, bracket: Bracket) {
 
   // The estimate rises with the rate, so it meets the pool between the bracket's ends.
   prove bracket.estimate(groups, bracket.low) <= pool * bracket.low.area
-  prove bracket.estimate(groups, bracket.high) >= pool * bracket.high.area
+    and bracket.estimate(groups, bracket.high) >= pool * bracket.high.area
 }
 
 proof fn pins_more(groups: [Group], bracket: Bracket, rate: Rate, narrower: Bracket) {
