@@ -1,7 +1,10 @@
 # Notes
 
 ## Open questions
-None.
+- What if the balancing unit can't take the odd shares without breaking rule 2, 3, 4 or 8? That's so
+  if it has a new twin, would pass a larger unit of its phase, is registered or has a promise. For
+  now the rules win: the total is refused with exit code 1, and no other rounding is tried. Naming
+  such a unit isn't wrong input, so a total that needs no balancing still works.
 
 ## Rules that must always hold
 A planned unit counts as new in all of these.
@@ -10,9 +13,10 @@ A planned unit counts as new in all of these.
 3. Nobody in my phase gets more shares than I do for a smaller weighted area.
 4. My registered shares never change.
 5. Nobody is left without a share, and rounding never costs a unit or an unbuilt phase a whole share.
-6. A total that's suggested to me works, and no nearer one on that side that would be accepted is
-   passed over. Mine is refused only if no rounding hits it, unless I'm told that there were too
-   many to try.
+   No unit but the balancing one gets a whole share above its exact share.
+6. A total that's suggested to me works with no balancing unit, and no nearer one on that side that
+   does is passed over. Mine is refused only if no rounding hits it, unless I'm told that there were
+   too many to try.
 7. I'm warned whenever a new unit is far from a registered twin, a reserve is far above its exact
    share or a promise is far from its due, and get none of these warnings otherwise. A warning never
    changes the schedule or the exit code.
@@ -20,10 +24,13 @@ A planned unit counts as new in all of these.
 9. If I run the next file with the same total and weights, with any of its planned rows changed to
    new, it's never refused, and every unit keeps its shares.
 10. No refusal blames the registered shares alone for a limit that comes from a promise.
+11. Naming a balancing unit never changes a schedule that works without one. I get a note whenever
+    it takes shares, and at no other time.
 
 ## Other rules
 - Between equally fair roundings, larger units are favored. The order of the rows never decides.
-- A unit or a reserve that's held at a limit isn't rounded away from it.
+- A unit or a reserve that's held at a limit isn't rounded away from it. One that's held at its
+  least may still take the shares that no rounding places.
 - A limit that a registered or promised unit puts on a new one also binds that unit's twins in other
   phases.
 - A promise doesn't have to match a registered unit of the same area. If they're far, I'm warned.
@@ -37,3 +44,5 @@ A planned unit counts as new in all of these.
 - A phase's reserve isn't ranked against its units.
 - A reserve is one block, which needn't divide evenly when its phase is built.
 - A reserve's warning names its phase as the table does, so a line break in the name can't split it.
+- The warning about a registered twin goes by the balancing unit's full shares.
+- "No such unit" comes after any mistake in the file, and before any warning or conflict.
