@@ -128,13 +128,17 @@ fn with_rest_reserved(all: [Lot], way: [Int], total: Int) -> List<Int> {
   shares
 }
 
+// Of the roundings that come closest without passing the total, returns all the fairest.
+fn closest_roundings(all: [Lot], exact: Exact, total: Int) -> List<List<Int>> {
+  ways = fair_roundings(all, exact).filter(way => way.sum() <= total)
+  best = ways.min_by(way => (-way.sum(), exact.error(way))) else return []
+  ways.filter(way => way.sum() == best.sum() and exact.error(way) == exact.error(best))
+}
+
 // Returns every schedule that ties for the fairest, which is none of them if the total is refused.
 fn fairest(all: [Lot], exact: Exact, total: Int) -> List<List<Int>> {
-  ways = fair_roundings(all, exact)
-    .filter(way => way.sum() == total or (way.sum() < total and all.any(lot => is_reserve(lot))))
-  best = ways.min_by(way => (-way.sum(), exact.error(way))) else return []
-  ways
-    .filter(way => way.sum() == best.sum() and exact.error(way) == exact.error(best))
+  closest_roundings(all, exact, total)
+    .filter(way => way.sum() == total or all.any(lot => is_reserve(lot)))
     .map(way => with_rest_reserved(all, way, total))
 }
 
@@ -456,6 +460,58 @@ test "developments with promises get the model's schedules and suggestions" {
   expect met.conflicts > 200 and met.refusals > 100 and met.promises > 200 and met.leftovers > 10
 }
 
+// Gives the unit the shares that are left. Returns none if the rules don't let it have them.
+fn with_rest_balanced(all: [Lot], way: [Int], total: Int, unit: Size) -> List<Int>? {
+  if all[unit].status is not (:new(none) | :planned(none)) { return none }
+  var shares = copy way
+  shares[unit] += total - way.sum()
+  for i, lot in all {
+    if not is_fair_pair(all[unit], shares[unit], lot, shares[i]) { return none }
+  }
+
+  shares
+}
+
+// Tries each unit as the balancing one.
+fn compare_balancing(all: [Lot], total: Shares, edit met: Met) {
+  limits = limits_of(all) else return
+  development = Development(all)
+  plain = development.divide(total)
+  closest = exact_shares(all, limits, total).map(exact => closest_roundings(all, exact, total))
+  for unit, lot in all {
+    if is_reserve(lot) { continue }
+    found = development.divide(total, unit)
+    if plain is none and closest is some(ways) {
+      shares = found.map(it => it.shares.map(share => Int(share)))
+      expect ways.any(way => with_rest_balanced(all, way, total, unit) == shares)
+      if found is some(balanced) {
+        expect balanced.balanced_by == unit
+        met.leftovers += 1
+      } else {
+        met.refusals += 1
+      }
+    } else {
+      expect found == plain and found?.balanced_by is none
+    }
+  }
+}
+
+test "a balancing unit takes what the model's closest rounding leaves, if the rules let it" {
+  var rng = random.new(12), met = Met {}
+  for _ in 0..1000 {
+    tall = with_plans(towers(edit rng), edit rng)
+    tangled = with_plans(with_promises(tangled_lots(edit rng), 8, edit rng), edit rng)
+    compare_balancing(tall, likely_total(tall, edit rng), edit met)
+    compare_balancing(tangled, 1 + rng.below(80), edit met)
+
+    // A shop, which has no twin, is what a user would name.
+    flats = new("A", 50, 4 + rng.below(6)) + new("B", 70, 4 + rng.below(6))
+    compare_balancing(flats + new("A", 21 + 2 * rng.below(20)), 20 + rng.below(300), edit met)
+  }
+
+  expect met.leftovers > 300 and met.refusals > 1000
+}
+
 // `stet test --for` tries new seeds here.
 test "any seed agrees with the model" (seed: u32) {
   var rng = random.new(seed), met = Met {}
@@ -463,6 +519,7 @@ test "any seed agrees with the model" (seed: u32) {
   for all in [towers(edit rng), tangled_lots(edit rng), promising] {
     total = 1 + rng.below(150)
     compare_schedule(all, total, edit met)
+    compare_balancing(all, total, edit met)
     compare_suggestions(all, total)
   }
 }

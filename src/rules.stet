@@ -67,29 +67,37 @@ pub spec fn covers_rows(lots: [Lot], shares: [Shares]) -> Bool {
   }
 }
 
-// Every lot that isn't registered has an exact share, and gets less than one share below it. A new
-// unit also gets less than one above it, while a reserve may get what no rounding can place.
-pub spec fn stays_near(lots: [Lot], shares: [Shares], exact: [Quota?]) -> Bool {
+// Every lot that isn't registered has an exact share, and gets less than one share below it. It
+// also gets less than one above it, unless it's a reserve or the unit that the total is
+// `balanced_by`.
+pub spec fn stays_near(lots: [Lot], shares: [Shares], exact: [Quota?], balanced_by: Size?) -> Bool {
   shares.size == lots.size and exact.size == lots.size and every i, lot in lots {
-    lot.status is :registered(_) or is_near(lot, shares[i], exact[i])
+    lot.status is :registered(_)
+      or is_near(shares[i], exact[i], lot.status is :unbuilt(_) or balanced_by == i)
   }
 }
 
-pub spec fn is_near(lot: Lot, shares: Int, exact: Quota?) -> Bool {
+pub spec fn is_near(shares: Int, exact: Quota?, may_exceed: Bool) -> Bool {
   exact is some(quota)
     and quota.numerator() < (shares + 1) * quota.denominator
-    and (lot.status is :unbuilt(_) or (shares - 1) * quota.denominator < quota.numerator())
+    and (may_exceed or (shares - 1) * quota.denominator < quota.numerator())
 }
 
-pub fn check_near(lots: [Lot], shares: [Shares], exact: [Quota?]) -> Bool {
-  claim result == stays_near(lots, shares, exact)
+pub fn check_near(
+  lots: [Lot],
+  shares: [Shares],
+  exact: [Quota?],
+  balanced_by: Size? = none,
+) -> Bool {
+  claim result == stays_near(lots, shares, exact, balanced_by)
 
   if shares.size != lots.size or exact.size != lots.size { return false }
   for i, lot in lots {
     if lot.status is :registered(_) { continue }
     quota = exact[i] else return false
     rounded_up = if quota.remainder > 0 { quota.whole + 1 } else { quota.whole }
-    if shares[i] < quota.whole or (lot.is_new() and shares[i] > rounded_up) { return false }
+    if shares[i] < quota.whole { return false }
+    if shares[i] > rounded_up and lot.is_new() and balanced_by != i { return false }
   }
 
   true

@@ -55,3 +55,14 @@ test "rounding can't cost a whole share, and can give one only to a reserve" {
   expect not check_near(new("A", 50), [8], exact[2..])
   expect not check_near(new("A", 50), [8], exact[..1])
 }
+
+test "a balancing unit may get a whole share more, but no other unit may" {
+  lots = new("A", 60) + new("A", 50)
+  exact: List<Quota?> = [
+    Quota { whole: 6, remainder: 0, denominator: 2 },
+    Quota { whole: 5, remainder: 0, denominator: 2 },
+  ]
+
+  expect check_near(lots, [each(6, 9), 5], exact, balanced_by: 0)
+  expect not check_near(lots, each([5, 5], [9, 6], [9, 4]), exact, balanced_by: 0)
+}

@@ -14,9 +14,10 @@ pub type Schedule {
   pub readonly lots: List<Lot>,
   pub readonly shares: List<Shares>,
   pub readonly quotas: List<Quota?>,
+  pub readonly balanced_by: Size?,  // the unit that took the shares that no rounding placed
 }
   claim rules.follows_rules(@lots, @shares, @total)
-  claim rules.stays_near(@lots, @shares, @quotas)
+  claim rules.stays_near(@lots, @shares, @quotas, @balanced_by)
   claim rules.covers_rows(@lots, @shares)
 
 // The two harms of an unfair division: an owner has no say, or holds more than there is.
@@ -75,20 +76,46 @@ pub fn Development.new(take lots: List<Lot>) -> Development {
   Development { groups: groups.gather(lots), lots, registered, has_reserve }
 }
 
-// Returns none if no rounding hits the total.
-pub fn Development.divide(self, total: Shares) -> Schedule? {
+// `balancing` is a position among the lots. Returns none if no rounding hits the total, and neither
+// a reserve nor that unit can take the rest.
+pub fn Development.divide(self, total: Shares, balancing: Size? = none) -> Schedule? {
+  proved require if balancing is some(unit) { unit < @lots.size }
   claim never panics except ["deep recursion"]
   claim terminates
   claim if result is some(schedule) { schedule.lots == @lots and schedule.total == total }
   claim if result is some(schedule) { @are_exact_shares(schedule.quotas, total) }
-  claim (result is not none) == @can_divide(total)
+  claim (result is some(schedule) and schedule.balanced_by is none) == @can_divide(total)
+  claim if result is some(schedule) and schedule.balanced_by is some(unit) { balancing == unit }
 
-  (shares, exact) = @hand_out(try @rounding(total))
+  chosen = @rounding(total) else return @balance(total, try balancing)
+  (shares, exact) = @hand_out(chosen)
 
   // These checks are proved to pass. They stay, as a second defense.
   if not rules.check(@lots, shares, total) { panic("a rounding follows the rules") }
   if not rules.check_near(@lots, shares, exact) { panic("a rounding stays near the exact shares") }
-  Schedule { total, lots: @lots, shares, quotas: exact }
+  Schedule { total, lots: @lots, shares, quotas: exact, balanced_by: none }
+}
+
+// Gives the unit what the closest rounding leaves. Returns none if that would break a rule.
+fn Development.balance(self, total: Shares, unit: Size) -> Schedule? {
+  proved require unit < @lots.size
+  claim never panics except ["deep recursion"]
+  claim terminates
+  claim if result is some(schedule) {
+    schedule.lots == @lots
+      and schedule.total == total
+      and schedule.balanced_by == unit
+      and @are_exact_shares(schedule.quotas, total)
+  }
+
+  closest = try @closest_rounding(total)
+  var (shares, exact) = @round_lots(closest)
+  shares[unit] += closest.leftover
+
+  // It may be registered, have a promise or a twin, or have passed a larger unit of its phase.
+  if not rules.check(@lots, shares, total) { return none }
+  if not rules.check_near(@lots, shares, exact, unit) { panic("the others are only rounded") }
+  Schedule { total, lots: @lots, shares, quotas: exact, balanced_by: unit }
 }
 
 // Each lot has its group's quota, and those divide what the registered units leave.
@@ -112,12 +139,15 @@ fn Development.rounding(self, total: Shares) -> Rounding? {
   claim if result is not none { @least_total() <= total <= @most_total() }
   claim result is none or @has_reserve or rounding.can_use_up(@groups, total - @registered)
 
-  if total < @registered { return none }
-  closest = try Rounding.of(@groups, Int(total - @registered))
+  closest = try @closest_rounding(total)
   proof rounding.leftover_is_above_least(closest)
   if closest.leftover > 0 and not @has_reserve { return none }
   proof rounding.no_leftover_uses_up(closest)
   closest
+}
+
+fn Development.closest_rounding(self, total: Shares) -> Rounding? {
+  if total < @registered { none } else { Rounding.of(@groups, Int(total - @registered)) }
 }
 
 spec fn Development.can_use(self, chosen: Rounding) -> Bool {
@@ -130,15 +160,28 @@ fn Development.hand_out(self, chosen: Rounding) -> (List<Shares>, List<Quota?>) 
   proved require @can_use(chosen)
   claim never panics except ["deep recursion"]
   claim rules.follows_rules(@lots, result.0, @registered + chosen.pool)
-  claim rules.stays_near(@lots, result.0, result.1)
+  claim rules.stays_near(@lots, result.0, result.1, none)
+  claim rules.covers_rows(@lots, result.0)
+  claim is_spread(@groups, chosen.quotas, result.1)
+
+  var (shares, exact) = @round_lots(chosen)
+  add_to_reserves(@lots, edit shares, chosen.leftover)
+  (shares, exact)
+}
+
+// Returns each lot's shares and exact share, before anyone gets what's left over.
+fn Development.round_lots(self, chosen: Rounding) -> (List<Shares>, List<Quota?>) {
+  proved require chosen.groups == @groups
+  claim never panics except ["deep recursion"]
+  claim rules.follows_rules(@lots, result.0, @registered + chosen.pool - chosen.leftover)
+  claim rules.stays_near(@lots, result.0, result.1, none)
   claim rules.covers_rows(@lots, result.0)
   claim is_spread(@groups, chosen.quotas, result.1)
 
   each = chosen.shares()
-  var shares = shares_of_lots(@lots, @groups, each)
+  shares = shares_of_lots(@lots, @groups, each)
   exact = spread(@lots, @groups, chosen.quotas)
   proof rounding_follows_rules(@lots, @groups, chosen.quotas, each, shares, exact)
-  add_to_reserves(@lots, edit shares, chosen.leftover)
   (shares, exact)
 }
 
@@ -343,7 +386,7 @@ fn Development.stretch_around(self, total: Shares) -> Stretch {
 pub fn Development.skips_roundings(self, total: Shares) -> Bool {
   claim never panics
 
-  total >= @registered and Rounding.of(@groups, Int(total - @registered))?.is_exhaustive == false
+  @closest_rounding(total)?.is_exhaustive == false
 }
 
 pub fn Development.least_total(self) -> i128 { @registered + quotas.least_pool(@groups) }

@@ -1,8 +1,12 @@
 import ./lots { WeightedArea, max_shares }
-import ./samples { new, registered, unbuilt }
+import ./samples { new, planned, promised, registered, unbuilt }
 
-fn divided(take all: List<Lot>, total: Shares) -> Text {
-  if Development(all).divide(total) is some(schedule) { "{schedule.shares}" } else { "refused" }
+fn divided(take all: List<Lot>, total: Shares, balancing: Size? = none) -> Text {
+  if Development(all).divide(total, balancing) is some(schedule) {
+    "{schedule.shares}"
+  } else {
+    "refused"
+  }
 }
 
 test "twins are rounded together, even if another unit has the largest remainder" {
@@ -66,6 +70,38 @@ test "unbuilt phases keep what no rounding can place" {
 test "what no rounding can place is split by area, and not by rows" {
   reserves = unbuilt("B", 100, 9) + unbuilt("C", 600) + unbuilt("D", 200)
   expect divided(reserves + new("A", 19, 20), 128).starts_with("[12, 72, 24, 1,")
+}
+
+test "a balancing unit takes what no rounding can place, unless something is unbuilt" {
+  all = new("A", 100) + new("A", 50, 4)
+  expect divided(all, 63) == "refused"
+  expect divided(all, 63, balancing: 0) == "[23, 10, 10, 10, 10]"
+  expect divided(all + unbuilt("B", 100), 84, balancing: 0) == "[21, 10, 10, 10, 10, 23]"
+  expect divided(all, max_shares - 1, balancing: 0).starts_with("[333333333335, 166666666666,")
+}
+
+test "balancing never changes registered or promised shares" {
+  all = each(registered("A", 100, 21), promised("A", 100, 21)) + new("A", 50, 4)
+  expect divided(all, 63, balancing: 0) == "refused"
+  expect divided(all, 61, balancing: 0) == "[21, 10, 10, 10, 10]"
+}
+
+test "a unit can't balance if it has a new twin, but can if its twin is registered" {
+  all = new("A", 100) + new("A", 50, 4)
+  expect divided(all + each(new("A", 100), planned("B", 100)), 84, balancing: 0) == "refused"
+  expect divided(all + registered("A", 100, 21), 84, balancing: 0) == "[23, 10, 10, 10, 10, 21]"
+}
+
+test "a balancing unit may draw level with a larger one of its phase, but not pass it" {
+  flats = new("A", 50, 6)
+  expect divided(new("A", 40) + flats, 70, balancing: 0) == "[10, 10, 10, 10, 10, 10, 10]"
+  expect divided(new("A", 40) + flats, 71, balancing: 0) == "refused"
+  expect divided(new("B", 40) + flats, 71, balancing: 0) == "[11, 10, 10, 10, 10, 10, 10]"
+  expect divided(new("B", 40) + flats + registered("B", 45, 10), 81, balancing: 0) == "refused"
+}
+
+test "a unit that's held at its least can still balance" {
+  expect divided(new("A", 1) + new("A", 50, 3), 33, balancing: 0) == "[3, 10, 10, 10]"
 }
 
 test "the largest areas and total don't overflow" {

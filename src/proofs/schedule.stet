@@ -137,7 +137,7 @@ proof fn rounding_follows_rules(
     shares,
     lots.sum(lot => lot.registered_shares() else 0) + rounding.handed_out(all, each),
   )
-  claim rules.stays_near(lots, shares, exact)
+  claim rules.stays_near(lots, shares, exact, none)
 
   shares_add_up(lots, all, each, shares)
   prove every i in 0..lots.size {
