@@ -11,16 +11,27 @@ import ./sheet { Weights }
 // FILE is CSV, with a row for each unit. It needs the columns phase, unit and area, and may have
 // kind (apartment or shop), balcony, status (new, planned, registered or unbuilt), shares and
 // promised.
+//
+// If no rounding hits the total and nothing is unbuilt, a balancing unit can take the odd shares.
+// It has to be new or planned, with no promise and no identical new or planned unit, and can't pass
+// a larger unit of its phase.
 data Options {
   file: cli.FileOrDash,
-  total: Shares,            // the number of shares in the whole development
-  balcony_weight: Weight?,  // what balcony area counts for, such as 0.5
-  shop_weight: Weight?,     // what a shop's floor area counts for, such as 1.2
-  csv: Bool,                // print the schedule as CSV, for a spreadsheet
-  next: Bool,               // print the file for the next phase's run, in place of the schedule
-} where not (csv and next), "give --csv or --next, but not both"
+  total: Shares,                // the number of shares in the whole development
+  balcony_weight: Weight?,      // what balcony area counts for, such as 0.5
+  shop_weight: Weight?,         // what a shop's floor area counts for, such as 1.2
+  balance_phase: cli.AnyText?,  // the phase of the balancing unit
+  balance_unit: cli.AnyText?,   // the unit that takes the shares that no rounding places
+  csv: Bool,                    // print the schedule as CSV, for a spreadsheet
+  next: Bool,                   // print the file for the next phase's run, in place of the schedule
+}
+  where not (csv and next), "give --csv or --next, but not both",
+    (balance_phase is none) == (balance_unit is none),
+    "give both --balance-phase and --balance-unit, or neither"
 
-Options is cli.Cli { file as "FILE" }
+Options is cli.Cli {
+  file as "FILE", balance_phase as "--balance-phase NAME", balance_unit as "--balance-unit NAME"
+}
 
 const no_schedule: u8 = 1
 const bad_input: u8 = 2
@@ -73,18 +84,27 @@ fn main() -> u8 {
     return stop(bad_input, "line {e.line}: {e.reason}")
   }
 
+  var balancing: Size? = none
+  if options.balance_phase?.text() is some(phase) and options.balance_unit?.text() is some(name) {
+    balancing = sheet.find_unit(all, phase, name)
+    if balancing is none {
+      return stop(bad_input, "no such unit: '{name}' of phase '{phase}'")
+    }
+  }
+
   for inversion in lots.registered_inversions(all) {
     io.print_error(report.inversion_warning(inversion))
   }
 
   development = Development(all) catch e { return stop(no_schedule, report.conflict(e)) }
-  divided = development.divide(options.total) else {
+  divided = development.divide(options.total, balancing) else {
     io.print_error(report.refusal(development, options.total))
     return no_schedule
   }
 
   // These come before the schedule, so that they're given even if its reader stops early.
   for warning in report.lopsided_warnings(divided) { io.print_error(warning) }
+  if divided.balanced_by is some(unit) { io.print_error(report.balance_note(divided, unit)) }
 
   output = if options.next {
     sheet.next_file(text, divided)

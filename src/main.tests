@@ -784,3 +784,172 @@ test "the next file is never refused, and keeps every unit's shares, phase after
 
   expect refused > 20 and with_reserve > 100 and without_reserve > 10
 }
+
+const shop_header = "phase,unit,kind,area,balcony,status,shares\n"
+
+const flats_and_shop =
+  shop_header + List.filled_by(9, i => "A,{i + 1},,50,,,\n").join("") + "A,S1,shop,100,,,\n"
+
+fn balancing(total: Int, phase: Str = "A", unit: Str = "S1") -> Text {
+  "- --total {total} --shop-weight 1.2 --balance-phase '{phase}' --balance-unit '{unit}'"
+}
+
+fn note(phase: Str, unit: Str, shares: Int, exact: Str) -> Text {
+  "Note: unit {unit} of phase {phase} balances the total with {shares}, against an exact share of "
+    + "{exact}.\n"
+}
+
+test "a balancing unit takes the shares that no rounding places, with a note" with scenarios {
+  stdout = """
+    Phase  Unit  Status  Weighted area  Exact share  Shares
+    A      1     new                50        87.72      87
+    A      2     new                50        87.72      87
+    A      3     new                50        87.72      87
+    A      4     new                50        87.72      87
+    A      5     new                50        87.72      87
+    A      6     new                50        87.72      87
+    A      7     new                50        87.72      87
+    A      8     new                50        87.72      87
+    A      9     new                50        87.72      87
+    A      S1    new               120       210.53     217
+
+    Phase  Registered   New  Reserved  Shares
+    A               0  1000         0    1000
+    Total           0  1000         0    1000
+
+    """
+  with_tool(() => {
+    expect run_command(balancing(1000), input: flats_and_shop)
+      == CommandResult { stdout, stderr: note("A", "S1", 217, "210.53") }
+  })
+}
+
+test "a total that a rounding hits isn't balanced" with scenarios {
+  stdout = "Phase  Unit  Status  Weighted area  Exact share  Shares\n"
+    + List
+      .filled_by(9, i => "A      {i + 1}     new                50        87.89      88\n")
+      .join("")
+    + """
+      A      S1    new               120       210.95     210
+
+      Phase  Registered   New  Reserved  Shares
+      A               0  1002         0    1002
+      Total           0  1002         0    1002
+
+      """
+  with_tool(() => {
+    expect run_command(balancing(1002), input: flats_and_shop) == CommandResult { stdout }
+  })
+}
+
+const csv_header = "\u{feff}Phase,Unit,Status,Weighted area,Exact share,Shares\r\n"
+
+test "an unbuilt phase takes the odd shares before a balancing unit does" with scenarios {
+  stdout = csv_header
+    + List.filled_by(9, i => "A,{i + 1},new,50,39.37,39\r\n").join("")
+    + "A,S1,new,120,94.49,95\r\nB,,reserved,700,551.18,554\r\n"
+  with_tool(() => {
+    expect run_command("{balancing(1000)} --csv", input: flats_and_shop + "B,,,700,,unbuilt,\n")
+      == CommandResult { stdout }
+  })
+}
+
+test "the next file keeps a balancing unit's full shares" with scenarios {
+  input = shop_header
+    + List.filled_by(4, i => "North,{i + 1},,60,,,\n").join("")
+    + "North,G1,shop,90,,,\n"
+    + List.filled_by(3, i => "South Bay,{i + 1},,60,,planned,\n").join("")
+    + "South Bay,G1,shop,30,,planned,\n"
+  stdout = next_header
+    + List.filled_by(4, i => "North,{i + 1},,60,,registered,106,\r\n").join("")
+    + "North,G1,shop,90,,registered,192,\r\n"
+    + List.filled_by(3, i => "South Bay,{i + 1},,60,,planned,,106\r\n").join("")
+    + "South Bay,G1,shop,30,,planned,,66\r\n"
+  options = balancing(1000, "south bay", "g1") + " --next"
+  with_tool(() => {
+    expect run_command(options, input: input)
+      == CommandResult { stdout, stderr: note("South Bay", "G1", 66, "63.83") }
+
+    // They're now a promise, so there's nothing left to balance.
+    for again in [options, "- --total 1000 --shop-weight 1.2 --next"] {
+      expect run_command(again, input: stdout)
+        == CommandResult { stdout, stderr: stale_warning("36", 66, "64.00") }
+    }
+  })
+}
+
+test "the note comes after the warnings" with scenarios {
+  input = shop_header
+    + "A,1,,50,,,100\n"
+    + List.filled_by(4, i => "B,{i + 1},,50,,,\n").join("")
+    + List.filled_by(7, i => "B,{i + 5},,80,,,\n").join("")
+    + "B,PH,,150,,,\n"
+  stdout = csv_header
+    + "A,1,registered,50,,100\r\n"
+    + List.filled_by(4, i => "B,{i + 1},new,50,50.60,50\r\n").join("")
+    + List.filled_by(7, i => "B,{i + 5},new,80,80.97,81\r\n").join("")
+    + "B,PH,new,150,151.81,154\r\n"
+  stderr = twin_warning("50", 50, 100) + note("B", "PH", 154, "151.81")
+  with_tool(() => {
+    expect run_command(balancing(1021, "B", "PH") + " --csv", input: input)
+      == CommandResult { stdout, stderr }
+  })
+}
+
+test "balancing can put a unit far from its registered twin" with scenarios {
+  with_tool(() => {
+    expect run_command(balancing(1210), input: flats_and_shop + "B,S1,shop,100,,,210").stderr
+      == twin_warning("120", 217, 210) + note("A", "S1", 217, "210.53")
+  })
+}
+
+test "the note is one line, and names its unit as the table does" with scenarios {
+  input = flats_and_shop.replace("A,", "\"A\u{200f}\nwest\",").replace("S1", "S\t1")
+  with_tool(() => {
+    result = run_command(balancing(1000, "a west", " s 1 "), input: input)
+    expect result.stderr == note("A\u{fffd}west", "S\u{fffd}1", 217, "210.53")
+    expect result.stdout.contains("\nA\u{fffd}west  S\u{fffd}1  ")
+  })
+}
+
+test "a balancing unit's name may begin with a dash" with scenarios {
+  with_tool(() => {
+    expect run_command(
+      balancing(1000, "A", "-b1"),
+      input: flats_and_shop.replace("S1", "-B1"),
+    ).stderr == note("A", "-B1", 217, "210.53")
+  })
+}
+
+test "a total that's too small is refused, even with a balancing unit" with scenarios {
+  with_tool(() => {
+    expect run_command(balancing(9), input: flats_and_shop) == stopped(1, [
+      "No schedule totals 9: the units need at least 10 shares.",
+      "Nearby totals that work: 10, 11",
+    ])
+  })
+}
+
+test "a balancing unit has to be a unit of the file, whatever the total" with scenarios {
+  input = shop_header + "A,8,,50,,,\nA,9,,50,,,\nA,S1,shop,100,,,\nB,S1,shop,100,,unbuilt,\n"
+  hopeless = input + "A,x,,40,,,20\nA,y,,60,,,10\n"
+  with_tool(() => {
+    for (phase, unit) in [("B", "S1"), ("B", ""), ("A", "S2"), ("C", "S1")] {
+      for (total, file) in [(1000, input), (1, input), (1000, hopeless)] {
+        expect run_command(balancing(total, phase, unit), input: file)
+          == stopped(2, ["shares: no such unit: '{unit}' of phase '{phase}'"])
+      }
+    }
+  })
+}
+
+test "a balancing unit needs both of its options" with scenarios {
+  input = shop_header + "A,8,,50,,,\nA,9,,50,,,\nA,S1,shop,100,,,\n"
+  with_tool(() => {
+    for option in ["--balance-unit S1", "--balance-phase A"] {
+      result = run_command("- --total 1000 --shop-weight 1.2 {option}", input: input)
+      expect result.exit_code == 2 and result.stdout == ""
+      expect result.stderr.contains("give both --balance-phase and --balance-unit, or neither")
+    }
+  })
+}

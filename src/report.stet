@@ -201,15 +201,24 @@ fn twin_warning(twins: Twins) -> Text {
     + "one is registered with {twins.registered}. Check the total and the unbuilt areas."
 }
 
+// A name may have a line break, which a table replaces.
+fn name_text(name: Text) -> Text { unicode.format_table([[name]], []).trim_end() }
+
 fn reserve_warning(schedule: Schedule, i: Size) -> Text {
-  // A name may have a line break, which a table replaces.
-  phase = unicode.format_table([[schedule.lots[i].phase]], [])
+  phase = name_text(schedule.lots[i].phase)
   exact = schedule.quotas[i] else panic("a reserve has an exact share")
-  "Warning: the reserve for phase {phase.trim_end()} gets {schedule.shares[i]}, but its exact "
+  "Warning: the reserve for phase {phase} gets {schedule.shares[i]}, but its exact "
     + "share is {to_two_places(exact)}. Another total may be fairer."
 }
 
 fn stale_warning(stale: Stale) -> Text {
   "Warning: weighted area {area_text(stale.area)} is promised {stale.promise}, but is due "
     + "{in_hundredths(stale.due, stale.denominator)}. Check its area and its promise."
+}
+
+pub fn balance_note(schedule: Schedule, unit: Size) -> Text {
+  lot = schedule.lots[unit]
+  exact = schedule.quotas[unit] else panic("a registered unit never balances")
+  "Note: unit {name_text(lot.name)} of phase {name_text(lot.phase)} balances the total with "
+    + "{schedule.shares[unit]}, against an exact share of {to_two_places(exact)}."
 }

@@ -235,6 +235,14 @@ fn name_key(name: Str) -> Text {
   unicode.name_key(unicode.words(visible).join(" "))
 }
 
+// Returns the unit's position among the lots. An unbuilt row isn't a unit.
+pub fn find_unit(all: [Lot], phase: Str, name: Str) -> Size? {
+  (phase_key, unit_key) = (name_key(phase), name_key(name))
+  all.find_where(lot => {
+    lot.is_unit() and name_key(lot.name) == unit_key and name_key(lot.phase) == phase_key
+  })
+}
+
 fn Row.required(self, column: Column) -> Str {
   if @cell(column).is_empty() { fail @blank(column) }
   @cell(column)
