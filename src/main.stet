@@ -99,6 +99,10 @@ fn main() -> u8 {
   development = Development(all) catch e { return stop(no_schedule, report.conflict(e)) }
   divided = development.divide(options.total, balancing) else {
     io.print_error(report.refusal(development, options.total))
+    if balancing is some(unit) and development.is_within_limits(options.total) {
+      io.print_error(report.why_unbalanced(development.lots, unit))
+    }
+
     return no_schedule
   }
 

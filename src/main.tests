@@ -930,6 +930,26 @@ test "a total that's too small is refused, even with a balancing unit" with scen
   })
 }
 
+test "a unit that can't balance gets the usual refusal, and then the reason" with scenarios {
+  flats = promise_header + List.filled_by(9, i => "A,{i},50,,,\n").join("")
+  cases: List<(Text, Text)> = [
+    ("A,S1,120,,210,", "its shares are registered"),
+    ("A,S1,120,planned,,210", "its shares are promised"),
+    ("A,S1,60,,,\nB,S1,60,planned,,", "it has to stay equal to an identical unit"),
+    ("A,S1,60,,,\nB,S1,60,planned,,105", "it has to stay equal to an identical unit"),
+    ("A,S1,59,,,\nA,PH,61,,,", "it would pass a larger unit of its phase"),
+    ("A,S1,59,,,\nA,PH,61,,107,", "it would pass a larger unit of its phase"),
+  ]
+  with_tool(() => {
+    for (rows, reason) in cases {
+      usual = run_command("- --total 1000", input: flats + rows).stderr
+      expect usual.contains("Nearby totals that work: ")
+      expect run_command(balancing(1000), input: flats + rows)
+        == stopped(1, [usual + "Unit S1 of phase A can't balance the total: {reason}."])
+    }
+  })
+}
+
 test "a balancing unit has to be a unit of the file, whatever the total" with scenarios {
   input = shop_header + "A,8,,50,,,\nA,9,,50,,,\nA,S1,shop,100,,,\nB,S1,shop,100,,unbuilt,\n"
   hopeless = input + "A,x,,40,,,20\nA,y,,60,,,10\n"

@@ -160,6 +160,22 @@ fn fixed_shares(development: Development) -> Str {
   if development.registered == 0 { "promised" } else { "registered and promised" }
 }
 
+// Says which rule kept the unit from taking what the closest rounding left.
+pub fn why_unbalanced(all: [Lot], unit: Size) -> Text {
+  lot = all[unit]
+  reason = if lot.status is :registered(_) {
+    "its shares are registered"
+  } else if lot.promise() is not none {
+    "its shares are promised"
+  } else if all.count(other => other.is_new() and other.area == lot.area) > 1 {
+    "it has to stay equal to an identical unit"
+  } else {
+    "it would pass a larger unit of its phase"
+  }
+
+  "Unit {name_text(lot.name)} of phase {name_text(lot.phase)} can't balance the total: {reason}."
+}
+
 pub fn conflict(found: Conflict) -> Text {
   reason: Text = match found {
     :unequal_promises(a, b) => "{promise_text(a)}, but the identical {promise_text(b)}"

@@ -389,5 +389,10 @@ pub fn Development.skips_roundings(self, total: Shares) -> Bool {
   @closest_rounding(total)?.is_exhaustive == false
 }
 
+// Beyond the limits there's no rounding at all, so a balancing unit can't help.
+pub fn Development.is_within_limits(self, total: Shares) -> Bool {
+  @least_total() <= total <= @most_total()
+}
+
 pub fn Development.least_total(self) -> i128 { @registered + quotas.least_pool(@groups) }
 pub fn Development.most_total(self) -> i128 { @registered + quotas.most_pool(@groups) }
