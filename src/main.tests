@@ -973,3 +973,37 @@ test "a balancing unit needs both of its options" with scenarios {
     }
   })
 }
+
+test "balancing only changes a refusal, and the next file keeps what it gave" with scenarios {
+  var rng = random.new(13), unchanged = 0, refused = 0, balanced = 0
+  with_tool(
+    () => for _ in 0..600 {
+      rate = 1 + rng.below(40)
+      units = partly_registered(rate, edit rng).filter(lot => lot.is_unit())
+      var all = samples.new("0", 1 + rng.below(20)) + units
+      all = model.with_plans(model.with_promises(all, 8 * rate, edit rng), edit rng)
+      (input, total) = (as_file(all), rate * all.sum(lot => model.area_of(lot)) + rng.below(20))
+      (plain, options) = ("- --total {total} --csv", balancing(total, "0", "0"))
+      usual = run_command(plain, input: input)
+      result = run_command("{options} --csv", input: input)
+      if usual.exit_code == 0 {
+        expect result == usual
+        unchanged += 1
+      } else if result.exit_code != 0 {
+        expect result.exit_code == 1 and result.stdout == ""
+        expect result.stderr.starts_with(usual.stderr) and not result.stderr.contains("Note:")
+        refused += 1
+      } else {
+        rows = csv.rows(result.stdout, ',')
+        shares = rows[1..].map(row => row[5].to_int() else panic("not shares"))
+        expect shares.sum() == total
+        expect result.stderr.ends_with(note("0", "0", shares[0], rows[1][4]))
+        later = run_command(plain, input: run_command("{options} --next", input: input).stdout)
+        expect later.exit_code == 0 and units_of(later.stdout) == units_of(result.stdout)
+        balanced += 1
+      }
+    }
+  )
+
+  expect unchanged > 100 and refused > 50 and balanced > 100
+}

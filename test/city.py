@@ -10,16 +10,16 @@ UNITS = 100_000
 SECONDS = 60  # for one run, which should take a few
 
 
-def run(units, total, output="--csv"):
+def run(units, total, options="--csv"):
     """Each unit is (phase, area in hundredths, status, registered shares or "")."""
     lines = ["phase,unit,area,status,shares"]
     for name, (phase, area, status, held) in enumerate(units):
         lines.append(f"{phase},{name},{area / 100:.2f},{status},{held}")
-    return run_file("\n".join(lines), total, output)
+    return run_file("\n".join(lines), total, options)
 
 
-def run_file(text, total, output):
-    command = [os.environ["PROGRAM"], "-", output, "--total", str(total)]
+def run_file(text, total, options):
+    command = [os.environ["PROGRAM"], "-", *options.split(), "--total", str(total)]
     return subprocess.run(
         command, input=text, capture_output=True, encoding="utf-8", timeout=SECONDS
     )
@@ -129,7 +129,20 @@ def planned_city():
     assert [row["shares"] for row in csv.DictReader(text.splitlines())] == promises
 
 
+def balanced_city():
+    """The flats are due just over 100 each, and the shop takes the 50,000 that they leave."""
+    units = [(1, 5000, "new", "")] * (UNITS - 1) + [(1, 10_000, "new", "")]
+    result = run(units, 10_050_100, f"--csv --balance-phase 1 --balance-unit {UNITS - 1}")
+    shares = [int(row["Shares"]) for row in csv.DictReader(result.stdout.splitlines())]
+    assert result.returncode == 0 and shares == [100] * (UNITS - 1) + [50_200]
+    assert result.stderr == (
+        "Note: unit 99999 of phase 1 balances the total with 50200, against an exact share of "
+        "201.00.\n"
+    ), result.stderr
+
+
 surveyed_city()
+balanced_city()
 planned_city()
 undervalued_city()
 identical_city()
