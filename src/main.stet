@@ -59,12 +59,27 @@ fn main() -> u8 {
         }).bytes
   }
 
-  // Nobody gets a schedule without its warnings.
+  // Nobody gets a schedule without its warnings and its note.
   claim before io.write_stdout(_) {
     last Development.divide returned some(made)
-      and last report.lopsided_warnings(checked) returned warnings
+      and last report.remarks(checked) returned remarks
       and identical(checked, made)
-      and every warning in warnings { io.print_error(warning) called }
+      and every remark in remarks { io.print_error(remark) called }
+  }
+
+  // Only the unit that was named can balance the total.
+  claim before io.write_stdout(_) {
+    last cli.read<Options>(_, _, _, _, _) returned stated
+      and last Development.divide returned some(made)
+      and if made.balanced_by is some(unit) {
+        stated.balance_phase is some(phase)
+          and stated.balance_unit is some(name)
+          and last sheet.find_unit(searched, in_phase, named) returned some(found)
+          and searched == made.lots
+          and in_phase == phase.text()
+          and named == name.text()
+          and found == unit
+      }
   }
 
   claim never uses Stdout except [io.write_stdout, cli.read, cli.report]
@@ -107,8 +122,7 @@ fn main() -> u8 {
   }
 
   // These come before the schedule, so that they're given even if its reader stops early.
-  for warning in report.lopsided_warnings(divided) { io.print_error(warning) }
-  if divided.balanced_by is some(unit) { io.print_error(report.balance_note(divided, unit)) }
+  for remark in report.remarks(divided) { io.print_error(remark) }
 
   output = if options.next {
     sheet.next_file(text, divided)

@@ -205,8 +205,18 @@ pub fn inversion_warning(inversion: Inversion) -> Text {
     + "registered with fewer shares. Check the areas and weights."
 }
 
+// Returns the lines for standard error that go with the schedule.
+pub fn remarks(schedule: Schedule) -> List<Text> {
+  claim every warning in lopsided_warnings(schedule) { result.has(warning) }
+  claim if schedule.balanced_by is some(unit) { result.last() == balance_note(schedule, unit) }
+
+  var lines = lopsided_warnings(schedule)
+  if schedule.balanced_by is some(unit) { lines.push(balance_note(schedule, unit)) }
+  lines
+}
+
 // Returns a line for each warning about the schedule's shares.
-pub fn lopsided_warnings(schedule: Schedule) -> List<Text> {
+fn lopsided_warnings(schedule: Schedule) -> List<Text> {
   lopsided.far_twins(schedule).map(twins => twin_warning(twins))
     + lopsided.high_reserves(schedule).map(i => reserve_warning(schedule, i))
     + lopsided.stale_promises(schedule).map(stale => stale_warning(stale))
@@ -232,7 +242,7 @@ fn stale_warning(stale: Stale) -> Text {
     + "{in_hundredths(stale.due, stale.denominator)}. Check its area and its promise."
 }
 
-pub fn balance_note(schedule: Schedule, unit: Size) -> Text {
+fn balance_note(schedule: Schedule, unit: Size) -> Text {
   lot = schedule.lots[unit]
   exact = schedule.quotas[unit] else panic("a registered unit never balances")
   "Note: unit {name_text(lot.name)} of phase {name_text(lot.phase)} balances the total with "

@@ -85,7 +85,14 @@ pub fn Development.divide(self, total: Shares, balancing: Size? = none) -> Sched
   claim if result is some(schedule) { schedule.lots == @lots and schedule.total == total }
   claim if result is some(schedule) { @are_exact_shares(schedule.quotas, total) }
   claim (result is some(schedule) and schedule.balanced_by is none) == @can_divide(total)
-  claim if result is some(schedule) and schedule.balanced_by is some(unit) { balancing == unit }
+  claim if result is some(schedule) and schedule.balanced_by is some(unit) {
+    balancing == unit and not @has_reserve
+  }
+
+  // Within the limits, a total is never refused for a unit that no rule holds back.
+  claim if balancing is some(unit) and is_free(@lots, unit) and @is_within_limits(total) {
+    result is not none
+  }
 
   chosen = @rounding(total) else return @balance(total, try balancing)
   (shares, exact) = @hand_out(chosen)
@@ -94,6 +101,24 @@ pub fn Development.divide(self, total: Shares, balancing: Size? = none) -> Sched
   if not rules.check(@lots, shares, total) { panic("a rounding follows the rules") }
   if not rules.check_near(@lots, shares, exact) { panic("a rounding stays near the exact shares") }
   Schedule { total, lots: @lots, shares, quotas: exact, balanced_by: none }
+}
+
+// It's new, with no promise and no new twin, and nothing in its phase is larger.
+spec fn is_free(lots: [Lot], unit: Size) -> Bool {
+  lots.get(unit) is some(lot)
+    and lot.status is :new(none) | :planned(none)
+    and every i, other in lots {
+      (i == unit or not other.is_new() or other.area != lot.area)
+        and (other.phase != lot.phase or other.area <= lot.area)
+    }
+}
+
+// A total that works without a balancing unit gets the same schedule with one.
+pub proof fn balancing_is_a_last_resort(development: Development, total: Shares, unit: Size) {
+  require unit < development.lots.size
+  claim if development.divide(total) is some(usual) {
+    usual.balanced_by is none and development.divide(total, unit) == usual
+  }
 }
 
 // Gives the unit what the closest rounding leaves. Returns none if that would break a rule.

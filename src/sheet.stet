@@ -237,6 +237,12 @@ fn name_key(name: Str) -> Text {
 
 // Returns the unit's position among the lots. An unbuilt row isn't a unit.
 pub fn find_unit(all: [Lot], phase: Str, name: Str) -> Size? {
+  claim if result is some(i) {
+    i < all.size and is_named(all[i], phase, name)
+  } else {
+    every lot in all { not is_named(lot, phase, name) }
+  }
+
   (phase_key, unit_key) = (name_key(phase), name_key(name))
   all.find_where(lot => {
     lot.is_unit() and name_key(lot.name) == unit_key and name_key(lot.phase) == phase_key
