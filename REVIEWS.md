@@ -51,3 +51,78 @@ These follow the documents, but could hurt a user.
 - A linked file, a folder, a file cut short, a full disk, and `--next` and `--csv` piped back in.
 - 10,000,000 rows of 97 areas, which got a refusal with suggestions in 38 s. One more is refused as
   wrong input.
+
+## 2027-01-08, a second review, at f35b029
+I found three bugs: one in how a table shows, and two about ties. I found no panic or lost data, and
+nothing that breaks SPEC.md's rules. The code hasn't changed since the review above, so its bug is
+still open.
+
+### Bug 1: an Arabic phase name puts figures under the wrong headings
+```
+printf 'phase,unit,area,status\nA,1,100,new\nالكثبان,,900,unbuilt\n' | tmp/main - --total 1000
+```
+
+- **Right answer:** the unbuilt phase shows 0 under Registered, and 900 under Reserved. The program
+  is for a Gulf city, and accepts Arabic names on purpose.
+- **What it did:** the bytes are in the right order, but wherever Unicode's rules for right-to-left
+  text apply, the whole row is reversed. With `#` for each Arabic letter, the summary shows as below.
+  So an unbuilt phase seems to have 900 registered shares, and nothing reserved.
+
+  ```
+  Phase    Registered  New  Reserved  Shares
+  A                 0  100         0     100
+  900     900       0    0           #######
+  Total             0  100       900    1000
+  ```
+
+- In the first table, such a phase swaps places with a unit's number. Ending the name with a
+  left-to-right mark doesn't help.
+- I saw this by laying the output out with FriBidi, as left-to-right lines, and not in a terminal.
+  A terminal that doesn't support right-to-left text would keep the columns in order.
+
+### Bug 2: a tie can go against the larger units
+```
+printf 'phase,unit,area\nA,1,121\nA,2,121\nA,3,105\nA,4,105\nA,5,105\nA,6,85\nA,7,85\nA,8,73\n' |
+  tmp/main - --total 10000
+```
+
+- **Right answer:** 1513 for 121 m², 1312 for 105, 1063 for 85 and 912 for 73. Every exact share
+  ends in .50, so the two roundings that hit the total are equally fair, and NOTES.md says that
+  "larger units are favored". This one rounds the largest units up and the smallest down, and rounds
+  up more area: 412 m² against 388.
+- **What it did:** the opposite, with 1512, 1313, 1062 and 913.
+- Of 5,191 drawn ties, 51 went against the larger units in all three of those senses.
+
+### Bug 3: the order of the rows can decide a tie between reserves
+```
+printf 'phase,unit,area,status\nA,1,100,new\nEast,,50,unbuilt\neast,,50,unbuilt\nNorth,,100,unbuilt\n' |
+  tmp/main - --total 1001
+```
+
+- **Right answer:** the same shares if the rows for `East` and `east` are swapped. NOTES.md says
+  that names match whatever their case, and that "the order of the rows never decides".
+- **What it did:** East got 334 and North 333. With those rows swapped, East got 333 and North 334.
+
+### For the owner to decide
+1. **A suggested total can leave the later phases almost nothing, with no warning.** Drop a zero
+   from README.md's first example, for a total of 10,000. It's refused, and 10633 is said to work.
+   That gives each of Marina's units 1 share, from the 76.5 m² flats to the 180 m² shop, and reserves
+   2 for Dunes. A registered flat of 85 m² has 4,250. Nothing goes to standard error.
+2. **The limit of 16 areas does cost schedules.** In 492 drawn developments with more than 16 areas
+   between two whole shares, 23 were refused though a rounding hit the total. One had only 81 units.
+   Each refusal said that there may be one. Another 123 got a schedule that wasn't the fairest, and
+   weren't told.
+3. **Warnings can be lost while the run succeeds.** With `2>/dev/full`, a schedule that needs a
+   warning is printed without it, and the exit code is 0.
+4. **Arabic and Western digits make different names.** Units 101 and ١٠١ of one phase both get
+   shares, so a flat that's listed both ways is counted twice.
+
+### What I tried
+- 6,000 drawn developments of 2 to 5 towers with similar areas, against an exact model that has no
+  limit of 16 areas. All 5,508 that were within the limit agreed on refusal and on fairness.
+- 600 drawn cities of 2,000 to 100,000 units, with up to 300 phases that share floor plans. None took
+  more than about a second, though 107 were refused.
+- 10,000,000 rows with a total that works, as a table, `--csv` and `--next`. Each took about 30 s
+  and 5 GB.
+- Closed standard streams, control characters in names, an option that isn't UTF-8, exponents in
+  areas, and the smallest area beside the largest.
