@@ -310,6 +310,52 @@ test "registered units that are out of order are kept, with one warning a phase"
   })
 }
 
+fn rest_warning(left: Int, due: Str) -> Text {
+  "Warning: the registered units leave {left} for the rest, which would get {due} at their rate. "
+    + "Check the total and the unbuilt areas.\n"
+}
+
+test "a total that leaves the later phases almost nothing is kept, with a warning" with scenarios {
+  input = """
+    phase,unit,kind,area,balcony,status,shares
+    Creek,101,apartment,80,10,registered,4250
+    Creek,102,apartment,120,15,registered,6375
+    Marina,G1,shop,150,,new,
+    Marina,101,apartment,72.5,8,new,
+    Marina,201,apartment,72.5,8,new,
+    Marina,301,apartment,72.5,8,new,
+    Marina,102,apartment,110,14.5,new,
+    Marina,202,apartment,110,14.5,new,
+    Dunes,,apartment,900,120,unbuilt,
+    Dunes,,shop,160,,unbuilt,
+    """
+  stdout = """
+    Phase   Unit  Status      Weighted area  Exact share  Shares
+    Creek   101   registered             85                 4250
+    Creek   102   registered          127.5                 6375
+    Marina  G1    new                   180         1.00       1
+    Marina  101   new                  76.5         1.00       1
+    Marina  201   new                  76.5         1.00       1
+    Marina  301   new                  76.5         1.00       1
+    Marina  102   new                117.25         1.00       1
+    Marina  202   new                117.25         1.00       1
+    Dunes         reserved             1152         2.00       2
+
+    Phase   Registered  New  Reserved  Shares
+    Creek        10625    0         0   10625
+    Marina           0    6         0       6
+    Dunes            0    0         2       2
+    Total        10625    6         2   10633
+
+    """
+  options = "- --total 10633 --balcony-weight 0.5 --shop-weight 1.2"
+  stderr = rest_warning(8, "89800.00")
+  with_tool(() => {
+    expect run_command(options, input: input) == CommandResult { stdout, stderr }
+    expect run_command("{options} {each("--csv", "--next")}", input: input).stderr == stderr
+  })
+}
+
 fn twin_warning(area: Str, shares: Int, registered: Int) -> Text {
   "Warning: a new unit of weighted area {area} gets {shares}, but an identical one is registered "
     + "with {registered}. Check the total and the unbuilt areas.\n"
