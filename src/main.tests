@@ -696,6 +696,7 @@ test "a schedule gets just the model's warnings, and a refusal gets none" with s
         if line.starts_with("Warning: in phase") { expected += "{line}\n" }
       }
 
+      if model.far_rest(all, total) is some((left, due)) { expected += rest_warning(left, due) }
       for (area, given, held) in twins { expected += twin_warning("{area}", given, held) }
       for (phase, given, exact) in reserves { expected += reserve_warning(phase, given, exact) }
       stale = model.stale_promises(all, total)
@@ -716,6 +717,29 @@ test "a schedule gets just the model's warnings, and a refusal gets none" with s
     and several_reserves > 10
     and both > 40
   expect several_stale > 10 and all_three > 0
+}
+
+test "any total that's out of line with the registered shares gets a warning" with scenarios {
+  var rng = random.new(14), too_few = 0, too_many = 0, quiet = 0
+  with_tool(
+    () => for _ in 0..600 {
+      rate = 1 + rng.below(40)
+      all = model.with_plans(partly_registered(rate, edit rng), edit rng)
+      fitting = rate * all.sum(lot => model.area_of(lot))
+      total = 1 + fitting * (70 + rng.below(60)) / 100
+      result = run_command("- --total {total}", input: as_file(all))
+      found = result.stderr.lines().filter(line => line.contains("at their rate"))
+      if result.exit_code == 0 and model.far_rest(all, total) is some((left, due)) {
+        expect found == rest_warning(left, due).lines()
+        if total < fitting { too_few += 1 } else { too_many += 1 }
+      } else {
+        expect found.is_empty()
+        quiet += Int(result.exit_code == 0)
+      }
+    }
+  )
+
+  expect too_few > 50 and too_many > 50 and quiet > 50
 }
 
 const next_header = "\u{feff}phase,unit,kind,area,balcony,status,shares,promised\r\n"

@@ -142,6 +142,25 @@ fn fairest(all: [Lot], exact: Exact, total: Int) -> List<List<Int>> {
     .map(way => with_rest_reserved(all, way, total))
 }
 
+// Returns what the registered units leave and what the rest would get at their rate, if those are
+// far apart.
+pub fn far_rest(all: [Lot], total: Int) -> (Int, Text)? {
+  var held = 0, scale = 0, rest = 0
+  for lot in all {
+    if lot.status is :registered(shares) {
+      held += shares
+      scale += area_of(lot)
+    } else {
+      rest += area_of(lot)
+    }
+  }
+
+  if scale == 0 or rest == 0 { return none }
+  distance = ((total - held) * scale - rest * held).abs()
+  if distance <= scale or 10 * distance <= rest * held { return none }
+  (total - held, two_places(rest * held, scale))
+}
+
 // Returns the area, the new shares and the registered shares of each warning about twins.
 pub fn far_twins(all: [Lot], shares: [Int]) -> List<(Int, Int, Int)> {
   var found = Set<(Int, Int, Int)>()
