@@ -17,9 +17,10 @@ A planned unit counts as new in all of these.
 6. A total that's suggested to me works with no balancing unit, and no nearer one on that side that
    does is passed over. Mine is refused only if no rounding hits it, unless I'm told that there were
    too many to try.
-7. I'm warned whenever a new unit is far from a registered twin, a reserve is far above its exact
-   share or a promise is far from its due, and get none of these warnings otherwise. A warning never
-   changes the schedule or the exit code.
+7. I'm warned whenever what the registered units leave is far from what the rest would get at their
+   rate, a new unit is far from a registered twin, a reserve is far above its exact share or a
+   promise is far from its due, and get none of these warnings otherwise. A warning never changes
+   the schedule or the exit code.
 8. My unit gets exactly what it, or any identical new unit, was promised.
 9. If I run the next file with the same total and weights, with any of its planned rows changed to
    new, it's never refused, and every unit keeps its shares.

@@ -1,7 +1,59 @@
 // Finds the shares that follow the rules, but that a user should hear of before filing them.
 import ./lots { Lot, Shares, WeightedArea, max_shares }
-import ./quotas { Quota }
+import ./quotas { Quota, max_area }
 import ./schedule { Schedule }
+
+// What the registered units leave to all other lots, which would get `due / denominator` at their
+// rate.
+pub data Rest { left: i128, due: i128, denominator: i128 }
+
+// Returns none unless there are both kinds of lot, and those two figures are far apart.
+pub fn far_rest(schedule: Schedule) -> Rest? {
+  claim never panics
+  claim (result is not none) == is_rest_far(schedule)
+  claim if result is some(rest) {
+    rest.left == left_over(schedule)
+      and rest.due == open_area(schedule) * registered_shares(schedule)
+      and rest.denominator == registered_area(schedule)
+  }
+
+  registered = schedule.lots.sum(lot => i128(lot.registered_shares() else 0))
+  area = schedule.lots.sum(lot => i128(unregistered_area(lot)))
+  denominator = schedule.lots.sum(lot => i128(lot.area.units - unregistered_area(lot)))
+  if area == 0 or denominator == 0 { return none }
+
+  proof sum_bounds(schedule.lots, lot => unregistered_area(lot), 0, 1 << 63)
+  proof sum_bounds(schedule.lots, lot => lot.area.units - unregistered_area(lot), 0, 1 << 63)
+  prove 0 < area <= max_area and 0 < denominator <= max_area and 0 <= registered <= schedule.total
+  prove left_over(schedule) == schedule.total - registered and open_area(schedule) == area
+  prove registered_shares(schedule) == registered and registered_area(schedule) == denominator
+  (left, due) = (schedule.total - registered, area * registered)
+  distance = (left * denominator - due).abs()
+  if distance > denominator and distance > due / 10 {
+    Rest { left, due, denominator }
+  } else {
+    none
+  }
+}
+
+spec fn is_rest_far(schedule: Schedule) -> Bool {
+  // These three are in shares, times the registered area.
+  left = left_over(schedule) * registered_area(schedule)
+  due = open_area(schedule) * registered_shares(schedule)
+  one = registered_area(schedule)
+  (any lot in schedule.lots { lot.status is :registered(_) })
+    and (any lot in schedule.lots { lot.status is not :registered(_) })
+    and not (due - one <= left <= due + one)
+    and not (90 * due <= 100 * left <= 110 * due)
+}
+
+spec fn registered_shares(schedule: Schedule) -> Int {
+  schedule.lots.sum(lot => if lot.status is :registered(held) { held } else { 0 })
+}
+
+spec fn registered_area(schedule: Schedule) -> Int {
+  schedule.lots.sum(lot => if lot.status is :registered(_) { lot.area.units } else { 0 })
+}
 
 // The shares of a new unit, and of a registered one with the same area.
 pub data Twins { area: WeightedArea, new: Shares, registered: Shares }

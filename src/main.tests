@@ -45,7 +45,7 @@ test "prints the schedule, and each phase's subtotals" with scenarios {
     """
   with_tool(() => {
     expect run_command(estate_options)
-      == CommandResult { stdout, stderr: twin_warning("50", 13, 20) }
+      == CommandResult { stdout, stderr: rest_warning(80, "120.00") + twin_warning("50", 13, 20) }
   })
 }
 
@@ -305,7 +305,8 @@ test "registered units that are out of order are kept, with one warning a phase"
   input = header + "A,1,40,30\nA,2,50,20\nA,3,60,10\nB,1,70,3\nB,2,70,2\nB,3,80,"
   with_tool(() => {
     result = run_command("- --total 100", input: input)
-    expect result.exit_code == 0 and result.stderr == warning("2", "1") + "\n"
+    expect result.exit_code == 0
+    expect result.stderr == warning("2", "1") + "\n" + rest_warning(35, "17.93")
     expect result.stdout.ends_with("Total          65   35         0     100\n")
   })
 }
@@ -356,6 +357,58 @@ test "a total that leaves the later phases almost nothing is kept, with a warnin
   })
 }
 
+// Returns standard error for a row of this area and status, beside a registered unit of 100.
+fn beside_registered(held: Int, area: Str, status: Str, left: Int) -> Text {
+  input = promise_header + "A,1,100,,{held},\nB,1,{area},{status},,"
+  result = run_command("- --total {held + left}", input: input)
+  expect result.exit_code == 0
+  result.stderr
+}
+
+test "the rest are far if they're off by more than a share and 10%, unrounded" with scenarios {
+  status = each("new", "planned", "unbuilt")
+  with_tool(() => {
+    for (left, due) in [(550, 500), (450, 500), (6, 5), (4, 5)] {
+      expect beside_registered(due / 5, "500", status, left) == ""
+
+      // What they would get moves a little further away.
+      area = if left > due { "499.999" } else { "500.001" }
+      expect beside_registered(due / 5, area, status, left) == rest_warning(left, "{due}.00")
+    }
+
+    expect beside_registered(1, "0.5", status, 2) == rest_warning(2, "0.01")
+  })
+}
+
+test "what the rest would get is written in full, however large" with scenarios {
+  input = "phase,unit,kind,area,balcony,shares\nA,1,shop,0.001,,999999999999\nB,1,,1e8,1e8,"
+  options = "- --total 1000000000000 --shop-weight 0.0001 --balcony-weight 100"
+  with_tool(() => {
+    expect run_command(options, input: input).stderr
+      == rest_warning(1, "100999999999899000000000000000.00")
+  })
+}
+
+test "the warning about the rest comes before those about twins" with scenarios {
+  input = header + "A,1,50,500\nA,2,70,701\nB,1,50,\nB,2,100,"
+  stdout = csv_header
+    + "A,1,registered,50,,500\r\nA,2,registered,70,,701\r\n"
+    + "B,1,new,50,550.67,551\r\nB,2,new,100,1101.33,1101\r\n"
+  stderr = rest_warning(1652, "1501.25") + twin_warning("50", 551, 500)
+  with_tool(() => {
+    expect run_command("- --total 2853 --csv", input: input) == CommandResult { stdout, stderr }
+  })
+}
+
+test "planned and unbuilt rows count together as the rest" with scenarios {
+  input = promise_header + "A,1,100,,1000,\nB,1,30,planned,,\nC,,20,unbuilt,,"
+  with_tool(() => {
+    result = run_command("- --total 1550", input: input)
+    expect result.exit_code == 0 and result.stderr == ""
+    expect run_command("- --total 1551", input: input).stderr == rest_warning(551, "500.00")
+  })
+}
+
 fn twin_warning(area: Str, shares: Int, registered: Int) -> Text {
   "Warning: a new unit of weighted area {area} gets {shares}, but an identical one is registered "
     + "with {registered}. Check the total and the unbuilt areas.\n"
@@ -376,9 +429,9 @@ test "new units that are far from their registered twins get one warning" with s
     Total        9800  200         0   10000
 
     """
+  stderr = rest_warning(200, "9800.00") + twin_warning("50", 100, 4900)
   with_tool(() => {
-    expect run_command("- --total 10000", input: input)
-      == CommandResult { stdout, stderr: twin_warning("50", 100, 4900) }
+    expect run_command("- --total 10000", input: input) == CommandResult { stdout, stderr }
   })
 }
 
@@ -397,8 +450,13 @@ test "a twin is far if it's off by more than a share, and 1% of what's registere
       expect beside_twins(shares, [held]) == ""
     }
 
-    for (shares, held) in [(203, 200), (197, 200), (200, 198), (7, 5), (1, 999_999_999_999)] {
+    for (shares, held) in [(203, 200), (197, 200), (200, 198)] {
       expect beside_twins(shares, [held]) == twin_warning("76.5", shares, held)
+    }
+
+    for (shares, held) in [(7, 5), (1, 999_999_999_999)] {
+      expect beside_twins(shares, [held])
+        == rest_warning(shares, "{held}.00") + twin_warning("76.5", shares, held)
     }
   })
 }
@@ -519,15 +577,19 @@ fn beside_reserve(promise: Int, area: Str, left: Int) -> Text {
 test "a promise is far if it's off by more than a share and 1%, unrounded" with scenarios {
   with_tool(() => {
     for (promise, due) in [(202, 200), (198, 200), (6, 5), (4, 5)] {
-      expect beside_reserve(promise, "76.5", 2 * due) == ""
+      rest = rest_warning(2 * due, "119.00")
+      expect beside_reserve(promise, "76.5", 2 * due) == rest
 
       // The due moves a little further away.
       area = if promise > due { "76.501" } else { "76.499" }
-      expect beside_reserve(promise, area, 2 * due) == stale_warning("76.5", promise, "{due}.00")
+      expect beside_reserve(promise, area, 2 * due)
+        == rest + stale_warning("76.5", promise, "{due}.00")
     }
 
-    expect beside_reserve(2, "100000000", 10) == stale_warning("76.5", 2, "0.00")
-    expect beside_reserve(1, "76.5", 999_999_999_993) == stale_warning("76.5", 1, "499999999996.50")
+    expect beside_reserve(2, "100000000", 10)
+      == rest_warning(10, "77777837.28") + stale_warning("76.5", 2, "0.00")
+    expect beside_reserve(1, "76.5", 999_999_999_993)
+      == rest_warning(999_999_999_993, "119.00") + stale_warning("76.5", 1, "499999999996.50")
   })
 }
 
@@ -542,6 +604,7 @@ test "warnings come in order, even if the schedule's reader has gone" with scena
     expect tool.stderr()
       == [
         warning("y", "x") + "\n",
+        rest_warning(105, "227.27"),
         twin_warning("50", 10, 30),
         reserve_warning("Z", 7, "5.25"),
         reserve_warning("B", 8, "5.25"),
@@ -959,7 +1022,8 @@ test "the note comes after the warnings" with scenarios {
     + List.filled_by(4, i => "B,{i + 1},new,50,50.60,50\r\n").join("")
     + List.filled_by(7, i => "B,{i + 5},new,80,80.97,81\r\n").join("")
     + "B,PH,new,150,151.81,154\r\n"
-  stderr = twin_warning("50", 50, 100) + note("B", "PH", 154, "151.81")
+  stderr =
+    rest_warning(921, "1820.00") + twin_warning("50", 50, 100) + note("B", "PH", 154, "151.81")
   with_tool(() => {
     expect run_command(balancing(1021, "B", "PH") + " --csv", input: input)
       == CommandResult { stdout, stderr }

@@ -4,7 +4,7 @@ part specs/report
 import csv
 import unicode
 import ./groups { Conflict, Promise }
-import ./lopsided { Stale, Twins }
+import ./lopsided { Rest, Stale, Twins }
 import ./lots { Inversion, Lot, Shares, WeightedArea }
 import ./quotas { Quota }
 import ./schedule { Development, Schedule }
@@ -53,22 +53,21 @@ fn lot_row(lot: Lot, quota: Quota?, shares: Shares) -> List<Text> {
     :unbuilt(_) => "reserved"
   }
 
-  exact: Text = if quota is some(due) { to_two_places(due) } else { "" }
+  exact: Text = if quota is some(due) { quota_text(due) } else { "" }
   [lot.phase, lot.name, status, area_text(lot.area), exact, "{shares}"]
 }
 
 fn area_text(area: WeightedArea) -> Text { area.text().without_trailing_zeros() }
 
-type Hundredths = Decimal(2)
-
-fn to_two_places(quota: Quota) -> Text {
-  (Hundredths.units(quota.whole * 100) + in_hundredths(quota.remainder, quota.denominator)).text()
+fn quota_text(quota: Quota) -> Text {
+  to_two_places(quota.denominator * quota.whole + quota.remainder, quota.denominator)
 }
 
-fn in_hundredths(numerator: i128, denominator: i128) -> Hundredths {
-  rounded =
-    (numerator * 100).div_round(denominator, :half_up) else panic("the denominator is positive")
-  Hundredths.units(Int(rounded))
+// The figure may be too large for a Decimal, or to multiply by 100.
+fn to_two_places(numerator: i128, denominator: i128) -> Text {
+  hundredths = (numerator % denominator * 100).div_round(denominator, :half_up)
+    else panic("the denominator is positive")
+  "{numerator / denominator + hundredths / 100}.{Int(hundredths % 100).zero_pad(2)}"
 }
 
 data Subtotal { registered: Int = 0, new: Int = 0, reserved: Int = 0 }
@@ -217,9 +216,18 @@ pub fn remarks(schedule: Schedule) -> List<Text> {
 
 // Returns a line for each warning about the schedule's shares.
 fn lopsided_warnings(schedule: Schedule) -> List<Text> {
-  lopsided.far_twins(schedule).map(twins => twin_warning(twins))
+  var lines = List<Text>()
+  if lopsided.far_rest(schedule) is some(rest) { lines.push(rest_warning(rest)) }
+  lines
+    + lopsided.far_twins(schedule).map(twins => twin_warning(twins))
     + lopsided.high_reserves(schedule).map(i => reserve_warning(schedule, i))
     + lopsided.stale_promises(schedule).map(stale => stale_warning(stale))
+}
+
+fn rest_warning(rest: Rest) -> Text {
+  "Warning: the registered units leave {rest.left} for the rest, which would get "
+    + "{to_two_places(rest.due, rest.denominator)} at their rate. Check the total and the unbuilt "
+    + "areas."
 }
 
 fn twin_warning(twins: Twins) -> Text {
@@ -234,17 +242,17 @@ fn reserve_warning(schedule: Schedule, i: Size) -> Text {
   phase = name_text(schedule.lots[i].phase)
   exact = schedule.quotas[i] else panic("a reserve has an exact share")
   "Warning: the reserve for phase {phase} gets {schedule.shares[i]}, but its exact "
-    + "share is {to_two_places(exact)}. Another total may be fairer."
+    + "share is {quota_text(exact)}. Another total may be fairer."
 }
 
 fn stale_warning(stale: Stale) -> Text {
   "Warning: weighted area {area_text(stale.area)} is promised {stale.promise}, but is due "
-    + "{in_hundredths(stale.due, stale.denominator)}. Check its area and its promise."
+    + "{to_two_places(stale.due, stale.denominator)}. Check its area and its promise."
 }
 
 fn balance_note(schedule: Schedule, unit: Size) -> Text {
   lot = schedule.lots[unit]
   exact = schedule.quotas[unit] else panic("a registered unit never balances")
   "Note: unit {name_text(lot.name)} of phase {name_text(lot.phase)} balances the total with "
-    + "{schedule.shares[unit]}, against an exact share of {to_two_places(exact)}."
+    + "{schedule.shares[unit]}, against an exact share of {quota_text(exact)}."
 }

@@ -16,6 +16,7 @@ pub type Schedule {
   pub readonly quotas: List<Quota?>,
   pub readonly balanced_by: Size?,  // the unit that took the shares that no rounding placed
 }
+  claim @lots.size <= max_lots
   claim rules.follows_rules(@lots, @shares, @total)
   claim rules.stays_near(@lots, @shares, @quotas, @balanced_by)
   claim rules.covers_rows(@lots, @shares)

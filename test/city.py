@@ -44,9 +44,20 @@ def check_schedule(units, total):
         assert share >= previous.get(phase, 1)
         previous[phase] = share
 
+    warnings = []
+    if pool < total:
+        due = (total - pool) * (pool / rate) / sum(area for _, area, _, held in units if held)
+        hundredths = int(100 * due + Fraction(1, 2))
+        if abs(pool - due) > max(1, due / 10):
+            warnings.append(
+                f"Warning: the registered units leave {pool} for the rest, which would get "
+                f"{hundredths // 100}.{hundredths % 100:02} at their rate. Check the total and the "
+                "unbuilt areas."
+            )
+
     # In these cities, all the registered units of an area have the same shares.
     registered = {area: held for _, area, _, held in units if held and area in twins}
-    assert result.stderr.splitlines() == [
+    assert result.stderr.splitlines() == warnings + [
         f"Warning: a new unit of weighted area {area / 100:g} gets {twins[area]}, but an identical "
         f"one is registered with {held}. Check the total and the unbuilt areas."
         for area, held in sorted(registered.items())
