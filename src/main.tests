@@ -1141,3 +1141,47 @@ test "balancing only changes a refusal, and the next file keeps what it gave" wi
 
   expect unchanged > 100 and refused > 50 and balanced > 100
 }
+
+test "a name in Arabic stands between left-to-right marks in both tables" with scenarios {
+  input =
+    "phase,unit,area,status\nA,1,100,new\nA,١٠٢,150,new\nالخور,3,250,new\nالكثبان,,500,unbuilt"
+  stdout = """
+    Phase    Unit  Status    Weighted area  Exact share  Shares
+    A        1     new                 100       100.00     100
+    A        |١٠٢|   new                 150       150.00     150
+    |الخور|    3     new                 250       250.00     250
+    |الكثبان|        reserved            500       500.00     500
+
+    Phase    Registered  New  Reserved  Shares
+    A                 0  250         0     250
+    |الخور|             0  250         0     250
+    |الكثبان|           0    0       500     500
+    Total             0  500       500    1000
+
+    """.replace("|", "\u{200e}")
+  with_tool(() => {
+    expect run_command("- --total 1000", input: input) == CommandResult { stdout }
+  })
+}
+
+test "a phase and its unit are marked separately, and not in a message" with scenarios {
+  (phase, shop) = ("الخور", "محل")
+  input = header + List.filled_by(4, i => "{phase},{i + 1},50,\n").join("") + "{phase},{shop},120,"
+  stdout = """
+    Phase  Unit  Status  Weighted area  Exact share  Shares
+    |{phase}|  1     new                50      1562.50    1562
+    |{phase}|  2     new                50      1562.50    1562
+    |{phase}|  3     new                50      1562.50    1562
+    |{phase}|  4     new                50      1562.50    1562
+    |{phase}|  |{shop}|   new               120      3750.00    3752
+
+    Phase  Registered    New  Reserved  Shares
+    |{phase}|           0  10000         0   10000
+    Total           0  10000         0   10000
+
+    """.replace("|", "\u{200e}")
+  with_tool(() => {
+    expect run_command(balancing(10_000, phase, shop), input: input)
+      == CommandResult { stdout, stderr: note(phase, shop, 3752, "3750.00") }
+  })
+}
