@@ -45,5 +45,7 @@ A planned unit counts as new in all of these.
 - A phase's reserve isn't ranked against its units.
 - A reserve is one block, which needn't divide evenly when its phase is built.
 - A reserve's warning names its phase as the table does, so a line break in the name can't split it.
+- A name counts as right-to-left by what the table shows of it, so an invisible mark alone doesn't
+  make it so. Arabic punctuation does.
 - The warning about a registered twin goes by the balancing unit's full shares.
 - "No such unit" comes after any mistake in the file, and before any warning or conflict.

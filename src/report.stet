@@ -13,16 +13,53 @@ const header: List<Text> = ["Phase", "Unit", "Status", "Weighted area", "Exact s
 const summary_header: List<Text> = ["Phase", "Registered", "New", "Reserved", "Shares"]
 
 pub fn as_table(schedule: Schedule) -> Text {
-  alignments: List<unicode.Align> = [:left, :left, :left, :right, :right, :right]
-  unicode.format_table([header] + lot_rows(schedule), alignments)
+  lay_out([header] + lot_rows(schedule), [:left, :left, :left, :right, :right, :right])
     + "\n"
-    + unicode.format_table([summary_header] + summary_rows(schedule), [
-      :left,
-      :right,
-      :right,
-      :right,
-      :right,
-    ])
+    + lay_out([summary_header] + summary_rows(schedule), [:left, :right, :right, :right, :right])
+}
+
+const left_to_right_mark = "\u{200e}"
+
+// A right-to-left name stands between marks, or it would reverse the columns beside it. They go in
+// last, since `format_table` leaves them out.
+fn lay_out(rows: [List<Text>], alignments: [unicode.Align]) -> Text {
+  plain = unicode.format_table(rows, alignments)
+  if not has_right_to_left(plain) { return plain }
+
+  var marked = ""
+  for at, line in plain.lines() {
+    var rest = line
+    for cell in rows[at] {
+      if not has_right_to_left(cell) { continue }
+      name = as_shown(cell)
+      (before, some(after)) = rest.cut_text(name) else panic("a line shows its cells in order")
+      marked += "{before}{left_to_right_mark}{name}{left_to_right_mark}"
+      rest = after
+    }
+
+    marked += "{rest}\n"
+  }
+
+  marked
+}
+
+// A table leaves out direction marks, and replaces line breaks.
+fn as_shown(cell: Text) -> Text { unicode.format_table([[cell]], []).trim_suffix("\n") }
+
+fn has_right_to_left(text: Str) -> Bool {
+  not text.is_ascii() and text.chars.any(c => is_right_to_left(c))
+}
+
+// These are the blocks that Unicode keeps for right-to-left scripts, without the two invisible
+// marks in them.
+table is_right_to_left(c: Char) -> Bool {
+  '\u{61c}' or '\u{feff}'   => false
+  '\u{590}'..='\u{8ff}'     => true
+  '\u{fb1d}'..='\u{fdff}'   => true
+  '\u{fe70}'..='\u{feff}'   => true
+  '\u{10800}'..='\u{10fff}' => true
+  '\u{1e800}'..='\u{1efff}' => true
+  else                      => false
 }
 
 // The byte-order mark lets a spreadsheet show Arabic names.
@@ -235,8 +272,8 @@ fn twin_warning(twins: Twins) -> Text {
     + "one is registered with {twins.registered}. Check the total and the unbuilt areas."
 }
 
-// A name may have a line break, which a table replaces.
-fn name_text(name: Text) -> Text { unicode.format_table([[name]], []).trim_end() }
+// A name may have a line break, which would split a message.
+fn name_text(name: Text) -> Text { as_shown(name).trim_end() }
 
 fn reserve_warning(schedule: Schedule, i: Size) -> Text {
   phase = name_text(schedule.lots[i].phase)
