@@ -1185,3 +1185,36 @@ test "a phase and its unit are marked separately, and not in a message" with sce
       == CommandResult { stdout, stderr: note(phase, shop, 3752, "3750.00") }
   })
 }
+
+test "a tie between reserves doesn't go by which spelling comes first" with scenarios {
+  (first, second) = each(("East", "east"), ("east", "East"))
+  input = promise_header
+    + "A,1,100,new,,\n{first},,50,unbuilt,,\n{second},,50,unbuilt,,\nNorth,,100,unbuilt,,"
+  stdout = """
+    Phase  Unit  Status    Weighted area  Exact share  Shares
+    A      1     new                 100       333.67     334
+    {first}         reserved            100       333.67     334
+    North        reserved            100       333.67     333
+
+    Phase  Registered  New  Reserved  Shares
+    A               0  334         0     334
+    {first}            0    0       334     334
+    North           0    0       333     333
+    Total           0  334       667    1001
+
+    """
+  with_tool(() => {
+    expect run_command("- --total 1001", input: input) == CommandResult { stdout }
+  })
+}
+
+test "a tie for an unplaced share goes by name, whatever its case" with scenarios {
+  stdout = csv_header
+    + List.filled_by(9, i => "A,{i + 1},new,50,10.50,10\r\n").join("")
+    + "North,,reserved,25,5.25,7\r\neast,,reserved,25,5.25,8\r\n"
+  stderr = reserve_warning("North", 7, "5.25") + reserve_warning("east", 8, "5.25")
+  input = flats(9, "North,,25,unbuilt,\neast,,25,unbuilt,")
+  with_tool(() => {
+    expect run_command("- --total 105 --csv", input: input) == CommandResult { stdout, stderr }
+  })
+}
