@@ -1218,3 +1218,62 @@ test "a tie for an unplaced share goes by name, whatever its case" with scenario
     expect run_command("- --total 105 --csv", input: input) == CommandResult { stdout, stderr }
   })
 }
+
+// Each phase has several spellings, and they don't all sort as the first ones do.
+const spellings: List<List<Text>> = [
+  ["al noor", "AL NOOR", "al  noor", "al\u{a0}noor", "\u{200f}al noor"],
+  ["al waha", "Al Waha", "al   waha", "a\u{200b}l waha"],
+  ["east", "East", "\u{feff}east"],
+  ["north", "NORTH", "\u{200e} North"],
+  ["\u{e9}toile", "\u{c9}toile", "E\u{301}toile"],
+]
+
+// `phase` is a position among the spellings.
+data TiedRow { phase: Size, name: Text, area: Int, status: Text }
+
+// There are few areas, so that ties are common.
+fn tied_rows(edit rng: random.Rng) -> List<TiedRow> {
+  List.filled_by(2 + rng.below(14), i => {
+    status = ["new", "planned", "unbuilt", "unbuilt"][rng.below(4)]
+    area = if status == "unbuilt" { 30 } else { 30 + 60 * rng.below(2) }
+    TiedRow { phase: rng.below(spellings.size), name: "{i}", area, status }
+  })
+}
+
+// Returns the phase, the name and the shares of every unit and reserve, sorted.
+fn shares_by_name(
+  rows: [TiedRow],
+  total: Int,
+  spell: fn([Text]) -> Text,
+) -> List<(Int, Text, Text)> {
+  var input = "phase,unit,area,status\n"
+  for row in rows {
+    input += "{spell(spellings[row.phase])},{row.name},{row.area},{row.status}\n"
+  }
+
+  printed = csv.rows(run_command("- --total {total} --csv", input: input).stdout, ',')
+  printed
+    .filter(row => row[5] != "Shares")
+    .map(row => {
+      phase = spellings.find_where(all => all.has(row[0])) else panic("no such phase")
+      (phase, copy row[1], copy row[5])
+    })
+    .sorted()
+}
+
+test "no order of the rows, and no spelling of their phases, changes anyone's shares"
+    with scenarios {
+  var rng = random.new(15), schedules = 0
+  with_tool(
+    () => for _ in 0..500 {
+      var rows = tied_rows(edit rng)
+      total = 20 + rng.below(200)
+      usual = shares_by_name(rows, total, all => copy all[0])
+      rng.shuffle(edit rows)
+      expect shares_by_name(rows, total, all => copy all[rng.below(all.size)]) == usual
+      schedules += Int(not usual.is_empty())
+    }
+  )
+
+  expect schedules > 400
+}
