@@ -27,9 +27,10 @@ A planned unit counts as new in all of these.
 10. No refusal blames the registered shares alone for a limit that comes from a promise.
 11. Naming a balancing unit never changes a schedule that works without one. I get a note whenever
     it takes shares, and at no other time.
+12. Reordering my rows never changes anyone's shares.
 
 ## Other rules
-- Between equally fair roundings, larger units are favored. The order of the rows never decides.
+- Between equally fair roundings, larger units are favored.
 - A unit or a reserve that's held at a limit isn't rounded away from it. One that's held at its
   least may still take the shares that no rounding places.
 - A limit that a registered or promised unit puts on a new one also binds that unit's twins in other
@@ -40,6 +41,8 @@ A planned unit counts as new in all of these.
 - Shares that no rounding can place are split among the unbuilt phases by their weighted areas.
 - Headings, words and names match whatever their case and outer spaces. Empty rows are skipped.
 - Names also match whatever their invisible marks, and however their words are spaced.
+- Where names settle a tie between reserves, they're compared as they're matched, and the first
+  wins.
 - An unknown column, a value with no heading and a unit named twice in a phase are all refused.
   That includes unbuilt rows, even with a placeholder such as "TBD". Blank names may repeat.
 - A phase's reserve isn't ranked against its units.

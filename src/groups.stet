@@ -1,7 +1,7 @@
 // Gathers the lots that are rounded together, and finds the limits on their shares.
 part specs/groups, proofs/groups, proofs/limits
 
-import ./lots { Lot, Shares, WeightedArea, max_shares }
+import ./lots { Lot, Shares, WeightedArea, max_shares, name_key }
 import ./rules
 
 // Identical new units, or one unbuilt lot. `area`, `least` and `most` are for each member.
@@ -194,7 +194,7 @@ fn number_phases(lots: [Lot], members: [Size], edit numbers: Map<Text, Size>) ->
   phases.keys()
 }
 
-// These are sorted, so that the order of the file's rows never decides a tie.
+// These are sorted, so that neither the order of the rows nor a phase's spelling decides a tie.
 fn reserves(lots: [Lot]) -> List<Group> {
   claim every group in result { is_group(lots, group) and is_reserve(lots, group) }
   claim every i, lot in lots {
@@ -217,7 +217,7 @@ fn reserves(lots: [Lot]) -> List<Group> {
     groups.push(Group { members: [i], phases: [], area: lot.area, least, most: max_shares })
   }
 
-  groups.sorted_by(group => lots[group.members[0]].phase[..])
+  groups.sorted_by(group => name_key(lots[group.members[0]].phase))
 }
 
 // Returns the positions of the units of each area, largest area first.

@@ -1,5 +1,7 @@
 // The things that hold shares, and how their areas are weighted.
 
+import unicode
+
 // These limits are far beyond any city, and let all of the arithmetic be exact.
 pub const max_shares = 1_000_000_000_000
 pub const max_lots = 10_000_000
@@ -21,6 +23,12 @@ pub type Status =
 
 // A unit, or all that's still unbuilt of one phase.
 pub data Lot { phase: Text, name: Text, area: WeightedArea, status: Status } where area > 0
+
+// Names that read alike have the same key. Pasted Arabic often has invisible direction marks.
+pub fn name_key(name: Str) -> Text {
+  visible = unicode.split_where(name, c => unicode.is_default_ignorable(c)).join("")
+  unicode.name_key(unicode.words(visible).join(" "))
+}
 
 // A planned unit is divided just as a new one is, so it counts as new.
 pub fn Lot.is_new(self) -> Bool { @status is :new(_) | :planned(_) }

@@ -3,7 +3,7 @@ part proofs/schedule, proofs/next
 
 import ./gaps
 import ./groups { Group }
-import ./lots { Lot, Shares, max_lots, max_shares }
+import ./lots { Lot, Shares, max_lots, max_shares, name_key }
 import ./quotas { Quota }
 import ./rounding { Rounding }
 import ./rules
@@ -279,7 +279,7 @@ fn add_to_reserves(lots: [Lot], edit shares: [Shares], leftover: Size) {
   }
 }
 
-// These are sorted, so that the order of the file's rows never decides a tie.
+// These are sorted, so that neither the order of the rows nor a phase's spelling decides a tie.
 fn reserve_positions(lots: [Lot]) -> List<Size> {
   claim never panics
   claim every i in result { i < lots.size and not lots[i].is_unit() }
@@ -293,7 +293,7 @@ fn reserve_positions(lots: [Lot]) -> List<Size> {
   List
     .filled_by(lots.size, i => Size(i))
     .filter(i => not lots[i].is_unit())
-    .sorted_by(i => lots[i].phase[..])
+    .sorted_by(i => name_key(lots[i].phase))
 }
 
 const suggestions_each_way = 2

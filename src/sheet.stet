@@ -3,7 +3,7 @@ part next, specs/sheet, proofs/sheet
 
 import csv
 import unicode
-import ./lots { Area, Lot, Measure, Shares, Status, Weight, WeightedArea, max_shares }
+import ./lots { Area, Lot, Measure, Shares, Status, Weight, WeightedArea, max_shares, name_key }
 import ./schedule { Schedule }
 
 // There are no defaults, since a weight that nobody chose would change everyone's shares.
@@ -228,12 +228,6 @@ fn Row.invalid(self, reason: Str) -> Invalid { Invalid { line: @line, reason } }
 fn Row.blank(self, column: Column) -> Invalid { @invalid("{column.name} is blank") }
 fn Row.cell(self, column: Column) -> Str { @cells[Int(column)] }
 fn Row.key(self, column: Column) -> Text { name_key(@cell(column)) }
-
-// Names that read alike have the same key. Pasted Arabic often has invisible direction marks.
-fn name_key(name: Str) -> Text {
-  visible = unicode.split_where(name, c => unicode.is_default_ignorable(c)).join("")
-  unicode.name_key(unicode.words(visible).join(" "))
-}
 
 // Returns the unit's position among the lots. An unbuilt row isn't a unit.
 pub fn find_unit(all: [Lot], phase: Str, name: Str) -> Size? {
