@@ -1277,3 +1277,26 @@ test "no order of the rows, and no spelling of their phases, changes anyone's sh
 
   expect schedules > 400
 }
+
+test "of two equally fair roundings, the one that rounds up more area is taken" with scenarios {
+  input = header + "A,1,121,\nA,2,121,\nA,3,105,\nA,4,105,\nA,5,105,\nA,6,85,\nA,7,85,\nA,8,73,"
+  stdout = """
+    Phase  Unit  Status  Weighted area  Exact share  Shares
+    A      1     new               121      1512.50    1513
+    A      2     new               121      1512.50    1513
+    A      3     new               105      1312.50    1312
+    A      4     new               105      1312.50    1312
+    A      5     new               105      1312.50    1312
+    A      6     new                85      1062.50    1063
+    A      7     new                85      1062.50    1063
+    A      8     new                73       912.50     912
+
+    Phase  Registered    New  Reserved  Shares
+    A               0  10000         0   10000
+    Total           0  10000         0   10000
+
+    """
+  with_tool(() => {
+    expect run_command("- --total 10000", input: input) == CommandResult { stdout }
+  })
+}
