@@ -128,6 +128,13 @@ fn with_rest_reserved(all: [Lot], way: [Int], total: Int) -> List<Int> {
   shares
 }
 
+fn Exact.area_rounded_up(self, all: [Lot], shares: [Int]) -> Int {
+  List
+    .filled_by(all.size, i => i)
+    .filter(i => is_open(all[i]) and shares[i] * @scale > @dues[i])
+    .sum(i => area_of(all[i]))
+}
+
 // Of the roundings that come closest without passing the total, returns all the fairest.
 fn closest_roundings(all: [Lot], exact: Exact, total: Int) -> List<List<Int>> {
   ways = fair_roundings(all, exact).filter(way => way.sum() <= total)
@@ -135,9 +142,16 @@ fn closest_roundings(all: [Lot], exact: Exact, total: Int) -> List<List<Int>> {
   ways.filter(way => way.sum() == best.sum() and exact.error(way) == exact.error(best))
 }
 
+// Of those, returns the ones that round up the most area.
+fn favored_roundings(all: [Lot], exact: Exact, total: Int) -> List<List<Int>> {
+  ways = closest_roundings(all, exact, total)
+  most = ways.map(way => exact.area_rounded_up(all, way)).max()
+  ways.filter(way => exact.area_rounded_up(all, way) == most)
+}
+
 // Returns every schedule that ties for the fairest, which is none of them if the total is refused.
 fn fairest(all: [Lot], exact: Exact, total: Int) -> List<List<Int>> {
-  closest_roundings(all, exact, total)
+  favored_roundings(all, exact, total)
     .filter(way => way.sum() == total or all.any(lot => is_reserve(lot)))
     .map(way => with_rest_reserved(all, way, total))
 }
@@ -224,6 +238,7 @@ data Met {
   promises: Int = 0,
   overtakings: Int = 0,
   leftovers: Int = 0,
+  ties: Int = 0,
 }
 
 // Some new unit was rounded past one that was due more.
@@ -283,6 +298,7 @@ fn compare_schedule(all: [Lot], total: Shares, edit met: Met) {
   }
 
   expect best.has(divided.shares.map(share => Int(share)))
+  if best.size < closest_roundings(all, exact, total).size { met.ties += 1 }
   if has_overtaking(all, exact, divided.shares) { met.overtakings += 1 }
   for i, due in exact.dues {
     expect (divided.quotas[i] is none) == (all[i].status is :registered(_))
@@ -496,7 +512,7 @@ fn compare_balancing(all: [Lot], total: Shares, edit met: Met) {
   limits = limits_of(all) else return
   development = Development(all)
   plain = development.divide(total)
-  closest = exact_shares(all, limits, total).map(exact => closest_roundings(all, exact, total))
+  closest = exact_shares(all, limits, total).map(exact => favored_roundings(all, exact, total))
   for unit, lot in all {
     if is_reserve(lot) { continue }
     found = development.divide(total, unit)
@@ -529,6 +545,32 @@ test "a balancing unit takes what the model's closest rounding leaves, if the ru
   }
 
   expect met.leftovers > 300 and met.refusals > 1000
+}
+
+// The areas are odd, so at a rate of some halves or quarters, many roundings are equally fair.
+fn odd_lots(edit rng: random.Rng) -> List<Lot> {
+  var all = List<Lot>()
+  for _ in 0..3 + rng.below(6) {
+    all += new("{rng.below(3)}", 41 + 2 * rng.below(20), 1 + rng.below(3))
+  }
+
+  if rng.below(3) == 0 { all += unbuilt("later", 41 + 2 * rng.below(100)) }
+  with_plans(all, edit rng)
+}
+
+// At the lower rates, several areas lie between the same two whole shares.
+test "a tie goes to the rounding that rounds up the most area of units" {
+  var rng = random.new(16), met = Met {}
+  for _ in 0..4000 {
+    all = odd_lots(edit rng)
+    (area, per_area) = (all.sum(lot => area_of(lot)), [2, 4, 8, 16][rng.below(4)])
+    if area % per_area != 0 { continue }
+    total = area / per_area * (1 + 2 * rng.below(2))
+    compare_schedule(all, total, edit met)
+    compare_balancing(all, total, edit met)
+  }
+
+  expect met.ties > 300
 }
 
 // `stet test --for` tries new seeds here.
