@@ -30,7 +30,6 @@ A planned unit counts as new in all of these.
 12. Reordering my rows never changes anyone's shares.
 
 ## Other rules
-- Between equally fair roundings, larger units are favored.
 - A unit or a reserve that's held at a limit isn't rounded away from it. One that's held at its
   least may still take the shares that no rounding places.
 - A limit that a registered or promised unit puts on a new one also binds that unit's twins in other

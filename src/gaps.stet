@@ -45,5 +45,5 @@ fn ladder_between(group: Group, lowest: Quota, highest: Quota) -> Ladder {
   claim is_between(group, lowest, highest, result)
 
   extra = highest.whole + Int(highest.remainder > 0) - lowest.whole
-  List.filled_by(extra, below => Rung { size: (below + 1) * group.members.size, gain: 0 })
+  List.filled_by(extra, below => Rung { size: (below + 1) * group.members.size })
 }

@@ -13,6 +13,8 @@ pub data Group {
   most: Shares,
 }
 
+pub fn Group.is_unbuilt(self) -> Bool { @phases.is_empty() }
+
 // Why no total can work.
 pub type Conflict =
   | unequal_promises(Promise, Promise)                           // to identical units

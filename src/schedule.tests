@@ -49,6 +49,11 @@ test "a tie between phases that share a floor plan goes to the largest unit" {
 
 test "a tie goes to the larger unit" { expect divided(new("A", 15) + new("B", 35), 5) == "[1, 4]" }
 
+// Each is due a whole number and a half, so rounding up the two flats is as fair as the other two.
+test "a reserve's area doesn't count in a tie" {
+  expect divided(new("A", 5, 2) + new("B", 7) + unbuilt("C", 99), 58) == "[3, 3, 3, 49]"
+}
+
 test "new units divide what the registered ones leave" {
   expect divided(registered("A", 50, 70) + new("B", 50, 3), 100) == "[70, 10, 10, 10]"
   expect divided(registered("A", 50, 70) + new("B", 50), each(69, 70)) == "refused"

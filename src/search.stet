@@ -6,8 +6,22 @@ part proofs/search
 pub const max_size = 1 << 40
 const max_gain_per_size: i128 = (1 << 87) - 1
 
-pub data Rung { size: Size, gain: i128 }
-  where size <= max_size and 0 <= gain <= max_gain_per_size * size
+// The more `first` the better, and `second` settles a tie.
+pub data Gain { first: i128 = 0, second: i128 = 0 }
+
+Gain is Ordered
+
+pub fn Gain.plus(self, other: Gain) -> Gain {
+  Gain { first: @first + other.first, second: @second + other.second }
+}
+
+pub fn Gain.suits(self, size: Size) -> Bool {
+  size <= max_size
+    and 0 <= @first <= max_gain_per_size * size
+    and 0 <= @second <= max_gain_per_size * size
+}
+
+pub data Rung { size: Size, gain: Gain = Gain {} } where gain.suits(size)
 
 // A combination takes at most one rung of each ladder: the one that it climbs to.
 pub type Ladder = List<Rung>
@@ -246,39 +260,40 @@ fn best_split(first: [Ladder], second: [Ladder], size: Size) -> Size {
 
   proof splits(first, second, size)
   second_gains = best_gains(second, size)
-  var best: Size? = none, best_gain: i128 = 0
+  var best: Size? = none, best_gain = Gain {}
   for part, first_gain in best_gains(first, size) {
     invariant if best is some(found) {
       found <= size and can_reach(first, found) and can_reach(second, size - found)
     } else {
-      best_gain == 0 and every tried in 0..part {
+      best_gain == Gain {} and every tried in 0..part {
         not (can_reach(first, tried) and can_reach(second, size - tried))
       }
     }
 
     second_gain = second_gains.get(size - part) else unreachable
     if first_gain == unreachable or second_gain == unreachable { continue }
-    if first_gain + second_gain >= best_gain {
+    gain = first_gain.plus(second_gain)
+    if gain >= best_gain {
       best = part
-      best_gain = first_gain + second_gain
+      best_gain = gain
     }
   }
 
   best else panic("some combination has this size")
 }
 
-const unreachable: i128 = -1
+const unreachable = Gain { first: -1 }
 
-spec fn has_gain(gains: [i128], size: Int) -> Bool {
+spec fn has_gain(gains: [Gain], size: Int) -> Bool {
   0 <= size < gains.size and gains[size] != unreachable
 }
 
-spec fn are_in_range(gains: [i128]) -> Bool {
-  every size, gain in gains { unreachable <= gain <= max_gain_per_size * size }
+spec fn are_in_range(gains: [Gain]) -> Bool {
+  every size, gain in gains { gain == unreachable or gain.suits(size) }
 }
 
 // Returns the most gain for each size, as far as `limit` or the largest combination.
-fn best_gains(ladders: [Ladder], limit: Size) -> List<i128> {
+fn best_gains(ladders: [Ladder], limit: Size) -> List<Gain> {
   proved require are_small(ladders) and limit <= max_size
   claim never panics
   claim result.size <= limit + 1 and are_in_range(result)
@@ -286,13 +301,13 @@ fn best_gains(ladders: [Ladder], limit: Size) -> List<i128> {
     has_gain(result, size) == (size <= limit and can_reach(ladders, size))
   }
 
-  var gains: List<i128> = [0]
+  var gains: List<Gain> = [Gain {}]
   for ladder in ladders { add_gains(edit gains, ladder, limit) }
 
   gains
 }
 
-fn add_gains(edit gains: List<i128>, ladder: Ladder, limit: Size) {
+fn add_gains(edit gains: List<Gain>, ladder: Ladder, limit: Size) {
   proved require gains.size <= limit + 1 and limit <= max_size and are_in_range(gains)
   claim never panics
   claim gains.size <= limit + 1 and are_in_range(gains)
@@ -318,8 +333,10 @@ fn add_gains(edit gains: List<i128>, ladder: Ladder, limit: Size) {
   }
 }
 
-inline fn climb_from(edit gains: [i128], ladder: Ladder, from: Int) {
-  proved require 0 <= from < gains.size <= max_size + 1 and gains[from] >= 0 and are_in_range(gains)
+inline fn climb_from(edit gains: [Gain], ladder: Ladder, from: Int) {
+  proved require 0 <= from < gains.size <= max_size + 1
+    and gains[from] != unreachable
+    and are_in_range(gains)
   claim never panics
   claim are_in_range(gains)
   claim every size in 0..from { gains[size] == (old gains)[size] }
@@ -332,6 +349,15 @@ inline fn climb_from(edit gains: [i128], ladder: Ladder, from: Int) {
   start = gains[from]
   for rung in ladder {
     to = from + rung.size
-    if to < gains.size and start + rung.gain > gains[to] { gains[to] = start + rung.gain }
+    if to >= gains.size { continue }
+
+    // This is `max(best, start.plus(rung.gain))`, but quicker, since ties are rare.
+    edit best = gains[to]
+    first = start.first + rung.gain.first
+    if first > best.first {
+      best = Gain { first, second: start.second + rung.gain.second }
+    } else if first == best.first {
+      best.second = max(best.second, start.second + rung.gain.second)
+    }
   }
 }

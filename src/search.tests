@@ -1,10 +1,15 @@
 // Sizes go past 64, so that they cross the words of the bit set.
 type DrawnSize = Int where 1 <= it <= 140
-type DrawnLadder = List<(DrawnSize, u8)> where it.size <= 3
+type DrawnLadder = List<(DrawnSize, u8, u8)> where it.size <= 3
 type DrawnLadders = List<DrawnLadder> where it.size <= 5
 
 fn combined(rungs: [Rung]) -> Rung {
-  Rung { size: rungs.sum(rung => rung.size), gain: rungs.sum(rung => rung.gain) }
+  (first, second) = (rungs.sum(rung => rung.gain.first), rungs.sum(rung => rung.gain.second))
+  Rung { size: rungs.sum(rung => rung.size), gain: Gain { first, second } }
+}
+
+fn rung_of(size: Size, first: Int, second: Int = 0) -> Rung {
+  Rung { size, gain: Gain { first, second } }
 }
 
 fn every_combination(ladders: [Ladder]) -> List<Rung> {
@@ -14,10 +19,11 @@ fn every_combination(ladders: [Ladder]) -> List<Rung> {
 }
 
 test "the search agrees with trying every combination" (drawn: DrawnLadders, target: u16) {
-  ladders = drawn.map(ladder => ladder.map(((size, gain)) => Rung { size, gain }))
+  ladders = drawn.map(ladder => ladder.map(((size, first, second)) => rung_of(size, first, second)))
   limit = Int(target) % 700
   fitting = every_combination(ladders).filter(it => it.size <= limit)
-  best = fitting.max_by(it => (it.size, it.gain)) else panic("taking no rungs always fits")
+  best = fitting.max_by(it => (it.size, it.gain.first, it.gain.second))
+    else panic("taking no rungs always fits")
 
   expect largest_fit(ladders, limit) == best.size
   counts = best_climb(ladders, best.size)
@@ -26,22 +32,23 @@ test "the search agrees with trying every combination" (drawn: DrawnLadders, tar
 }
 
 test "the best rung is passed over if it can't lead to the size" {
-  ladders: List<Ladder> = [
-    [Rung { size: 3, gain: 27 }],
-    [Rung { size: 2, gain: 8 }],
-    [Rung { size: 2, gain: 5 }],
-  ]
+  ladders: List<Ladder> = [[rung_of(3, 27)], [rung_of(2, 8)], [rung_of(2, 5)]]
 
   expect best_climb(ladders, 4) == [0, 1, 1]
   expect largest_fit(ladders, 6) == 5
 }
 
+test "the second gain settles only a tie in the first" {
+  expect best_climb([[rung_of(1, 5, 1)], [rung_of(1, 5, 2)], [rung_of(1, 4, 9)]], 1) == [0, 1, 0]
+  expect best_climb([[rung_of(1, 5, 1), rung_of(1, 5, 2), rung_of(1, 4, 9)]], 1) == [2]
+}
+
 test "a tie goes to the earlier ladders" {
-  ladder: Ladder = [Rung { size: 1, gain: 5 }]
+  ladder: Ladder = [rung_of(1, 5)]
   expect best_climb(List.filled(5, ladder), 3) == [1, 1, 1, 0, 0]
 }
 
 test "of rungs with one size, the first with the most gain is taken" {
-  ladder = [5, 7, 7].map(gain => Rung { size: 1, gain })
+  ladder = [5, 7, 7].map(gain => rung_of(1, gain))
   expect best_climb([ladder], 1) == [2]
 }

@@ -5,16 +5,17 @@ part proofs/ways
 import ./groups { Group, ranks_above }
 import ./lots { max_lots }
 import ./quotas { Quota, max_area }
-import ./search { Rung }
+import ./search { Gain, Rung }
 
 // The number of ways can double with each group, so a longer queue is only rounded in its order.
 const max_searched = 16
 
 // It rounds up the queue's `first` few groups, and these `others`.
-// The rung's size is the number of their members, and its gain is the sum of their remainders.
+// The rung's size is the number of their members. Its gain is first the sum of their remainders,
+// and then the area of those that are units.
 pub data Way { first: Size = 0, others: List<Size> = [], rung: Rung }
 
-const ground = Rung { size: 0, gain: 0 }
+const ground = Rung { size: 0 }
 
 pub fn Way.chosen(self, queue: [Size]) -> List<Size> { queue[..@first] + @others }
 
@@ -112,20 +113,27 @@ fn decide_next(
 
 fn raised(rung: Rung, group: Group, quota: Quota) -> Rung {
   proved require rung.size + group.members.size <= max_lots and quota.remainder < max_area
+  proved require group.area > 0
   claim never panics
   claim result.size == rung.size + group.members.size
 
   count = group.members.size
-  Rung { size: rung.size + count, gain: rung.gain + quota.remainder * count }
+  unit_area: i128 = if group.is_unbuilt() { 0 } else { group.area.units }
+  gain = Gain { first: quota.remainder * count, second: unit_area * count }
+  Rung { size: rung.size + count, gain: rung.gain.plus(gain) }
 }
 
 // Drafts that have the same size and bar the same groups can go on alike, so one of them is enough.
-// A tie goes to the one with the larger units.
+// It's the one with the most gain, or of those, the one with the largest unit.
 fn best_of_each_kind(take drafts: List<Draft>) -> List<Draft> {
   claim never panics
   claim every draft in result { (old drafts).has(draft) }
 
-  drafts.sort_by(it => (it.way.rung.size, it.barred[..], -it.way.rung.gain, it.way.others[..]))
+  drafts.sort_by(it => {
+    Rung { size, gain } = it.way.rung
+    (size, it.barred[..], -gain.first, -gain.second, it.way.others[..])
+  })
+
   drafts.dedup_by(it => (it.way.rung.size, it.barred[..]))
   drafts
 }

@@ -15,7 +15,9 @@ pub spec fn is_in_range(groups: [Group], exact: [Quota], queue: [Size]) -> Bool 
   exact.size == groups.size
     and is_rising(queue)
     and queued_size(groups, queue) <= max_lots
-    and every i in queue { i < groups.size and exact[i].remainder < max_area }
+    and every i in queue {
+      i < groups.size and groups[i].area > 0 and exact[i].remainder < max_area
+    }
 }
 
 // The chosen groups are from the queue, and include any there that rank above one of them.
