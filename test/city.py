@@ -8,20 +8,21 @@ from fractions import Fraction
 
 UNITS = 100_000
 SECONDS = 60  # for one run, which should take a few
+REFUSAL_SECONDS = 30  # for a refusal, which should take 10 at most
 
 
-def run(units, total, options="--csv"):
+def run(units, total, options="--csv", seconds=SECONDS):
     """Each unit is (phase, area in hundredths, status, registered shares or "")."""
     lines = ["phase,unit,area,status,shares"]
     for name, (phase, area, status, held) in enumerate(units):
         lines.append(f"{phase},{name},{area / 100:.2f},{status},{held}")
-    return run_file("\n".join(lines), total, options)
+    return run_file("\n".join(lines), total, options, seconds)
 
 
-def run_file(text, total, options):
+def run_file(text, total, options, seconds=SECONDS):
     command = [os.environ["PROGRAM"], "-", *options.split(), "--total", str(total)]
     return subprocess.run(
-        command, input=text, capture_output=True, encoding="utf-8", timeout=SECONDS
+        command, input=text, capture_output=True, encoding="utf-8", timeout=seconds
     )
 
 
@@ -122,6 +123,20 @@ def city_of_few_plans(plans):
     check_schedule(units, int(rng.choice(suggested)))
 
 
+def suggestions(units, total):
+    result = run(units, total, seconds=REFUSAL_SECONDS)
+    assert (result.returncode, result.stdout) == (1, ""), result.stderr
+    return [int(other) for other in result.stderr.split("work: ")[1].split(", ")]
+
+
+def half_surveyed_city():
+    """Only the order within the phase rules out most of the totals near these."""
+    areas = [15000 if i % 2 else 4000 + i // 2 * 7919 % 21000 for i in range(UNITS)]
+    units = [("A", area, "new", "") for area in areas]
+    assert suggestions(units, 250_000) == [232018, 232024, 262366, 262368]
+    assert suggestions(units[:40_000], 100_000) == [92809, 92810, 104945, 104946]
+
+
 def planned_city():
     """Its three phases are settled at the start, and then built one at a time."""
     rng = random.Random(4)
@@ -152,6 +167,7 @@ def balanced_city():
     ), result.stderr
 
 
+half_surveyed_city()
 surveyed_city()
 balanced_city()
 planned_city()
