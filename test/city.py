@@ -26,6 +26,15 @@ def run_file(text, total, options, seconds=SECONDS):
     )
 
 
+def fair_rate(areas, pool):
+    """A unit that would get less than one share gets one, and the others divide the rest."""
+    rest = sum(areas)
+    for raised, area in enumerate(sorted(areas)):
+        if area * (pool - raised) >= rest:
+            return Fraction(pool - raised, rest)
+        rest -= area
+
+
 def check_schedule(units, total):
     result = run(units, total)
     assert result.returncode == 0, result.stderr
@@ -33,13 +42,14 @@ def check_schedule(units, total):
     assert len(shares) == len(units) and sum(shares) == total
 
     pool = total - sum(held for _, _, _, held in units if held)
-    rate = Fraction(pool, sum(area for _, area, _, held in units if not held))
+    areas = [area for _, area, _, held in units if not held]
+    rate = fair_rate(areas, pool)
     twins, previous = {}, {}
     for (phase, area, status, held), share in sorted(zip(units, shares)):
         if held:
             assert share == held
         else:
-            assert abs(share - area * rate) < 1
+            assert abs(share - max(area * rate, 1)) < 1
         if status == "new":
             assert twins.setdefault(area, share) == share
         assert share >= previous.get(phase, 1)
@@ -47,7 +57,7 @@ def check_schedule(units, total):
 
     warnings = []
     if pool < total:
-        due = (total - pool) * (pool / rate) / sum(area for _, area, _, held in units if held)
+        due = Fraction((total - pool) * sum(areas), sum(area for _, area, _, held in units if held))
         hundredths = int(100 * due + Fraction(1, 2))
         if abs(pool - due) > max(1, due / 10):
             warnings.append(
@@ -137,6 +147,19 @@ def half_surveyed_city():
     assert suggestions(units[:40_000], 100_000) == [92809, 92810, 104945, 104946]
 
 
+def city_with_common_plan(seed, phases, phases_with_plan, due):
+    """Most flats have one plan, which is due about `due` and a half. The rest were surveyed."""
+    rng = random.Random(seed)
+    plan, count = 100 * rng.randrange(100, 200), rng.randrange(55_000, 70_000)
+    units = [(rng.randrange(phases_with_plan), plan, "new", "") for _ in range(count)]
+    while len(units) < UNITS:
+        units.append((rng.randrange(phases), rng.randrange(4000, 25000), "new", ""))
+    total = sum(area for _, area, _, _ in units) * (2 * due + 1) // (2 * plan)
+    found = suggestions(units, total)
+    assert len(found) == 4 and found[1] < total < found[2], found
+    check_schedule(units, rng.choice(found))
+
+
 def planned_city():
     """Its three phases are settled at the start, and then built one at a time."""
     rng = random.Random(4)
@@ -177,3 +200,5 @@ lopsided_city()
 city_with_mall()
 for count in (1, 2, 3):
     city_of_few_plans(count)
+for seed, shape in enumerate([(1, 1, 2), (3, 3, 3), (4, 1, 2), (40, 40, 10), (10, 10, 1000)]):
+    city_with_common_plan(seed, *shape)
