@@ -6,7 +6,7 @@ import ./groups { Group, member_count, ranks_above }
 import ./lots { Shares, max_shares }
 import ./quotas { Quota, Rate, max_area }
 import ./search { Ladder }
-import ./ways { Way, is_rising, is_way, keeps_order, queued_size }
+import ./ways { Way, is_rising, is_way, keeps_order, max_searched, queued_size }
 
 // The choice of which groups to round up, starting with all of them rounded down.
 pub type Rounding {
@@ -54,12 +54,31 @@ pub spec fn is_rounding(groups: [Group], exact: [Quota], shares: [Shares]) -> Bo
     }
 }
 
-// Some way of rounding the pool's exact shares uses it up, whether or not it keeps their order.
+// Their quotas have the same whole part, and they have a phase in common.
+pub spec fn are_rivals(groups: [Group], exact: [Quota], i: Int, j: Int) -> Bool {
+  0 <= i < groups.size
+    and 0 <= j < groups.size
+    and exact.size == groups.size
+    and exact[i].whole == exact[j].whole
+    and any phase in groups[i].phases { groups[j].phases.has(phase) }
+}
+
+// Each group that's rounded up is in a queue with all of its rivals, and has waited its turn there.
+pub spec fn takes_turns(groups: [Group], exact: [Quota], shares: [Shares]) -> Bool {
+  shares.size == exact.size and every i, share in shares {
+    share <= exact[i].whole or any queue: List<Size> {
+      queue.has(i) and is_queue(groups, exact, queue) and is_in_turn(exact, queue, shares)
+    }
+  }
+}
+
+// Some way of rounding the pool's exact shares uses it up, and keeps the long queues in order.
 pub spec fn can_use_up(groups: [Group], pool: Int) -> Bool {
   any exact: List<Quota> {
     any shares: List<Shares> {
       quotas.are_exact(groups, pool, exact)
         and are_rounded(exact, shares)
+        and takes_turns(groups, exact, shares)
         and handed_out(groups, shares) == pool
     }
   }
@@ -142,19 +161,23 @@ fn queues_to_round_up(groups: [Group], exact: [Quota]) -> List<List<Size>> {
   queues
 }
 
-// Returns a label for each group, which is the same for any two that have to wait in one queue.
-fn link(groups: [Group], exact: [Quota], inexact: [Size]) -> List<Size> {
+// Returns a label for each group, which is the same for just those that wait in one queue.
+pub fn link(groups: [Group], exact: [Quota], inexact: [Size]) -> List<Size> {
   proved require exact.size == groups.size
     and groups.size < 1 << 32
     and every i in inexact { i < groups.size }
   claim never panics
   claim are_labels(groups, exact, inexact, result)
+  claim joins_only_rivals(groups, exact, inexact, result)
 
   var linked = UnionFind.new(), leaders = Map<(Shares, Size), Size>()
   for at, i in inexact {
-    invariant every _, leader in leaders { leader < groups.size }
+    invariant are_leaders(groups, exact, inexact, leaders)
+    invariant links_only_rivals(groups, exact, inexact, linked)
 
     for count, phase in groups[i].phases {
+      invariant are_leaders(groups, exact, inexact, leaders)
+      invariant links_only_rivals(groups, exact, inexact, linked)
       invariant every done in inexact[..at] {
         every other in groups[done].phases {
           follows_leader(linked, leaders, (exact[done].whole, other), done)

@@ -330,7 +330,7 @@ pub fn Development.nearby_totals(self, total: Shares) -> List<Shares> {
   // Beside one huge unit, they can be much further apart.
   reach = max(max(1000, suggestions_each_way * @lots.size), min(center / 20, 100_000))
   var below = List<Shares>(), above = List<Shares>()
-  var stretch = Stretch { first: 1, last: 0, is_gap: false }
+  var stretch = Stretch { first: 1, last: 0, size: 0, is_gap: false }
   for other in reverse max(center - reach, least)..min(total, most + 1) {
     invariant @has_stretch(stretch)
     invariant every found in below { other <= found < total and @can_divide(found) }
@@ -372,10 +372,12 @@ spec fn Development.is_nearby(self, total: Shares, other: Shares) -> Bool {
 
 fn Development.can_divide(self, total: Shares) -> Bool { @rounding(total) is not none }
 
-// A run of totals. If it's a gap, none of them can be divided.
-data Stretch { first: Int, last: Int, is_gap: Bool }
+// A run of `size` totals, or fewer at a limit. If it's a gap, none of them can be divided.
+data Stretch { first: Int, last: Int, size: Size, is_gap: Bool }
 
-const stretch_size = 256
+// Ruling out a stretch takes about as long as trying one total, whatever its length.
+const shortest_stretch = 4
+const longest_stretch = 4096
 
 spec fn Development.has_stretch(self, stretch: Stretch) -> Bool {
   not stretch.is_gap or every total in stretch.first..stretch.last + 1 {
@@ -390,22 +392,39 @@ fn Development.can_divide_within(self, total: Shares, edit stretch: Stretch) -> 
   claim terminates
   claim result == @can_divide(total) and @has_stretch(stretch)
 
-  if not (stretch.first <= total <= stretch.last) { stretch = @stretch_around(total) }
+  if not (stretch.first <= total <= stretch.last) { stretch = @next_stretch(stretch, total) }
   not stretch.is_gap and @can_divide(total)
 }
 
-fn Development.stretch_around(self, total: Shares) -> Stretch {
+// Stretches grow longer across a gap, and shorter toward its end.
+fn Development.next_stretch(self, previous: Stretch, total: Shares) -> Stretch {
   proved require @least_total() <= total <= @most_total()
   claim never panics
   claim terminates
   claim result.first <= total <= result.last and @has_stretch(result)
 
-  start = total - total % stretch_size
+  var size = if previous.is_gap { min(2 * previous.size, longest_stretch) } else { 0 }
+  while size > shortest_stretch {
+    stretch = @stretch_around(total, size)
+    if stretch.is_gap { return stretch }
+    size /= 2
+  }
+
+  @stretch_around(total, shortest_stretch)
+}
+
+fn Development.stretch_around(self, total: Shares, size: Size) -> Stretch {
+  proved require @least_total() <= total <= @most_total() and size > 0
+  claim never panics
+  claim terminates
+  claim result.first <= total <= result.last and @has_stretch(result)
+
+  start = total - total % size
   first = Int(max(@least_total(), start))
-  last = Int(min(@most_total(), min(start + stretch_size - 1, max_shares)))
+  last = Int(min(@most_total(), min(start + size - 1, max_shares)))
   is_gap =
     not @has_reserve and gaps.is_gap(@groups, Int(first - @registered), Int(last - @registered))
-  Stretch { first, last, is_gap }
+  Stretch { first, last, size, is_gap }
 }
 
 // Whether there are too many roundings for `divide` to try them all.

@@ -8,7 +8,7 @@ import ./quotas { Quota, max_area }
 import ./search { Gain, Rung }
 
 // The number of ways can double with each group, so a longer queue is only rounded in its order.
-const max_searched = 16
+pub const max_searched = 16
 
 // It rounds up the queue's `first` few groups, and these `others`.
 // The rung's size is the number of their members. Its gain is first the sum of their remainders,
@@ -28,6 +28,7 @@ pub fn of(groups: [Group], exact: [Quota], queue: [Size]) -> List<Way> {
   proved require is_in_range(groups, exact, queue)
   claim never panics
   claim every way in result { is_way(groups, queue, way) }
+  claim queue.size <= max_searched or every way in result { way.others.is_empty() }
 
   if queue.size > max_searched or is_one_phase(groups, queue) {
     largest_first(groups, exact, queue)
@@ -44,7 +45,7 @@ fn is_one_phase(groups: [Group], queue: [Size]) -> Bool {
 fn largest_first(groups: [Group], exact: [Quota], queue: [Size]) -> List<Way> {
   proved require is_in_range(groups, exact, queue)
   claim never panics
-  claim every way in result { is_way(groups, queue, way) }
+  claim every way in result { is_way(groups, queue, way) and way.others.is_empty() }
 
   var ways = List<Way>(), rung = ground
   for at, i in queue {

@@ -1,26 +1,131 @@
 // Why the ladders between two pools' quotas reach every rounding of each pool between them.
 part of gaps
 
-spec fn rise(group: Group, lowest: Quota, highest: Quota) -> Int {
-  (highest.rounded_up() - lowest.whole) * group.members.size
-}
-
-spec fn total_rise(groups: [Group], lowest: [Quota], highest: [Quota], count: Int) -> Int {
-  require count <= groups.size, lowest.size == groups.size, highest.size == groups.size
-
-  range_list(0, count).sum(i => rise(groups[i], lowest[i], highest[i]))
-}
-
-spec fn is_between(group: Group, lowest: Quota, highest: Quota, ladder: [Rung]) -> Bool {
-  ladder.size == highest.rounded_up() - lowest.whole
-    and every below, rung in ladder { rung.size == (below + 1) * group.members.size }
-}
-
-spec fn are_between(groups: [Group], lowest: [Quota], highest: [Quota], ladders: [Ladder]) -> Bool {
+spec fn are_ends(groups: [Group], lowest: [Quota], highest: [Quota]) -> Bool {
   lowest.size == groups.size
     and highest.size == groups.size
-    and ladders.size == groups.size
-    and every i, ladder in ladders { is_between(groups[i], lowest[i], highest[i], ladder) }
+    and every i in 0..groups.size { is_at_most(lowest[i], highest[i]) }
+}
+
+// The most that a group's members can get in all beyond their least.
+spec fn rise(groups: [Group], lowest: [Quota], highest: [Quota], i: Int) -> Int {
+  if not (0 <= i < groups.size and i < lowest.size and i < highest.size) { return 0 }
+  (highest[i].rounded_up() - lowest[i].whole) * groups[i].members.size
+}
+
+// What they do get beyond it.
+spec fn risen(groups: [Group], lowest: [Quota], shares: [Shares], i: Int) -> Int {
+  if not (0 <= i < groups.size and i < lowest.size and i < shares.size) { return 0 }
+  (shares[i] - lowest[i].whole) * groups[i].members.size
+}
+
+spec fn total_rise(groups: [Group], lowest: [Quota], highest: [Quota], line: [Size]) -> Int {
+  line.sum(i => rise(groups, lowest, highest, i))
+}
+
+spec fn first_rises(groups: [Group], lowest: [Quota], highest: [Quota], count: Int) -> Int {
+  range_list(0, count).sum(i => rise(groups, lowest, highest, i))
+}
+
+// The shares round some quotas between the two ends, as a Rounding might.
+spec fn is_rounding_between(
+  groups: [Group],
+  lowest: [Quota],
+  highest: [Quota],
+  exact: [Quota],
+  shares: [Shares],
+) -> Bool {
+  are_ends(groups, lowest, exact)
+    and are_ends(groups, exact, highest)
+    and are_rounded(exact, shares)
+    and rounding.takes_turns(groups, exact, shares)
+}
+
+// The later group gets its least, unless the first gets its most.
+spec fn has_waited(
+  lowest: [Quota],
+  highest: [Quota],
+  shares: [Shares],
+  first: Int,
+  later: Int,
+) -> Bool {
+  0 <= first < later < shares.size
+    and shares.size == lowest.size
+    and shares.size == highest.size
+    and (shares[later] == lowest[later].whole or shares[first] == highest[first].rounded_up())
+}
+
+spec fn are_line_numbers(
+  groups: [Group],
+  lowest: [Quota],
+  highest: [Quota],
+  numbers: [Int],
+) -> Bool {
+  numbers.size == groups.size and every exact: List<Quota> {
+    every shares: List<Shares> {
+      if is_rounding_between(groups, lowest, highest, exact, shares) {
+        every later in 0..groups.size {
+          every first in 0..later {
+            if numbers[first] == numbers[later] {
+              has_waited(lowest, highest, shares, first, later)
+            }
+          }
+        }
+      }
+    }
+  }
+}
+
+// There's a line for each number, with the groups that have it.
+spec fn are_lines(all: [Size], numbers: [Int], lines: Map<Int, List<Size>>) -> Bool {
+  all.size == numbers.size
+    and (every at, i in all { i == at and lines.has(numbers[i]) })
+    and every number, line in lines {
+      identical(line, all.filter(i => (numbers.get(i) else 0) == number))
+    }
+}
+
+// The shares are between the two ends, and go to the line's groups in turn.
+spec fn is_served(lowest: [Quota], highest: [Quota], line: [Size], shares: [Shares]) -> Bool {
+  shares.size == lowest.size
+    and shares.size == highest.size
+    and (every i in line {
+      i < shares.size and lowest[i].whole <= shares[i] <= highest[i].rounded_up()
+    })
+    and every later in 0..line.size {
+      every at in 0..later { has_waited(lowest, highest, shares, line[at], line[later]) }
+    }
+}
+
+spec fn is_height(ladder: [Rung], size: Int) -> Bool {
+  size == 0 or any rung in ladder { rung.size == size }
+}
+
+// The ladder reaches whatever the line can get beyond its least.
+spec fn is_between(
+  groups: [Group],
+  lowest: [Quota],
+  highest: [Quota],
+  line: [Size],
+  ladder: [Rung],
+) -> Bool {
+  (every rung in ladder { rung.size <= total_rise(groups, lowest, highest, line) })
+    and every shares: List<Shares> {
+      if is_served(lowest, highest, line, shares) {
+        is_height(ladder, line.sum(i => risen(groups, lowest, shares, i)))
+      }
+    }
+}
+
+spec fn are_between(
+  groups: [Group],
+  lowest: [Quota],
+  highest: [Quota],
+  lines: [List<Size>],
+  ladders: [Ladder],
+) -> Bool {
+  ladders.size == lines.size
+    and every at, ladder in ladders { is_between(groups, lowest, highest, lines[at], ladder) }
 }
 
 spec fn is_at_most(a: Quota, b: Quota) -> Bool {
@@ -85,7 +190,7 @@ proof fn one_quota_rises(
 proof fn quotas_rise(groups: [Group], low: Int, lowest: [Quota], high: Int, highest: [Quota]) {
   require quotas.are_valid(groups), low <= high
   require quotas.are_exact(groups, low, lowest), quotas.are_exact(groups, high, highest)
-  claim every i in 0..groups.size { is_at_most(lowest[i], highest[i]) }
+  claim are_ends(groups, lowest, highest)
 
   prove every a: Rate {
     every b: Rate {
@@ -106,77 +211,251 @@ proof fn quotas_rise(groups: [Group], low: Int, lowest: [Quota], high: Int, high
 proof fn rises_fit(rate: Rate, groups: [Group], lowest: [Quota], highest: [Quota], count: Int) {
   require 0 <= count <= groups.size, lowest.size == groups.size, highest.size == groups.size
   require every i, quota in highest { rate.gives(groups[i], quota) }
-  claim total_rise(groups, lowest, highest, count) * rate.area <= rate.exact_total(groups[..count])
+  claim first_rises(groups, lowest, highest, count) * rate.area <= rate.exact_total(groups[..count])
   decreases count
 
   if count == 0 { return }
   i = count - 1
   rises_fit(rate, groups, lowest, highest, i)
-  prove rise(groups[i], lowest[i], highest[i]) * rate.area
+  prove rise(groups, lowest, highest, i) * rate.area
     <= rate.exact_share(groups[i]) * groups[i].members.size
 }
 
 proof fn rises_are_small(groups: [Group], lowest: [Quota], high: Int, highest: [Quota]) {
-  require quotas.are_exact(groups, high, highest), lowest.size == groups.size
-  require every i in 0..groups.size { is_at_most(lowest[i], highest[i]) }
-  claim total_rise(groups, lowest, highest, groups.size) <= high
-  claim every i, group in groups { rise(group, lowest[i], highest[i]) <= high }
+  require quotas.are_exact(groups, high, highest), are_ends(groups, lowest, highest)
+  claim first_rises(groups, lowest, highest, groups.size) <= high
 
   prove every rate: Rate {
     if rate.exact_total(groups) == high * rate.area
         and every i, quota in highest { rate.gives(groups[i], quota) } {
-      total_rise(groups, lowest, highest, groups.size) <= high
+      first_rises(groups, lowest, highest, groups.size) <= high
     }
   } by {
     rises_fit(rate, groups, lowest, highest, groups.size)
   }
+}
 
-  prove every i, group in groups { rise(group, lowest[i], highest[i]) >= 0 }
+proof fn subset_is_no_longer(part: [Size], whole: [Size]) {
+  require is_rising(part), is_rising(whole), every i in part { whole.has(i) }
+  claim part.size <= whole.size
+  decreases whole.size
+
+  last = whole.last() else {
+    prove part.size == 0 or whole.has(part[0])
+    return
+  }
+
+  rest = if part.last() == last { part[..part.size - 1] } else { part }
+  subset_is_no_longer(rest, whole[..whole.size - 1])
+}
+
+// A long queue of steady groups is part of a long queue for every pool in the range.
+proof fn long_queue_lasts(
+  groups: [Group],
+  lowest: [Quota],
+  highest: [Quota],
+  exact: [Quota],
+  shares: [Shares],
+  steady: [Size],
+  labels: [Size],
+  queue: [Size],
+  first: Size,
+  later: Size,
+) {
+  require is_rounding_between(groups, lowest, highest, exact, shares)
+  require every i in steady { i < groups.size and is_steady(lowest[i], highest[i]) }
+  require rounding.joins_only_rivals(groups, lowest, steady, labels)
+  require is_rising(queue), queue.size > max_searched
+  require queue.has(first), queue.has(later), first < later < groups.size
+  require every i in queue { steady.has(i) and labels[i] == labels[later] }
+  claim has_waited(lowest, highest, shares, first, later)
+
+  prove every i in steady { exact[i].whole == lowest[i].whole and exact[i].remainder > 0 }
+  prove every full: List<Size> {
+    if full.has(later)
+        and rounding.is_queue(groups, exact, full)
+        and rounding.is_in_turn(exact, full, shares) {
+      has_waited(lowest, highest, shares, first, later)
+    }
+  } by {
+    prove every i in steady {
+      every j in steady {
+        if rounding.are_rivals(groups, lowest, i, j) {
+          rounding.are_rivals(groups, exact, i, j) and rounding.are_rivals(groups, exact, j, i)
+        }
+      }
+    }
+
+    prove rounding.keeps_rivals(groups, lowest, steady, full)
+    prove every i in queue { full.has(i) }
+    subset_is_no_longer(queue, full)
+  }
+}
+
+proof fn long_queues_make_lines(
+  groups: [Group],
+  lowest: [Quota],
+  highest: [Quota],
+  steady: [Size],
+  labels: [Size],
+  queues: Map<Size, List<Size>>,
+  numbers: [Int],
+) {
+  require are_ends(groups, lowest, highest), numbers.size == groups.size, is_rising(steady)
+  require every i in steady { i < groups.size and is_steady(lowest[i], highest[i]) }
+  require rounding.joins_only_rivals(groups, lowest, steady, labels)
+  require every label, queue in queues {
+    identical(queue, steady.filter(i => (labels.get(i) else 0) == label))
+  }
+
+  require every i, number in numbers {
+    number == -1 - i
+      or (number == labels[i]
+        and steady.has(i)
+        and queues.get(labels[i]) is some(queue)
+        and queue.size > max_searched)
+  }
+
+  claim are_line_numbers(groups, lowest, highest, numbers)
+
+  prove every exact: List<Quota> {
+    every shares: List<Shares> {
+      every later in 0..groups.size {
+        every first in 0..later {
+          if is_rounding_between(groups, lowest, highest, exact, shares)
+              and numbers[first] == numbers[later] {
+            has_waited(lowest, highest, shares, first, later)
+          }
+        }
+      }
+    }
+  } by {
+    queue = queues.get(labels[later]) else []
+    prove queue.size > max_searched and queue.has(first) and queue.has(later)
+    prove every i in queue { steady.has(i) and labels[i] == labels[later] }
+    prove is_rising(queue)
+    long_queue_lasts(groups, lowest, highest, exact, shares, steady, labels, queue, first, later)
+  }
+}
+
+proof fn ladder_grows(
+  groups: [Group],
+  lowest: [Quota],
+  highest: [Quota],
+  line: [Size],
+  ladder: [Rung],
+  next: Size,
+  rungs: [Rung],
+) {
+  require are_ends(groups, lowest, highest), next < groups.size
+  require is_between(groups, lowest, highest, line, ladder)
+  require rungs.size == highest[next].rounded_up() - lowest[next].whole
+  require every below, rung in rungs {
+    rung.size == total_rise(groups, lowest, highest, line) + (below + 1) * groups[next].members.size
+  }
+
+  claim is_between(groups, lowest, highest, line + [next], ladder + rungs)
+
+  longer = line + [next]
+  prove total_rise(groups, lowest, highest, longer)
+    == total_rise(groups, lowest, highest, line) + rungs.size * groups[next].members.size
+  prove every rung in rungs { rung.size <= total_rise(groups, lowest, highest, longer) }
+  prove every shares: List<Shares> {
+    if is_served(lowest, highest, longer, shares) {
+      is_height(ladder + rungs, longer.sum(i => risen(groups, lowest, shares, i)))
+    }
+  } by {
+    prove longer[line.size] == next and every at, i in line { longer[at] == i }
+    prove is_served(lowest, highest, line, shares)
+    extra = shares[next] - lowest[next].whole
+    prove longer.sum(i => risen(groups, lowest, shares, i))
+      == line.sum(i => risen(groups, lowest, shares, i)) + extra * groups[next].members.size
+    if extra > 0 {
+      prove every at, i in line { has_waited(lowest, highest, shares, i, next) }
+      sum_same(line, i => risen(groups, lowest, shares, i), i => rise(groups, lowest, highest, i))
+      prove (ladder + rungs)[ladder.size + extra - 1].size
+        == longer.sum(i => risen(groups, lowest, shares, i))
+    }
+  }
+}
+
+proof fn lines_are_small(
+  groups: [Group],
+  lowest: [Quota],
+  highest: [Quota],
+  all: [Size],
+  numbers: [Int],
+  lines: Map<Int, List<Size>>,
+) {
+  require are_ends(groups, lowest, highest), all.size == groups.size, are_lines(all, numbers, lines)
+
+  spec most = first_rises(groups, lowest, highest, groups.size)
+  claim lines.values().sum(line => total_rise(groups, lowest, highest, line)) == most
+  claim every line in lines.values() {
+    total_rise(groups, lowest, highest, line) <= most and every i in line { i < groups.size }
+  }
+
+  sum_by_groups(all, i => numbers.get(i) else 0, lines, i => rise(groups, lowest, highest, i))
+  prove all.map(i => rise(groups, lowest, highest, i))
+    == range_list(0, groups.size).map(i => rise(groups, lowest, highest, i))
+  prove every i: Int { rise(groups, lowest, highest, i) >= 0 }
+  prove every line in lines.values() { total_rise(groups, lowest, highest, line) >= 0 }
 }
 
 proof fn ladders_rise(
   groups: [Group],
   lowest: [Quota],
   highest: [Quota],
+  lines: [List<Size>],
   ladders: [Ladder],
-  count: Int,
 ) {
-  require are_between(groups, lowest, highest, ladders), 0 <= count <= groups.size
-  claim search.total_size(ladders[..count]) <= total_rise(groups, lowest, highest, count)
-  decreases count
+  require are_ends(groups, lowest, highest), are_between(groups, lowest, highest, lines, ladders)
+  claim search.total_size(ladders) <= lines.sum(line => total_rise(groups, lowest, highest, line))
 
-  if count == 0 { return }
-  i = count - 1
-  ladders_rise(groups, lowest, highest, ladders, i)
-  prove search.top(ladders[i]) <= rise(groups[i], lowest[i], highest[i])
+  prove every i: Int { rise(groups, lowest, highest, i) >= 0 }
+  prove every line in lines { total_rise(groups, lowest, highest, line) >= 0 }
+  prove every at, ladder in ladders {
+    search.top(ladder) <= total_rise(groups, lowest, highest, lines[at])
+  }
 }
 
 proof fn shares_are_reached(
   groups: [Group],
   lowest: [Quota],
   highest: [Quota],
+  lines: [List<Size>],
   ladders: [Ladder],
   shares: [Shares],
   count: Int,
 ) {
-  require are_between(groups, lowest, highest, ladders), 0 <= count <= groups.size
-  require shares.size == groups.size
-  require every i, share in shares { lowest[i].whole <= share <= highest[i].rounded_up() }
-
-  spec wholes = lowest.map(quota => quota.whole)
+  require are_between(groups, lowest, highest, lines, ladders), 0 <= count <= lines.size
+  require every line in lines { is_served(lowest, highest, line, shares) }
   claim search.can_reach(
     ladders[..count],
-    range_list(0, count).sum(i => (shares.get(i) else 0) * groups[i].members.size)
-      - range_list(0, count).sum(i => (wholes.get(i) else 0) * groups[i].members.size),
+    lines[..count].sum(line => line.sum(i => risen(groups, lowest, shares, i))),
   )
-
   decreases count
 
   if count == 0 { return }
   at = count - 1
-  shares_are_reached(groups, lowest, highest, ladders, shares, at)
-  extra = shares[at] - lowest[at].whole
-  prove search.height(ladders[at], extra) == extra * groups[at].members.size
+  shares_are_reached(groups, lowest, highest, lines, ladders, shares, at)
+  size = lines[at].sum(i => risen(groups, lowest, shares, i))
+  prove is_height(ladders[at], size)
+  climbed = (ladders[at].find_where(rung => rung.size == size) else -1) + 1
+  prove search.height(ladders[at], climbed) == size
+}
+
+proof fn risen_adds_up(groups: [Group], lowest: [Quota], shares: [Shares], count: Int) {
+  require lowest.size == groups.size, shares.size == groups.size, 0 <= count <= groups.size
+
+  spec wholes = lowest.map(quota => quota.whole)
+  claim range_list(0, count).sum(i => risen(groups, lowest, shares, i))
+    == range_list(0, count).sum(i => (shares.get(i) else 0) * groups[i].members.size)
+      - range_list(0, count).sum(i => (wholes.get(i) else 0) * groups[i].members.size)
+
+  decreases count
+
+  if count > 0 { risen_adds_up(groups, lowest, shares, count - 1) }
 }
 
 proof fn pool_is_reached(
@@ -185,25 +464,41 @@ proof fn pool_is_reached(
   lowest: [Quota],
   high: Int,
   highest: [Quota],
+  all: [Size],
+  numbers: [Int],
+  lines: Map<Int, List<Size>>,
   ladders: [Ladder],
   pool: Int,
 ) {
   require quotas.are_valid(groups), low <= pool <= high, can_use_up(groups, pool)
   require quotas.are_exact(groups, low, lowest), quotas.are_exact(groups, high, highest)
-  require are_between(groups, lowest, highest, ladders)
+  require are_line_numbers(groups, lowest, highest, numbers), are_lines(all, numbers, lines)
+  require are_between(groups, lowest, highest, lines.values(), ladders)
 
   spec least = handed_out(groups, lowest.map(quota => quota.whole))
   claim search.can_reach(ladders, pool - least)
 
   prove every exact: List<Quota> {
     every shares: List<Shares> {
-      if quotas.are_exact(groups, pool, exact) and are_rounded(exact, shares) {
+      if quotas.are_exact(groups, pool, exact)
+          and are_rounded(exact, shares)
+          and rounding.takes_turns(groups, exact, shares) {
         search.can_reach(ladders, handed_out(groups, shares) - least)
       }
     }
   } by {
     quotas_rise(groups, low, lowest, pool, exact)
     quotas_rise(groups, pool, exact, high, highest)
-    shares_are_reached(groups, lowest, highest, ladders, shares, groups.size)
+    prove is_rounding_between(groups, lowest, highest, exact, shares)
+    prove is_rising(all)
+    prove every number, line in lines { is_served(lowest, highest, line, shares) } by {
+      prove is_rising(line) and every i in line { i < groups.size and numbers[i] == number }
+    }
+
+    shares_are_reached(groups, lowest, highest, lines.values(), ladders, shares, ladders.size)
+    sum_by_groups(all, i => numbers.get(i) else 0, lines, i => risen(groups, lowest, shares, i))
+    prove all.map(i => risen(groups, lowest, shares, i))
+      == range_list(0, groups.size).map(i => risen(groups, lowest, shares, i))
+    risen_adds_up(groups, lowest, shares, groups.size)
   }
 }

@@ -20,20 +20,25 @@ spec fn are_usable(groups: [Group], exact: [Quota]) -> Bool {
     }
 }
 
-spec fn must_wait(groups: [Group], exact: [Quota], later: Int, first: Int) -> Bool {
-  require 0 <= first < groups.size, 0 <= later < groups.size, exact.size == groups.size
-
-  ranks_above(groups[first], groups[later])
-    and exact[first].whole == exact[later].whole
-    and exact[first].remainder > 0
-}
-
-spec fn is_queue(groups: [Group], exact: [Quota], queue: [Size]) -> Bool {
-  exact.size == groups.size and is_rising(queue) and every later in queue {
-    later < groups.size and exact[later].remainder > 0 and every first in 0..later {
-      if must_wait(groups, exact, later, first) { queue.has(first) }
+pub spec fn is_queue(groups: [Group], exact: [Quota], queue: [Size]) -> Bool {
+  exact.size == groups.size and is_rising(queue) and every i in queue {
+    i < groups.size and exact[i].remainder > 0 and every other in 0..groups.size {
+      if exact[other].remainder > 0 and are_rivals(groups, exact, i, other) { queue.has(other) }
     }
   }
+}
+
+// If the queue is long, none of its groups is rounded up before an earlier one.
+pub spec fn is_in_turn(exact: [Quota], queue: [Size], shares: [Shares]) -> Bool {
+  queue.size <= max_searched or every later in queue {
+    every first in queue {
+      if first < later and is_up(exact, shares, later) { is_up(exact, shares, first) }
+    }
+  }
+}
+
+pub spec fn is_up(exact: [Quota], shares: [Shares], i: Int) -> Bool {
+  0 <= i < exact.size and i < shares.size and shares[i] > exact[i].whole
 }
 
 spec fn are_queues(groups: [Group], exact: [Quota], queues: [List<Size>]) -> Bool {
@@ -48,7 +53,9 @@ spec fn are_queues(groups: [Group], exact: [Quota], queues: [List<Size>]) -> Boo
 
 spec fn are_options(groups: [Group], queues: [List<Size>], options: [List<Way>]) -> Bool {
   options.size == queues.size and every at, queue in queues {
-    every way in options[at] { is_way(groups, queue, way) }
+    every way in options[at] {
+      is_way(groups, queue, way) and (queue.size <= max_searched or way.others.is_empty())
+    }
   }
 }
 
@@ -67,12 +74,66 @@ spec fn follows_leader(
   leaders.get(key) is some(leader) and linked.smallest_in_set(leader) == linked.smallest_in_set(i)
 }
 
+spec fn are_leaders(
+  groups: [Group],
+  exact: [Quota],
+  inexact: [Size],
+  leaders: Map<(Shares, Size), Size>,
+) -> Bool {
+  exact.size == groups.size and every key, leader in leaders {
+    leader < groups.size
+      and inexact.has(leader)
+      and exact[leader].whole == key.0
+      and groups[leader].phases.has(key.1)
+  }
+}
+
+// Of any two rivals among these groups, the set has both or neither.
+pub spec fn keeps_rivals(groups: [Group], exact: [Quota], among: [Size], set: [Size]) -> Bool {
+  every i in among {
+    every j in among {
+      if are_rivals(groups, exact, i, j) { set.has(i) == set.has(j) }
+    }
+  }
+}
+
+// No set can part two groups with one label without parting two rivals.
+pub spec fn joins_only_rivals(
+  groups: [Group],
+  exact: [Quota],
+  among: [Size],
+  labels: [Size],
+) -> Bool {
+  labels.size == groups.size and (every i in among { i < groups.size }) and every set: List<Size> {
+    if keeps_rivals(groups, exact, among, set) {
+      every i in among {
+        every j in among {
+          if labels[i] == labels[j] { set.has(i) == set.has(j) }
+        }
+      }
+    }
+  }
+}
+
+spec fn links_only_rivals(
+  groups: [Group],
+  exact: [Quota],
+  among: [Size],
+  linked: UnionFind,
+) -> Bool {
+  every set: List<Size> {
+    if keeps_rivals(groups, exact, among, set) {
+      every i in among { set.has(i) == set.any(j => j == linked.smallest_in_set(i)) }
+    }
+  }
+}
+
 spec fn are_labels(groups: [Group], exact: [Quota], inexact: [Size], labels: [Size]) -> Bool {
   labels.size == groups.size and exact.size == groups.size and every i in inexact {
     every j in inexact {
       i < groups.size
         and j < groups.size
-        and if must_wait(groups, exact, i, j) { labels[i] == labels[j] }
+        and if are_rivals(groups, exact, i, j) { labels[i] == labels[j] }
     }
   }
 }
@@ -220,6 +281,8 @@ spec fn Rounding.is_partial(self, done: Int, picked: [Size], size: Int, shares: 
     and every i, share in shares {
       share == @quotas[i].whole or is_chosen(@queues, done, i) or any j in picked { j == i }
     }
+    and (every i in picked { is_up(@quotas, shares, i) })
+    and every at in 0..done { is_in_turn(@quotas, @queues[at], shares) }
 }
 
 spec fn Rounding.has_partial(self, done: Int, picked: [Size], size: Int) -> Bool {
