@@ -141,15 +141,6 @@ fn reachable_sizes(ladders: [Ladder]) -> List<u64> {
   words
 }
 
-// One of the ladder's first `count` rungs leads to this size, from one that's `least` or more.
-spec fn is_climbed(words: [u64], ladder: [Rung], count: Int, least: Int, size: Int) -> Bool {
-  require count <= ladder.size
-
-  any taken in 1..count + 1 {
-    size - height(ladder, taken) >= least and is_set(words, size - height(ladder, taken))
-  }
-}
-
 // `largest` is the largest size so far, and `rise` is the whole ladder's.
 fn add_ladder(edit words: List<u64>, ladder: Ladder, largest: Size, rise: Size) {
   proved require rise == top(ladder) and largest + rise <= max_size
@@ -163,41 +154,47 @@ fn add_ladder(edit words: List<u64>, ladder: Ladder, largest: Size, rise: Size) 
       == any count in 0..ladder.size + 1 { is_set(old words, size - height(ladder, count)) }
   }
 
-  spec before = words
+  // Climbing from a copy keeps a ladder from being climbed twice.
+  spec unchanged = words
   words.grow_to((largest + rise) / 64 + 2, 0)
-
-  // Going downward keeps a ladder from being climbed twice.
-  for from in reverse 0..largest / 64 + 1 {
+  before = copy words[..largest / 64 + 1]
+  prove every size: Int { is_set(before, size) == is_set(unchanged, size) }
+  for at, rung in ladder {
     invariant every size: Int {
-      is_set(words, size)
-        == (is_set(before, size) or is_climbed(before, ladder, ladder.size, from * 64, size))
+      is_set(words, size) == any count in 0..at + 1 { is_set(before, size - height(ladder, count)) }
     }
 
-    word = words[from]
-    prove every bit in 0..64 { has_bit(word, bit) == is_set(before, from * 64 + bit) }
-
-    spec above = words
-    for at, rung in ladder {
-      invariant every size: Int {
-        is_set(words, size)
-          == (is_set(above, size)
-            or any taken in 1..at + 1 { has_bit(word, size - height(ladder, taken) - from * 64) })
-      }
-
-      set_bits(edit words, from * 64 + rung.size, word)
-    }
+    set_bits(edit words, rung.size, before)
   }
 }
 
-inline fn set_bits(edit words: [u64], from: Int, bits: u64) {
-  proved require 0 <= from and from / 64 + 1 < words.size
+// Each loop is simple enough to be run on several words at once.
+fn set_bits(edit words: [u64], from: Size, bits: [u64]) {
+  proved require from / 64 + bits.size < words.size
   claim never panics
   claim every at: Int {
-    is_set(words, at) == (is_set(old words, at) or has_bit(bits, at - from))
+    is_set(words, at) == (is_set(old words, at) or is_set(bits, at - from))
   }
 
-  words[from / 64] |= bits <<% (from % 64)
-  if from % 64 > 0 { words[from / 64 + 1] |= bits >> (64 - from % 64) }
+  (first, shift) = (from / 64, from % 64)
+  for i, word in bits {
+    invariant every at: Int {
+      is_set(words, at)
+        == (is_set(old words, at) or (at % 64 >= shift and is_set(bits[..i], at - from)))
+    }
+
+    words[first + i] |= word <<% shift
+  }
+
+  if shift == 0 { return }
+  spec lower = words
+  for i, word in bits {
+    invariant every at: Int {
+      is_set(words, at) == (is_set(lower, at) or (at % 64 < shift and is_set(bits[..i], at - from)))
+    }
+
+    words[first + i + 1] |= word >> (64 - shift)
+  }
 }
 
 // There's a count of rungs for each ladder.
