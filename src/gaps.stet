@@ -78,6 +78,8 @@ fn ladder_between(groups: [Group], lowest: [Quota], highest: [Quota], line: [Siz
   var ladder = List<Rung>(), size = 0
   for at, i in line {
     invariant size == total_rise(groups, lowest, highest, line[..at])
+
+    // The ladder so far reaches whatever the groups so far can get.
     invariant is_between(groups, lowest, highest, line[..at], ladder)
 
     extra = highest[i].whole + Int(highest[i].remainder > 0) - lowest[i].whole
@@ -88,7 +90,6 @@ fn ladder_between(groups: [Group], lowest: [Quota], highest: [Quota], line: [Siz
       <= total_rise(groups, lowest, highest, line)
     rungs = List.filled_by(extra, below => Rung { size: size + (below + 1) * count })
     proof ladder_grows(groups, lowest, highest, line[..at], ladder, i, rungs)
-    prove line[..at + 1] == line[..at] + [i]
     ladder.append(rungs)
     size += extra * count
   }

@@ -13,6 +13,7 @@ pub data Group {
   most: Shares,
 }
 
+// A reserve isn't ranked in any phase, and a unit always is.
 pub fn Group.is_unbuilt(self) -> Bool { @phases.is_empty() }
 
 // Why no total can work.

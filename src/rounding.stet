@@ -173,7 +173,6 @@ pub fn link(groups: [Group], exact: [Quota], inexact: [Size]) -> List<Size> {
   var linked = UnionFind.new(), leaders = Map<(Shares, Size), Size>()
   for at, i in inexact {
     invariant are_leaders(groups, exact, inexact, leaders)
-    invariant links_only_rivals(groups, exact, inexact, linked)
 
     for count, phase in groups[i].phases {
       invariant are_leaders(groups, exact, inexact, leaders)

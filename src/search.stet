@@ -154,11 +154,10 @@ fn add_ladder(edit words: List<u64>, ladder: Ladder, largest: Size, rise: Size) 
       == any count in 0..ladder.size + 1 { is_set(old words, size - height(ladder, count)) }
   }
 
-  // Climbing from a copy keeps a ladder from being climbed twice.
-  spec unchanged = words
   words.grow_to((largest + rise) / 64 + 2, 0)
+
+  // Climbing from a copy keeps a ladder from being climbed twice.
   before = copy words[..largest / 64 + 1]
-  prove every size: Int { is_set(before, size) == is_set(unchanged, size) }
   for at, rung in ladder {
     invariant every size: Int {
       is_set(words, size) == any count in 0..at + 1 { is_set(before, size - height(ladder, count)) }

@@ -286,8 +286,8 @@ proof fn long_queue_lasts(
       }
     }
 
+    // The full queue parts no rivals, so it has all of the steady one, and is long too.
     prove rounding.keeps_rivals(groups, lowest, steady, full)
-    prove every i in queue { full.has(i) }
     subset_is_no_longer(queue, full)
   }
 }
@@ -357,21 +357,13 @@ proof fn ladder_grows(
   claim is_between(groups, lowest, highest, line + [next], ladder + rungs)
 
   longer = line + [next]
-  prove total_rise(groups, lowest, highest, longer)
-    == total_rise(groups, lowest, highest, line) + rungs.size * groups[next].members.size
-  prove every rung in rungs { rung.size <= total_rise(groups, lowest, highest, longer) }
   prove every shares: List<Shares> {
     if is_served(lowest, highest, longer, shares) {
       is_height(ladder + rungs, longer.sum(i => risen(groups, lowest, shares, i)))
     }
   } by {
-    prove longer[line.size] == next and every at, i in line { longer[at] == i }
-    prove is_served(lowest, highest, line, shares)
     extra = shares[next] - lowest[next].whole
-    prove longer.sum(i => risen(groups, lowest, shares, i))
-      == line.sum(i => risen(groups, lowest, shares, i)) + extra * groups[next].members.size
     if extra > 0 {
-      prove every at, i in line { has_waited(lowest, highest, shares, i, next) }
       sum_same(line, i => risen(groups, lowest, shares, i), i => rise(groups, lowest, highest, i))
       prove (ladder + rungs)[ladder.size + extra - 1].size
         == longer.sum(i => risen(groups, lowest, shares, i))
@@ -398,7 +390,6 @@ proof fn lines_are_small(
   sum_by_groups(all, i => numbers.get(i) else 0, lines, i => rise(groups, lowest, highest, i))
   prove all.map(i => rise(groups, lowest, highest, i))
     == range_list(0, groups.size).map(i => rise(groups, lowest, highest, i))
-  prove every i: Int { rise(groups, lowest, highest, i) >= 0 }
   prove every line in lines.values() { total_rise(groups, lowest, highest, line) >= 0 }
 }
 
@@ -413,10 +404,6 @@ proof fn ladders_rise(
   claim search.total_size(ladders) <= lines.sum(line => total_rise(groups, lowest, highest, line))
 
   prove every i: Int { rise(groups, lowest, highest, i) >= 0 }
-  prove every line in lines { total_rise(groups, lowest, highest, line) >= 0 }
-  prove every at, ladder in ladders {
-    search.top(ladder) <= total_rise(groups, lowest, highest, lines[at])
-  }
 }
 
 proof fn shares_are_reached(
@@ -440,7 +427,6 @@ proof fn shares_are_reached(
   at = count - 1
   shares_are_reached(groups, lowest, highest, lines, ladders, shares, at)
   size = lines[at].sum(i => risen(groups, lowest, shares, i))
-  prove is_height(ladders[at], size)
   climbed = (ladders[at].find_where(rung => rung.size == size) else -1) + 1
   prove search.height(ladders[at], climbed) == size
 }
@@ -490,7 +476,6 @@ proof fn pool_is_reached(
     quotas_rise(groups, low, lowest, pool, exact)
     quotas_rise(groups, pool, exact, high, highest)
     prove is_rounding_between(groups, lowest, highest, exact, shares)
-    prove is_rising(all)
     prove every number, line in lines { is_served(lowest, highest, line, shares) } by {
       prove is_rising(line) and every i in line { i < groups.size and numbers[i] == number }
     }

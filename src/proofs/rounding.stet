@@ -115,6 +115,7 @@ pub spec fn joins_only_rivals(
   }
 }
 
+// The same, of the sets that have been linked so far.
 spec fn links_only_rivals(
   groups: [Group],
   exact: [Quota],
