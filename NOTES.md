@@ -1,10 +1,7 @@
 # Notes
 
 ## Open questions
-- What if the balancing unit can't take the odd shares without breaking rule 2, 3, 4 or 8? That's so
-  if it has a new twin, would pass a larger unit of its phase, is registered or has a promise. For
-  now the rules win: the total is refused with exit code 1, and no other rounding is tried. Naming
-  such a unit isn't wrong input, so a total that needs no balancing still works.
+None.
 
 ## Rules that must always hold
 A planned unit counts as new in all of these.
@@ -12,8 +9,8 @@ A planned unit counts as new in all of these.
 2. My new unit gets the same shares as every identical new unit.
 3. Nobody in my phase gets more shares than I do for a smaller weighted area.
 4. My registered shares never change.
-5. Nobody is left without a share, and rounding never costs a unit or an unbuilt phase a whole share.
-   No unit but the balancing one gets a whole share above its exact share.
+5. Nobody is left without a share, and rounding never costs a unit or an unbuilt phase a whole
+   share. No unit but the balancing one gets a whole share above its exact share.
 6. A total that's suggested to me works with no balancing unit, and no nearer one on that side that
    does is passed over. Mine is refused only if no rounding hits it, unless I'm told that there were
    too many to try.
@@ -49,5 +46,8 @@ A planned unit counts as new in all of these.
 - A reserve's warning names its phase as the table does, so a line break in the name can't split it.
 - A name counts as right-to-left by what the table shows of it, so an invisible mark alone doesn't
   make it so. Arabic punctuation does.
+- If the balancing unit would break rule 2, 3, 4 or 8, the rule wins: the total is refused with exit
+  code 1, and no other rounding is tried. A total that needs no balancing still works.
+- Nothing caps what the balancing unit takes.
 - The warning about a registered twin goes by the balancing unit's full shares.
 - "No such unit" comes after any mistake in the file, and before any warning or conflict.
