@@ -27,27 +27,24 @@ A planned unit counts as new in all of these.
 12. Reordering my rows never changes anyone's shares.
 
 ## Other rules
+- Headings, words and names match whatever their case and outer spaces. Names also match whatever
+  their invisible marks, and however their words are spaced. Where names settle a tie between
+  reserves, they're compared as they're matched, and the first wins.
+- Empty rows are skipped. An unknown column, a value with no heading and a unit named twice in a
+  phase are all refused. That includes unbuilt rows, even with a placeholder such as "TBD". Blank
+  names may repeat.
+- "No such unit" comes after any mistake in the file, and before any warning or conflict. Of several
+  conflicts, unequal promises are reported first, then a promise that's out of order, and then a
+  unit that no share fits between registered ones.
+- A limit that a registered or promised unit puts on a new one also binds that unit's twins in other
+  phases. A promise doesn't have to match a registered unit of the same area.
 - A unit or a reserve that's held at a limit isn't rounded away from it. One that's held at its
   least may still take the shares that no rounding places.
-- A limit that a registered or promised unit puts on a new one also binds that unit's twins in other
-  phases.
-- A promise doesn't have to match a registered unit of the same area. If they're far, I'm warned.
-- If a file has several conflicts, unequal promises are reported first, then a promise that's out of
-  order, and then a unit that no share fits between registered ones.
-- Shares that no rounding can place are split among the unbuilt phases by their weighted areas.
-- Headings, words and names match whatever their case and outer spaces. Empty rows are skipped.
-- Names also match whatever their invisible marks, and however their words are spaced.
-- Where names settle a tie between reserves, they're compared as they're matched, and the first
-  wins.
-- An unknown column, a value with no heading and a unit named twice in a phase are all refused.
-  That includes unbuilt rows, even with a placeholder such as "TBD". Blank names may repeat.
 - A phase's reserve isn't ranked against its units.
-- A reserve is one block, which needn't divide evenly when its phase is built.
-- A reserve's warning names its phase as the table does, so a line break in the name can't split it.
+- If the balancing unit would break rule 2, 3, 4 or 8, no other rounding is tried.
+- The warning about a registered twin goes by the balancing unit's full shares.
+- The tables leave out a name's direction marks, and replace its line breaks. A reserve's warning
+  and the lines about a balancing unit show names that way too. Other messages show them as they
+  were typed, with most control characters escaped.
 - A name counts as right-to-left by what the table shows of it, so an invisible mark alone doesn't
   make it so. Arabic punctuation does.
-- If the balancing unit would break rule 2, 3, 4 or 8, the rule wins: the total is refused with exit
-  code 1, and no other rounding is tried. A total that needs no balancing still works.
-- Nothing caps what the balancing unit takes.
-- The warning about a registered twin goes by the balancing unit's full shares.
-- "No such unit" comes after any mistake in the file, and before any warning or conflict.
