@@ -2,9 +2,10 @@
 import csv
 import random
 import server/scenarios { CommandResult, run_command, start_command }
+import ./draws { partly_registered, with_plans, with_promises }
 import ./lots { Lot }
 import ./model
-import ./samples
+import ./samples { area_of }
 
 const estate = """
   phase,unit,kind,area,balcony,status,shares
@@ -694,30 +695,10 @@ test "every row reaches both formats, and the subtotals" (drawn: DrawnRows) with
 
 fn squeezed(line: Str) -> Text { line.words().list().join(" ") }
 
-// A few floor plans, of which some were registered within a few shares of `rate` for each of area.
-fn partly_registered(rate: Int, edit rng: random.Rng) -> List<Lot> {
-  var all = List<Lot>()
-  for _ in 0..=rng.below(12) {
-    (phase, area) = ("{rng.below(6)}", 8 + rng.below(4))
-    all += if rng.below(2) == 0 {
-      samples.registered(phase, area, area * rate - 5 + rng.below(11))
-    } else {
-      samples.new(phase, area, 1 + rng.below(9))
-    }
-  }
-
-  rng.shuffle(edit all)
-  for phase in ["Z", "0", "Y"] {
-    if rng.below(2) == 0 { all += samples.unbuilt(phase, 1 + rng.below(20)) }
-  }
-
-  all
-}
-
 fn as_file(all: [Lot]) -> Text {
   var text = copy promise_header
   for at, lot in all {
-    text += "{lot.phase},{at},{model.area_of(lot)},"
+    text += "{lot.phase},{at},{area_of(lot)},"
     text += match lot.status {
       :new(_) => "new,,"
       :planned(_) => "planned,,"
@@ -738,12 +719,10 @@ test "a schedule gets just the model's warnings, and a refusal gets none" with s
     () => for round in 0..2000 {
       rate = 1 + rng.below(40)
       var all = partly_registered(rate, edit rng)
-      if round % 2 == 1 {
-        all = model.with_promises(all, 8 * rate + rng.below(3), edit rng)
-      }
+      if round % 2 == 1 { all = with_promises(all, 8 * rate + rng.below(3), edit rng) }
 
-      all = model.with_plans(all, edit rng)
-      total = rate * all.sum(lot => model.area_of(lot)) + rng.below(20)
+      all = with_plans(all, edit rng)
+      total = rate * all.sum(lot => area_of(lot)) + rng.below(20)
       result = run_command("- --total {total} --csv", input: as_file(all))
       if result.exit_code == 1 {
         expect result.stderr.count("Warning:") == result.stderr.count("Warning: in phase")
@@ -787,8 +766,8 @@ test "any total that's out of line with the registered shares gets a warning" wi
   with_tool(
     () => for _ in 0..600 {
       rate = 1 + rng.below(40)
-      all = model.with_plans(partly_registered(rate, edit rng), edit rng)
-      fitting = rate * all.sum(lot => model.area_of(lot))
+      all = with_plans(partly_registered(rate, edit rng), edit rng)
+      fitting = rate * all.sum(lot => area_of(lot))
       total = 1 + fitting * (70 + rng.below(60)) / 100
       result = run_command("- --total {total}", input: as_file(all))
       found = result.stderr.lines().filter(line => line.contains("at their rate"))
@@ -884,10 +863,10 @@ test "the next file is never refused, and keeps every unit's shares, phase after
   with_tool(
     () => for _ in 0..600 {
       rate = 1 + rng.below(40)
-      var all = model.with_promises(partly_registered(rate, edit rng), 8 * rate, edit rng)
-      all = model.with_plans(all, edit rng)
+      var all = with_promises(partly_registered(rate, edit rng), 8 * rate, edit rng)
+      all = with_plans(all, edit rng)
       rng.shuffle(edit all)
-      options = "- --total {rate * all.sum(lot => model.area_of(lot)) + rng.below(20)}"
+      options = "- --total {rate * all.sum(lot => area_of(lot)) + rng.below(20)}"
       var input = as_file(all)
       first = run_command("{options} --csv", input: input)
       var next = run_command("{options} --next", input: input)
@@ -1115,8 +1094,8 @@ test "balancing only changes a refusal, and the next file keeps what it gave" wi
       rate = 1 + rng.below(40)
       units = partly_registered(rate, edit rng).filter(lot => lot.is_unit())
       var all = samples.new("0", 1 + rng.below(20)) + units
-      all = model.with_plans(model.with_promises(all, 8 * rate, edit rng), edit rng)
-      (input, total) = (as_file(all), rate * all.sum(lot => model.area_of(lot)) + rng.below(20))
+      all = with_plans(with_promises(all, 8 * rate, edit rng), edit rng)
+      (input, total) = (as_file(all), rate * all.sum(lot => area_of(lot)) + rng.below(20))
       (plain, options) = ("- --total {total} --csv", balancing(total, "0", "0"))
       usual = run_command(plain, input: input)
       result = run_command("{options} --csv", input: input)

@@ -1,9 +1,10 @@
 // Compares the schedules with a slow model that tries every way to round every lot. It's written
 // from SPEC.md, README.md and NOTES.md, and shares no code with the program.
 import random
+import ./draws { with_plans, with_promises }
 import ./groups { Conflict }
 import ./lots { Lot, Shares }
-import ./samples { new, registered, unbuilt }
+import ./samples { area_of, new, registered, unbuilt }
 import ./schedule { Development }
 
 data Limits { least: Int, most: Int }
@@ -45,9 +46,6 @@ fn tightest_limits(all: [Lot]) -> List<Limits> {
 
 // Each lot's exact share is `dues[i] / scale`.
 data Exact { dues: List<Int>, scale: Int }
-
-// The samples' areas are whole numbers.
-pub fn area_of(lot: Lot) -> Int { lot.area.units / 10_000_000 }
 
 fn at_rate(all: [Lot], limits: [Limits], shares: Int, per_area: Int) -> Exact {
   dues = List.filled_by(all.size, i => {
@@ -442,29 +440,6 @@ test "tangled developments get the model's schedules and suggestions" {
   }
 
   expect met.refusals > 50 and met.limits > 200 and met.leftovers > 10
-}
-
-// Promises some new units about `rate` shares for each 8 of area. Most twins' promises agree.
-pub fn with_promises(all: [Lot], rate: Int, edit rng: random.Rng) -> List<Lot> {
-  var changed = copy all, by_area = Map<Int, Int>()
-  for edit lot in changed {
-    if is_open(lot) and rng.below(8) == 0 {
-      drawn = max(1, area_of(lot) * rate / 8 - 1 + rng.below(3))
-      lot.status = :new(by_area.get_or_insert(area_of(lot), drawn) + Int(rng.below(10) == 0))
-    }
-  }
-
-  changed
-}
-
-// Makes about half of the new units planned.
-pub fn with_plans(all: [Lot], edit rng: random.Rng) -> List<Lot> {
-  var changed = copy all
-  for edit lot in changed {
-    if lot.status is :new(promise) and rng.below(2) == 0 { lot.status = :planned(promise) }
-  }
-
-  changed
 }
 
 test "planned units get just what they would if they were new" {

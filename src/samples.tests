@@ -24,3 +24,6 @@ pub fn registered(phase: Str, area: Int, shares: Shares) -> List<Lot> {
 pub fn unbuilt(phase: Str, area: Int, rows: Shares = 1) -> List<Lot> {
   [lot(phase, area, :unbuilt(rows))]
 }
+
+// The samples' areas are whole numbers.
+pub fn area_of(lot: Lot) -> Int { lot.area.units / 10_000_000 }
