@@ -2,8 +2,15 @@
 import csv
 import random
 import server/scenarios { CommandResult, run_command, start_command }
+import ./command/inputs {
+  as_file, balancing, flats, flats_and_shop, header, numbered, promise_header, shop_header,
+  status_header,
+}
+import ./command/outputs {
+  balance_note, csv_header, inversion_warning, next_header, reserve_warning, rest_warning,
+  stale_warning, stopped, twin_warning, units_of,
+}
 import ./draws { partly_registered, with_plans, with_promises }
-import ./lots { Lot }
 import ./model
 import ./samples { area_of }
 
@@ -21,12 +28,6 @@ const estate_options = "estate.csv --total 100 --balcony-weight 0.5 --shop-weigh
 fn with_tool(scene: fn()) {
   scenarios.run(main, autostart: false, files: [("estate.csv", estate)], scene)
 }
-
-fn stopped(exit_code: u8, lines: [Str]) -> CommandResult {
-  CommandResult { exit_code, stderr: lines.join("\n") + "\n" }
-}
-
-const header = "phase,unit,area,shares\n"
 
 test "prints the schedule, and each phase's subtotals" with scenarios {
   stdout = """
@@ -81,7 +82,7 @@ test "planned units are listed with the others, and counted as reserved" with sc
 }
 
 test "planned units don't take the shares that no rounding places" with scenarios {
-  input = flats(2, "B,1,50,planned,\nB,2,50,planned,\nB,3,50,planned,")
+  input = flats(status_header, 2) + "B,1,50,planned,\nB,2,50,planned,\nB,3,50,planned,"
   with_tool(() => {
     expect run_command("- --total 103{each("", " --next")}", input: input) == stopped(1, [
       "No schedule totals 103: no rounding keeps identical units equal and each phase in order.",
@@ -89,8 +90,6 @@ test "planned units don't take the shares that no rounding places" with scenario
     ])
   })
 }
-
-const promise_header = "phase,unit,area,status,shares,promised\n"
 
 test "promises are kept, and are the units' exact shares" with scenarios {
   input = """
@@ -130,7 +129,7 @@ test "promises are kept, and are the units' exact shares" with scenarios {
 
 test "suggests totals if no rounding works" with scenarios {
   with_tool(() => {
-    expect run_command("- --total 100", input: header + "A,1,50,\nA,2,50,\nA,3,50,") == stopped(1, [
+    expect run_command("- --total 100", input: flats(header, 3)) == stopped(1, [
       "No schedule totals 100: no rounding keeps identical units equal and each phase in order.",
       "Nearby totals that work: 96, 99, 102, 105",
     ])
@@ -182,7 +181,7 @@ test "names a unit that no share fits" with scenarios {
     + "shares to stay in order with the registered units"
   with_tool(() => {
     expect run_command("- --total 45", input: header + "A,1,40,20\nA,2,50,\nA,3,60,10")
-      == stopped(1, [warning("3", "1"), message])
+      == stopped(1, [inversion_warning("A", "3", "1") + message])
   })
 }
 
@@ -286,7 +285,7 @@ test "lost output exits with 3" with scenarios {
 }
 
 test "CSV keeps a spreadsheet from running or converting a name" with scenarios {
-  stdout = "\u{feff}Phase,Unit,Status,Weighted area,Exact share,Shares\r\n"
+  stdout = csv_header
     + `"A","'3-4","new","50.5","3.33","3"`
     + "\r\n"
     + `"A","'=B1","new","101","6.67","7"`
@@ -297,24 +296,14 @@ test "CSV keeps a spreadsheet from running or converting a name" with scenarios 
   })
 }
 
-fn warning(larger: Str, smaller: Str) -> Text {
-  "Warning: in phase A, unit {larger} is larger than unit {smaller} but is registered with fewer "
-    + "shares. Check the areas and weights."
-}
-
 test "registered units that are out of order are kept, with one warning a phase" with scenarios {
   input = header + "A,1,40,30\nA,2,50,20\nA,3,60,10\nB,1,70,3\nB,2,70,2\nB,3,80,"
   with_tool(() => {
     result = run_command("- --total 100", input: input)
     expect result.exit_code == 0
-    expect result.stderr == warning("2", "1") + "\n" + rest_warning(35, "17.93")
+    expect result.stderr == inversion_warning("A", "2", "1") + rest_warning(35, "17.93")
     expect result.stdout.ends_with("Total          65   35         0     100\n")
   })
-}
-
-fn rest_warning(left: Int, due: Str) -> Text {
-  "Warning: the registered units leave {left} for the rest, which would get {due} at their rate. "
-    + "Check the total and the unbuilt areas.\n"
 }
 
 test "a total that leaves the later phases almost nothing is kept, with a warning" with scenarios {
@@ -410,11 +399,6 @@ test "planned and unbuilt rows count together as the rest" with scenarios {
   })
 }
 
-fn twin_warning(area: Str, shares: Int, registered: Int) -> Text {
-  "Warning: a new unit of weighted area {area} gets {shares}, but an identical one is registered "
-    + "with {registered}. Check the total and the unbuilt areas.\n"
-}
-
 test "new units that are far from their registered twins get one warning" with scenarios {
   input = header + "A,1,50,4900\nA,2,50,4900\nB,1,50,\nB,2,50,"
   stdout = """
@@ -473,18 +457,8 @@ test "the furthest of the far twins is named, or the smaller of two" with scenar
   })
 }
 
-fn reserve_warning(phase: Str, shares: Int, exact: Str) -> Text {
-  "Warning: the reserve for phase {phase} gets {shares}, but its exact share is {exact}. Another "
-    + "total may be fairer.\n"
-}
-
-// Returns a file of new flats of 50 in phase A, followed by these rows.
-fn flats(count: Int, rows: Str) -> Text {
-  "phase,unit,area,status,shares\n" + List.filled_by(count, i => "A,{i + 1},50,,\n").join("") + rows
-}
-
 test "a reserve that's far above its exact share gets a warning" with scenarios {
-  input = flats(9, "B,,50,unbuilt,\n")
+  input = flats(status_header, 9) + "B,,50,unbuilt,\n"
   stdout = """
     Phase  Unit  Status    Weighted area  Exact share  Shares
     A      1     new                  50        10.50      10
@@ -504,9 +478,7 @@ test "a reserve that's far above its exact share gets a warning" with scenarios 
     Total           0   90        15     105
 
     """
-  rounded_up = "\u{feff}Phase,Unit,Status,Weighted area,Exact share,Shares\r\n"
-    + List.filled_by(9, i => "A,{i + 1},new,50,10.10,10\r\n").join("")
-    + "B,,reserved,50,10.10,11\r\n"
+  rounded_up = csv_header + numbered(9, "A,#,new,50,10.10,10\r\n") + "B,,reserved,50,10.10,11\r\n"
   with_tool(() => {
     expect run_command("- --total 105", input: input)
       == CommandResult { stdout, stderr: reserve_warning("B", 15, "10.50") }
@@ -515,8 +487,8 @@ test "a reserve that's far above its exact share gets a warning" with scenarios 
 }
 
 // Returns standard error for a reserve of this area, beside flats of 50.
-fn beside_flats(count: Int, area: Str, total: Int) -> Text {
-  run_command("- --total {total}", input: flats(count, "B,,{area},unbuilt,")).stderr
+fn beside_flats(count: Size, area: Str, total: Int) -> Text {
+  run_command("- --total {total}", input: flats(status_header, count) + "B,,{area},unbuilt,").stderr
 }
 
 test "a reserve is far if it's over by more than a share and 1%, unrounded" with scenarios {
@@ -532,17 +504,12 @@ test "a reserve is far if it's over by more than a share and 1%, unrounded" with
 }
 
 test "a reserve's warning is one line, and names its phase as the table does" with scenarios {
-  input = flats(9, "\"B\u{200f}\nwest\",,50,unbuilt,")
+  input = flats(status_header, 9) + "\"B\u{200f}\nwest\",,50,unbuilt,"
   with_tool(() => {
     result = run_command("- --total 105", input: input)
     expect result.stderr == reserve_warning("B\u{fffd}west", 15, "10.50")
     expect result.stdout.contains("\nB\u{fffd}west  ")
   })
-}
-
-fn stale_warning(area: Str, promise: Int, due: Str) -> Text {
-  "Warning: weighted area {area} is promised {promise}, but is due {due}. Check its area and its "
-    + "promise.\n"
 }
 
 test "a promise that's far from its due is kept, with a warning" with scenarios {
@@ -554,15 +521,15 @@ test "a promise that's far from its due is kept, with a warning" with scenarios 
     C,1,100,planned,190
     C,2,218,planned,
     """
-  stdout = """
-    \u{feff}Phase,Unit,Status,Weighted area,Exact share,Shares
-    A,1,planned,60,130.00,130
-    B,1,new,60,130.00,130
-    B,2,new,62,130.00,130
-    C,1,planned,100,190.00,190
-    C,2,planned,218,420.00,420
+  stdout = csv_header
+    + """
+      A,1,planned,60,130.00,130
+      B,1,new,60,130.00,130
+      B,2,new,62,130.00,130
+      C,1,planned,100,190.00,190
+      C,2,planned,218,420.00,420
 
-    """.replace("\n", "\r\n")
+      """.replace("\n", "\r\n")
   stderr = stale_warning("60", 130, "120.00") + stale_warning("100", 190, "200.00")
   with_tool(() => {
     expect run_command("- --total 1000 --csv", input: input) == CommandResult { stdout, stderr }
@@ -595,7 +562,7 @@ test "a promise is far if it's off by more than a share and 1%, unrounded" with 
 }
 
 test "warnings come in order, even if the schedule's reader has gone" with scenarios {
-  input = flats(9, "Z,,25,unbuilt,\nB,,25,unbuilt,\nA,x,50,,30\nA,y,60,,20")
+  input = flats(status_header, 9) + "Z,,25,unbuilt,\nB,,25,unbuilt,\nA,x,50,,30\nA,y,60,,20"
   with_tool(() => {
     tool = start_command("- --total 155")
     tool.close_output()
@@ -604,7 +571,7 @@ test "warnings come in order, even if the schedule's reader has gone" with scena
     expect tool.wait_for_exit(1s) == 3
     expect tool.stderr()
       == [
-        warning("y", "x") + "\n",
+        inversion_warning("A", "y", "x"),
         rest_warning(105, "227.27"),
         twin_warning("50", 10, 30),
         reserve_warning("Z", 7, "5.25"),
@@ -623,7 +590,7 @@ test "flats beside a mall get suggestions as far as 5% from the total" with scen
   reason = "no rounding keeps identical units equal and each phase in order"
   with_tool(() => {
     for (mall, total, advice) in cases {
-      expect run_command("- --total {total}", input: flats(20, "A,Mall,{mall},,"))
+      expect run_command("- --total {total}", input: flats(status_header, 20) + "A,Mall,{mall},,")
         == stopped(1, ["No schedule totals {total}: {reason}.", advice])
     }
   })
@@ -694,23 +661,6 @@ test "every row reaches both formats, and the subtotals" (drawn: DrawnRows) with
 }
 
 fn squeezed(line: Str) -> Text { line.words().list().join(" ") }
-
-fn as_file(all: [Lot]) -> Text {
-  var text = copy promise_header
-  for at, lot in all {
-    text += "{lot.phase},{at},{area_of(lot)},"
-    text += match lot.status {
-      :new(_) => "new,,"
-      :planned(_) => "planned,,"
-      :registered(held) => "registered,{held},"
-      :unbuilt(_) => "unbuilt,,"
-    }
-
-    text += if lot.promise() is some(promise) { "{promise}\n" } else { "\n" }
-  }
-
-  text
-}
 
 test "a schedule gets just the model's warnings, and a refusal gets none" with scenarios {
   var rng = random.new(7), quiet = 0, refused = 0, several_twins = 0, several_reserves = 0, both = 0
@@ -784,8 +734,6 @@ test "any total that's out of line with the registered shares gets a warning" wi
   expect too_few > 50 and too_many > 50 and quiet > 50
 }
 
-const next_header = "\u{feff}phase,unit,kind,area,balcony,status,shares,promised\r\n"
-
 test "the next file has each row as it was typed, with its shares carried forward" with scenarios {
   input = """
     unit,phase,area,kind,balcony,status,shares
@@ -850,13 +798,6 @@ test "names read back unchanged from the next file, and are quoted only if they 
   })
 }
 
-// Returns the phase, the name and the shares of each unit in a schedule that was printed as CSV.
-fn units_of(printed: Str) -> List<(Text, Text, Text)> {
-  csv.rows(printed, ',')[1..]
-    .filter(row => row[2] != "reserved")
-    .map(row => (copy row[0], copy row[1], copy row[5]))
-}
-
 test "the next file is never refused, and keeps every unit's shares, phase after phase"
     with scenarios {
   var rng = random.new(11), refused = 0, with_reserve = 0, without_reserve = 0
@@ -897,20 +838,6 @@ test "the next file is never refused, and keeps every unit's shares, phase after
   expect refused > 20 and with_reserve > 100 and without_reserve > 10
 }
 
-const shop_header = "phase,unit,kind,area,balcony,status,shares\n"
-
-const flats_and_shop =
-  shop_header + List.filled_by(9, i => "A,{i + 1},,50,,,\n").join("") + "A,S1,shop,100,,,\n"
-
-fn balancing(total: Int, phase: Str = "A", unit: Str = "S1") -> Text {
-  "- --total {total} --shop-weight 1.2 --balance-phase '{phase}' --balance-unit '{unit}'"
-}
-
-fn note(phase: Str, unit: Str, shares: Int, exact: Str) -> Text {
-  "Note: unit {unit} of phase {phase} balances the total with {shares}, against an exact share of "
-    + "{exact}.\n"
-}
-
 test "a balancing unit takes the shares that no rounding places, with a note" with scenarios {
   stdout = """
     Phase  Unit  Status  Weighted area  Exact share  Shares
@@ -932,15 +859,13 @@ test "a balancing unit takes the shares that no rounding places, with a note" wi
     """
   with_tool(() => {
     expect run_command(balancing(1000), input: flats_and_shop)
-      == CommandResult { stdout, stderr: note("A", "S1", 217, "210.53") }
+      == CommandResult { stdout, stderr: balance_note("A", "S1", 217, "210.53") }
   })
 }
 
 test "a total that a rounding hits isn't balanced" with scenarios {
   stdout = "Phase  Unit  Status  Weighted area  Exact share  Shares\n"
-    + List
-      .filled_by(9, i => "A      {i + 1}     new                50        87.89      88\n")
-      .join("")
+    + numbered(9, "A      #     new                50        87.89      88\n")
     + """
       A      S1    new               120       210.95     210
 
@@ -954,11 +879,9 @@ test "a total that a rounding hits isn't balanced" with scenarios {
   })
 }
 
-const csv_header = "\u{feff}Phase,Unit,Status,Weighted area,Exact share,Shares\r\n"
-
 test "an unbuilt phase takes the odd shares before a balancing unit does" with scenarios {
   stdout = csv_header
-    + List.filled_by(9, i => "A,{i + 1},new,50,39.37,39\r\n").join("")
+    + numbered(9, "A,#,new,50,39.37,39\r\n")
     + "A,S1,new,120,94.49,95\r\nB,,reserved,700,551.18,554\r\n"
   with_tool(() => {
     expect run_command("{balancing(1000)} --csv", input: flats_and_shop + "B,,,700,,unbuilt,\n")
@@ -968,19 +891,19 @@ test "an unbuilt phase takes the odd shares before a balancing unit does" with s
 
 test "the next file keeps a balancing unit's full shares" with scenarios {
   input = shop_header
-    + List.filled_by(4, i => "North,{i + 1},,60,,,\n").join("")
+    + numbered(4, "North,#,,60,,,\n")
     + "North,G1,shop,90,,,\n"
-    + List.filled_by(3, i => "South Bay,{i + 1},,60,,planned,\n").join("")
+    + numbered(3, "South Bay,#,,60,,planned,\n")
     + "South Bay,G1,shop,30,,planned,\n"
   stdout = next_header
-    + List.filled_by(4, i => "North,{i + 1},,60,,registered,106,\r\n").join("")
+    + numbered(4, "North,#,,60,,registered,106,\r\n")
     + "North,G1,shop,90,,registered,192,\r\n"
-    + List.filled_by(3, i => "South Bay,{i + 1},,60,,planned,,106\r\n").join("")
+    + numbered(3, "South Bay,#,,60,,planned,,106\r\n")
     + "South Bay,G1,shop,30,,planned,,66\r\n"
   options = balancing(1000, "south bay", "g1") + " --next"
   with_tool(() => {
     expect run_command(options, input: input)
-      == CommandResult { stdout, stderr: note("South Bay", "G1", 66, "63.83") }
+      == CommandResult { stdout, stderr: balance_note("South Bay", "G1", 66, "63.83") }
 
     // They're now a promise, so there's nothing left to balance.
     for again in [options, "- --total 1000 --shop-weight 1.2 --next"] {
@@ -993,16 +916,17 @@ test "the next file keeps a balancing unit's full shares" with scenarios {
 test "the note comes after the warnings" with scenarios {
   input = shop_header
     + "A,1,,50,,,100\n"
-    + List.filled_by(4, i => "B,{i + 1},,50,,,\n").join("")
-    + List.filled_by(7, i => "B,{i + 5},,80,,,\n").join("")
+    + numbered(4, "B,#,,50,,,\n")
+    + numbered(7, "B,#,,80,,,\n", first: 5)
     + "B,PH,,150,,,\n"
   stdout = csv_header
     + "A,1,registered,50,,100\r\n"
-    + List.filled_by(4, i => "B,{i + 1},new,50,50.60,50\r\n").join("")
-    + List.filled_by(7, i => "B,{i + 5},new,80,80.97,81\r\n").join("")
+    + numbered(4, "B,#,new,50,50.60,50\r\n")
+    + numbered(7, "B,#,new,80,80.97,81\r\n", first: 5)
     + "B,PH,new,150,151.81,154\r\n"
-  stderr =
-    rest_warning(921, "1820.00") + twin_warning("50", 50, 100) + note("B", "PH", 154, "151.81")
+  stderr = rest_warning(921, "1820.00")
+    + twin_warning("50", 50, 100)
+    + balance_note("B", "PH", 154, "151.81")
   with_tool(() => {
     expect run_command(balancing(1021, "B", "PH") + " --csv", input: input)
       == CommandResult { stdout, stderr }
@@ -1012,7 +936,7 @@ test "the note comes after the warnings" with scenarios {
 test "balancing can put a unit far from its registered twin" with scenarios {
   with_tool(() => {
     expect run_command(balancing(1210), input: flats_and_shop + "B,S1,shop,100,,,210").stderr
-      == twin_warning("120", 217, 210) + note("A", "S1", 217, "210.53")
+      == twin_warning("120", 217, 210) + balance_note("A", "S1", 217, "210.53")
   })
 }
 
@@ -1020,7 +944,7 @@ test "the note is one line, and names its unit as the table does" with scenarios
   input = flats_and_shop.replace("A,", "\"A\u{200f}\nwest\",").replace("S1", "S\t1")
   with_tool(() => {
     result = run_command(balancing(1000, "a west", " s 1 "), input: input)
-    expect result.stderr == note("A\u{fffd}west", "S\u{fffd}1", 217, "210.53")
+    expect result.stderr == balance_note("A\u{fffd}west", "S\u{fffd}1", 217, "210.53")
     expect result.stdout.contains("\nA\u{fffd}west  S\u{fffd}1  ")
   })
 }
@@ -1030,7 +954,7 @@ test "a balancing unit's name may begin with a dash" with scenarios {
     expect run_command(
       balancing(1000, "A", "-b1"),
       input: flats_and_shop.replace("S1", "-B1"),
-    ).stderr == note("A", "-B1", 217, "210.53")
+    ).stderr == balance_note("A", "-B1", 217, "210.53")
   })
 }
 
@@ -1044,7 +968,6 @@ test "a total that's too small is refused, even with a balancing unit" with scen
 }
 
 test "a unit that can't balance gets the usual refusal, and then the reason" with scenarios {
-  flats = promise_header + List.filled_by(9, i => "A,{i},50,,,\n").join("")
   cases: List<(Text, Text)> = [
     ("A,S1,120,,210,", "its shares are registered"),
     ("A,S1,120,planned,,210", "its shares are promised"),
@@ -1055,9 +978,10 @@ test "a unit that can't balance gets the usual refusal, and then the reason" wit
   ]
   with_tool(() => {
     for (rows, reason) in cases {
-      usual = run_command("- --total 1000", input: flats + rows).stderr
+      input = flats(promise_header, 9) + rows
+      usual = run_command("- --total 1000", input: input).stderr
       expect usual.contains("Nearby totals that work: ")
-      expect run_command(balancing(1000), input: flats + rows)
+      expect run_command(balancing(1000), input: input)
         == stopped(1, [usual + "Unit S1 of phase A can't balance the total: {reason}."])
     }
   })
@@ -1110,7 +1034,7 @@ test "balancing only changes a refusal, and the next file keeps what it gave" wi
         rows = csv.rows(result.stdout, ',')
         shares = rows[1..].map(row => row[5].to_int() else panic("not shares"))
         expect shares.sum() == total
-        expect result.stderr.ends_with(note("0", "0", shares[0], rows[1][4]))
+        expect result.stderr.ends_with(balance_note("0", "0", shares[0], rows[1][4]))
         later = run_command(plain, input: run_command("{options} --next", input: input).stdout)
         expect later.exit_code == 0 and units_of(later.stdout) == units_of(result.stdout)
         balanced += 1
@@ -1145,7 +1069,7 @@ test "a name in Arabic stands between left-to-right marks in both tables" with s
 
 test "a phase and its unit are marked separately, and not in a message" with scenarios {
   (phase, shop) = ("الخور", "محل")
-  input = header + List.filled_by(4, i => "{phase},{i + 1},50,\n").join("") + "{phase},{shop},120,"
+  input = header + numbered(4, "{phase},#,50,\n") + "{phase},{shop},120,"
   stdout = """
     Phase  Unit  Status  Weighted area  Exact share  Shares
     |{phase}|  1     new                50      1562.50    1562
@@ -1161,7 +1085,7 @@ test "a phase and its unit are marked separately, and not in a message" with sce
     """.replace("|", "\u{200e}")
   with_tool(() => {
     expect run_command(balancing(10_000, phase, shop), input: input)
-      == CommandResult { stdout, stderr: note(phase, shop, 3752, "3750.00") }
+      == CommandResult { stdout, stderr: balance_note(phase, shop, 3752, "3750.00") }
   })
 }
 
@@ -1189,10 +1113,10 @@ test "a tie between reserves doesn't go by which spelling comes first" with scen
 
 test "a tie for an unplaced share goes by name, whatever its case" with scenarios {
   stdout = csv_header
-    + List.filled_by(9, i => "A,{i + 1},new,50,10.50,10\r\n").join("")
+    + numbered(9, "A,#,new,50,10.50,10\r\n")
     + "North,,reserved,25,5.25,7\r\neast,,reserved,25,5.25,8\r\n"
   stderr = reserve_warning("North", 7, "5.25") + reserve_warning("east", 8, "5.25")
-  input = flats(9, "North,,25,unbuilt,\neast,,25,unbuilt,")
+  input = flats(status_header, 9) + "North,,25,unbuilt,\neast,,25,unbuilt,"
   with_tool(() => {
     expect run_command("- --total 105 --csv", input: input) == CommandResult { stdout, stderr }
   })
