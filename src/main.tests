@@ -2,6 +2,9 @@
 import csv
 import random
 import server/scenarios { CommandResult, run_command, start_command }
+import ./draws { partly_registered, with_plans, with_promises }
+import ./model
+import ./samples { area_of }
 import ./command/inputs {
   as_file, balancing, flats, flats_and_shop, header, numbered, promise_header, shop_header,
   status_header,
@@ -10,9 +13,6 @@ import ./command/outputs {
   balance_note, csv_header, inversion_warning, next_header, reserve_warning, rest_warning,
   stale_warning, stopped, twin_warning, units_of,
 }
-import ./draws { partly_registered, with_plans, with_promises }
-import ./model
-import ./samples { area_of }
 
 const estate = """
   phase,unit,kind,area,balcony,status,shares
@@ -25,7 +25,7 @@ const estate = """
 
 const estate_options = "estate.csv --total 100 --balcony-weight 0.5 --shop-weight 1.2"
 
-fn with_tool(scene: fn()) {
+pub fn with_tool(scene: fn()) {
   scenarios.run(main, autostart: false, files: [("estate.csv", estate)], scene)
 }
 
@@ -48,193 +48,6 @@ test "prints the schedule, and each phase's subtotals" with scenarios {
   with_tool(() => {
     expect run_command(estate_options)
       == CommandResult { stdout, stderr: rest_warning(80, "120.00") + twin_warning("50", 13, 20) }
-  })
-}
-
-test "planned units are listed with the others, and counted as reserved" with scenarios {
-  input = """
-    phase,unit,area,status
-    A,1,50,new
-    A,2,50,new
-    B,1,50,planned
-    B,2,80,planned
-    B,,120,unbuilt
-    A,3,70,new
-    """
-  stdout = """
-    Phase  Unit  Status    Weighted area  Exact share  Shares
-    A      1     new                  50       119.05     119
-    A      2     new                  50       119.05     119
-    B      1     planned              50       119.05     119
-    B      2     planned              80       190.48     190
-    A      3     new                  70       166.67     167
-    B            reserved            120       285.71     286
-
-    Phase  Registered  New  Reserved  Shares
-    A               0  405         0     405
-    B               0    0       595     595
-    Total           0  405       595    1000
-
-    """
-  with_tool(() => {
-    expect run_command("- --total 1000", input: input) == CommandResult { stdout }
-  })
-}
-
-test "planned units don't take the shares that no rounding places" with scenarios {
-  input = flats(status_header, 2) + "B,1,50,planned,\nB,2,50,planned,\nB,3,50,planned,"
-  with_tool(() => {
-    expect run_command("- --total 103{each("", " --next")}", input: input) == stopped(1, [
-      "No schedule totals 103: no rounding keeps identical units equal and each phase in order.",
-      "Nearby totals that work: 95, 100, 105, 110",
-    ])
-  })
-}
-
-test "promises are kept, and are the units' exact shares" with scenarios {
-  input = """
-    \u{feff}phase,unit,kind,area,balcony,status,shares,promised
-    A,1,,70,,registered,91,
-    A,2,,105,,registered,135,
-    A,3,,95,,registered,122,
-    A,4,,95,,registered,122,
-    A,5,,95,,registered,122,
-    B,1,,70,,new,,91
-    B,2,,70,,new,,91
-    B,3,,70,,new,,91
-    B,4,,105,,new,,135
-    """.replace("\n", "\r\n")
-  stdout = """
-    Phase  Unit  Status      Weighted area  Exact share  Shares
-    A      1     registered             70                   91
-    A      2     registered            105                  135
-    A      3     registered             95                  122
-    A      4     registered             95                  122
-    A      5     registered             95                  122
-    B      1     new                    70        91.00      91
-    B      2     new                    70        91.00      91
-    B      3     new                    70        91.00      91
-    B      4     new                   105       135.00     135
-
-    Phase  Registered  New  Reserved  Shares
-    A             592    0         0     592
-    B               0  408         0     408
-    Total         592  408         0    1000
-
-    """
-  with_tool(() => {
-    expect run_command("- --total 1000", input: input) == CommandResult { stdout }
-  })
-}
-
-test "suggests totals if no rounding works" with scenarios {
-  with_tool(() => {
-    expect run_command("- --total 100", input: flats(header, 3)) == stopped(1, [
-      "No schedule totals 100: no rounding keeps identical units equal and each phase in order.",
-      "Nearby totals that work: 96, 99, 102, 105",
-    ])
-  })
-}
-
-// There are 17 areas, all due just over 100. In its own phase, unit x could take the spare share.
-test "says that no rounding works only if it has tried them all" with scenarios {
-  var input = header + "A,y,1000001,\nA,z,1000001,\nX,x,1000000,\n"
-  for area in 999_985..1_000_000 { input += "A,a{area},{area},\nX,x{area},{area},\n" }
-  nearby = "Nearby totals that work: 3298, 3300, 3302, 3303"
-  with_tool(() => {
-    expect run_command("- --total 3301", input: input) == stopped(1, [
-      "No schedule was found for 3301, though there may be one: phases that share floor plans "
-        + "have too many similar areas to try every rounding.",
-      nearby,
-    ])
-    expect run_command("- --total 3301", input: input.replace("X,", "A,")) == stopped(1, [
-      "No schedule totals 3301: no rounding keeps identical units equal and each phase in order.",
-      nearby,
-    ])
-  })
-}
-
-test "says when the registered shares rule a total out" with scenarios {
-  caution = "Registered units would keep their shares, but as a part of a different total."
-  input = header + "A,1,60,30\nA,2,50,"
-  with_tool(() => {
-    expect run_command("- --total 30", input: input) == stopped(1, [
-      "No schedule totals 30: the units need at least 31 shares.",
-      "Nearby totals that work: 31, 32",
-      caution,
-    ])
-    expect run_command("- --total 61", input: input) == stopped(1, [
-      "No schedule totals 61: the registered shares allow at most 60.",
-      "Nearby totals that work: 59, 60",
-      caution,
-    ])
-    expect run_command("- --total 9", input: header + "A,1,60,1000000000000\nB,1,50,")
-      == stopped(1, [
-        "No schedule totals 9: the units need at least 1000000000001 shares.",
-        "No nearby total works either.",
-      ])
-  })
-}
-
-test "names a unit that no share fits" with scenarios {
-  message = "shares: no total works: unit 2 of phase A would need at least 20 and at most 10 "
-    + "shares to stay in order with the registered units"
-  with_tool(() => {
-    expect run_command("- --total 45", input: header + "A,1,40,20\nA,2,50,\nA,3,60,10")
-      == stopped(1, [inversion_warning("A", "3", "1") + message])
-  })
-}
-
-test "names the units whose promises no total can keep" with scenarios {
-  in_order = "shares to stay in order with"
-  cases: List<(Text, Text)> = [
-    (
-      "C,1,50,new,,\nA,1,50,new,,100\nB,1,50,planned,,101\nB,2,60,planned,,99",
-      "unit 1 of phase A is promised 100, but the identical unit 1 of phase B is promised 101",
-    ),
-    (
-      "A,1,50,new,,100\nB,1,50,planned,,\nB,2,60,planned,,99\nC,,100,unbuilt,,",
-      "unit 2 of phase B is promised 99, but its area has to get at least 100 {in_order} "
-        + "unit 1 of phase B",
-    ),
-    // Unit 2 has no room either, but that's the promise's doing.
-    (
-      "A,1,70,,10,\nA,2,60,new,,\nB,2,60,new,,\nC,3,50,planned,,20\nB,3,50,planned,,20",
-      "unit 3 of phase B is promised 20, but its area has to get at most 10 {in_order} "
-        + "unit 2 of phase B",
-    ),
-    (
-      "A,1,40,,20,\nA,2,50,new,,\nB,3,50,planned,,19",
-      "unit 3 of phase B is promised 19, but its area has to get at least 20 {in_order} "
-        + "unit 1 of phase A",
-    ),
-  ]
-  with_tool(() => {
-    for (rows, reason) in cases {
-      expect run_command("- --total 1000", input: promise_header + rows)
-        == stopped(1, ["shares: no total works: {reason}"])
-    }
-  })
-}
-
-test "says when promises rule a total out, and suggests totals that keep them" with scenarios {
-  with_tool(() => {
-    twins = promise_header + "A,1,50,registered,100,\nB,1,50,new,,100\nC,1,50,planned,,"
-    expect run_command("- --total 310", input: twins) == stopped(1, [
-      "No schedule totals 310: the registered and promised shares allow at most 300.",
-      "Nearby totals that work: 300",
-      "Registered units would keep their shares, but as a part of a different total.",
-    ])
-
-    pair = promise_header + "A,1,60,planned,,30\nA,2,50,new,,"
-    expect run_command("- --total 61", input: pair) == stopped(1, [
-      "No schedule totals 61: the promised shares allow at most 60.",
-      "Nearby totals that work: 59, 60",
-    ])
-    expect run_command("- --total 30", input: pair) == stopped(1, [
-      "No schedule totals 30: the units need at least 31 shares.",
-      "Nearby totals that work: 31, 32",
-    ])
   })
 }
 
@@ -581,21 +394,6 @@ test "warnings come in order, even if the schedule's reader has gone" with scena
   })
 }
 
-test "flats beside a mall get suggestions as far as 5% from the total" with scenarios {
-  cases = [
-    (144_000, 100_000, "Nearby totals that work: 98743, 98744, 101356, 101357"),
-    (749_000, 99_287, "Nearby totals that work: 104251"),
-    (749_000, 99_286, "No nearby total works either."),
-  ]
-  reason = "no rounding keeps identical units equal and each phase in order"
-  with_tool(() => {
-    for (mall, total, advice) in cases {
-      expect run_command("- --total {total}", input: flats(status_header, 20) + "A,Mall,{mall},,")
-        == stopped(1, ["No schedule totals {total}: {reason}.", advice])
-    }
-  })
-}
-
 test "a direction mark doesn't put a unit in another phase" with scenarios {
   input = header + "المرسى,1,50,40\nالمرسى\u{200f},2,60,\nB,1,120,"
   with_tool(() => {
@@ -603,64 +401,6 @@ test "a direction mark doesn't put a unit in another phase" with scenarios {
     expect csv.rows(printed, ',').map(row => row[5]) == ["Shares", "40", "40", "20"]
   })
 }
-
-test "an exact share is shown to the nearest hundredth" with scenarios {
-  with_tool(() => {
-    printed = run_command("- --total 10 --csv", input: header + "A,1,2.996,\nA,2,7.004,").stdout
-    expect csv.rows(printed, ',').map(row => row[4]) == ["Exact share", "3.00", "7.00"]
-  })
-}
-
-type Tower = north | south | east
-type DrawnArea = Int where 1 <= it <= 9
-data DrawnRow { tower: Tower, area: DrawnArea, is_shop: Bool, has_balcony: Bool, is_built: Bool }
-type DrawnRows = List<DrawnRow> where it.size <= 12
-
-fn DrawnRow.weighted_area(self) -> Int { @area * (1 + Int(@is_shop)) + 3 * Int(@has_balcony) }
-
-// Each unit of area is due exactly 5 shares, so there's nothing to round.
-test "every row reaches both formats, and the subtotals" (drawn: DrawnRows) with scenarios {
-  var input = "status,area,balcony,unit,kind,phase,shares\n,1,,old,,west,7\n"
-  var expected: List<List<Text>> = [["west", "old", "registered", "1", "", "7"]]
-  var new = Map<Text, Int>(), reserved = Map<Text, Int>()
-  for at, row in drawn {
-    (phase, area) = (row.tower.name, row.weighted_area())
-    input += (if row.is_built { "new" } else { "unbuilt" })
-      + ",{row.area},{6 * Int(row.has_balcony)},unit{at},"
-      + (if row.is_shop { "shop" } else { "" })
-      + ",{phase},\n"
-    new.get_or_insert(phase, 0) += if row.is_built { 5 * area } else { 0 }
-    if row.is_built {
-      expected.push([phase, "unit{at}", "new", "{area}", "{5 * area}.00", "{5 * area}"])
-    } else {
-      reserved.get_or_insert(phase, 0) += 5 * area
-    }
-  }
-
-  for phase, shares in reserved {
-    expected.push([phase, "", "reserved", "{shares / 5}", "{shares}.00", "{shares}"])
-  }
-
-  total = 7 + 5 * drawn.sum(row => row.weighted_area())
-  var sums: List<Text> = [
-    "west 7 0 0 7",
-    "Total 7 {new.values().sum()} {reserved.values().sum()} {total}",
-  ]
-  for phase, shares in new {
-    kept = reserved.get(phase) else 0
-    sums.push("{phase} 0 {shares} {kept} {shares + kept}")
-  }
-
-  options = "- --total {total} --shop-weight 2 --balcony-weight 0.5"
-  with_tool(() => {
-    expect csv.rows(run_command("{options} --csv", input: input).stdout, ',')[1..] == expected
-    lines = run_command(options, input: input).stdout.lines().map(line => squeezed(line))
-    expect lines[1..=expected.size] == expected.map(row => squeezed(row.join(" ")))
-    expect lines[expected.size + 3..].sorted() == sums.sorted()
-  })
-}
-
-fn squeezed(line: Str) -> Text { line.words().list().join(" ") }
 
 test "a schedule gets just the model's warnings, and a refusal gets none" with scenarios {
   var rng = random.new(7), quiet = 0, refused = 0, several_twins = 0, several_reserves = 0, both = 0
