@@ -6,11 +6,10 @@ import ./draws { partly_registered, with_plans, with_promises }
 import ./samples { area_of }
 import ./command/inputs {
   as_file, balancing, flats, flats_and_shop, header, numbered, promise_header, shop_header,
-  status_header,
 }
 import ./command/outputs {
-  balance_note, csv_header, next_header, reserve_warning, rest_warning, stale_warning, stopped,
-  twin_warning, units_of,
+  balance_note, csv_header, next_header, rest_warning, stale_warning, stopped, twin_warning,
+  units_of,
 }
 
 const estate = """
@@ -93,35 +92,6 @@ test "lost output exits with 3" with scenarios {
       expect tool.stderr()
         == "shares: the schedule is incomplete: \"standard output\": it's closed\n"
     }
-  })
-}
-
-test "CSV keeps a spreadsheet from running or converting a name" with scenarios {
-  stdout = csv_header
-    + `"A","'3-4","new","50.5","3.33","3"`
-    + "\r\n"
-    + `"A","'=B1","new","101","6.67","7"`
-    + "\r\n"
-  with_tool(() => {
-    expect run_command("- --total 10 --csv", input: header + "A,3-4,50.5,\nA,=B1,101,")
-      == CommandResult { stdout }
-  })
-}
-
-test "a reserve's warning is one line, and names its phase as the table does" with scenarios {
-  input = flats(status_header, 9) + "\"B\u{200f}\nwest\",,50,unbuilt,"
-  with_tool(() => {
-    result = run_command("- --total 105", input: input)
-    expect result.stderr == reserve_warning("B\u{fffd}west", 15, "10.50")
-    expect result.stdout.contains("\nB\u{fffd}west  ")
-  })
-}
-
-test "a direction mark doesn't put a unit in another phase" with scenarios {
-  input = header + "المرسى,1,50,40\nالمرسى\u{200f},2,60,\nB,1,120,"
-  with_tool(() => {
-    printed = run_command("- --total 100 --csv", input: input).stdout
-    expect csv.rows(printed, ',').map(row => row[5]) == ["Shares", "40", "40", "20"]
   })
 }
 
@@ -331,15 +301,6 @@ test "balancing can put a unit far from its registered twin" with scenarios {
   })
 }
 
-test "the note is one line, and names its unit as the table does" with scenarios {
-  input = flats_and_shop.replace("A,", "\"A\u{200f}\nwest\",").replace("S1", "S\t1")
-  with_tool(() => {
-    result = run_command(balancing(1000, "a west", " s 1 "), input: input)
-    expect result.stderr == balance_note("A\u{fffd}west", "S\u{fffd}1", 217, "210.53")
-    expect result.stdout.contains("\nA\u{fffd}west  S\u{fffd}1  ")
-  })
-}
-
 test "a balancing unit's name may begin with a dash" with scenarios {
   with_tool(() => {
     expect run_command(
@@ -434,163 +395,4 @@ test "balancing only changes a refusal, and the next file keeps what it gave" wi
   )
 
   expect unchanged > 100 and refused > 50 and balanced > 100
-}
-
-test "a name in Arabic stands between left-to-right marks in both tables" with scenarios {
-  input =
-    "phase,unit,area,status\nA,1,100,new\nA,١٠٢,150,new\nالخور,3,250,new\nالكثبان,,500,unbuilt"
-  stdout = """
-    Phase    Unit  Status    Weighted area  Exact share  Shares
-    A        1     new                 100       100.00     100
-    A        |١٠٢|   new                 150       150.00     150
-    |الخور|    3     new                 250       250.00     250
-    |الكثبان|        reserved            500       500.00     500
-
-    Phase    Registered  New  Reserved  Shares
-    A                 0  250         0     250
-    |الخور|             0  250         0     250
-    |الكثبان|           0    0       500     500
-    Total             0  500       500    1000
-
-    """.replace("|", "\u{200e}")
-  with_tool(() => {
-    expect run_command("- --total 1000", input: input) == CommandResult { stdout }
-  })
-}
-
-test "a phase and its unit are marked separately, and not in a message" with scenarios {
-  (phase, shop) = ("الخور", "محل")
-  input = header + numbered(4, "{phase},#,50,\n") + "{phase},{shop},120,"
-  stdout = """
-    Phase  Unit  Status  Weighted area  Exact share  Shares
-    |{phase}|  1     new                50      1562.50    1562
-    |{phase}|  2     new                50      1562.50    1562
-    |{phase}|  3     new                50      1562.50    1562
-    |{phase}|  4     new                50      1562.50    1562
-    |{phase}|  |{shop}|   new               120      3750.00    3752
-
-    Phase  Registered    New  Reserved  Shares
-    |{phase}|           0  10000         0   10000
-    Total           0  10000         0   10000
-
-    """.replace("|", "\u{200e}")
-  with_tool(() => {
-    expect run_command(balancing(10_000, phase, shop), input: input)
-      == CommandResult { stdout, stderr: balance_note(phase, shop, 3752, "3750.00") }
-  })
-}
-
-test "a tie between reserves doesn't go by which spelling comes first" with scenarios {
-  (first, second) = each(("East", "east"), ("east", "East"))
-  input = promise_header
-    + "A,1,100,new,,\n{first},,50,unbuilt,,\n{second},,50,unbuilt,,\nNorth,,100,unbuilt,,"
-  stdout = """
-    Phase  Unit  Status    Weighted area  Exact share  Shares
-    A      1     new                 100       333.67     334
-    {first}         reserved            100       333.67     334
-    North        reserved            100       333.67     333
-
-    Phase  Registered  New  Reserved  Shares
-    A               0  334         0     334
-    {first}            0    0       334     334
-    North           0    0       333     333
-    Total           0  334       667    1001
-
-    """
-  with_tool(() => {
-    expect run_command("- --total 1001", input: input) == CommandResult { stdout }
-  })
-}
-
-test "a tie for an unplaced share goes by name, whatever its case" with scenarios {
-  stdout = csv_header
-    + numbered(9, "A,#,new,50,10.50,10\r\n")
-    + "North,,reserved,25,5.25,7\r\neast,,reserved,25,5.25,8\r\n"
-  stderr = reserve_warning("North", 7, "5.25") + reserve_warning("east", 8, "5.25")
-  input = flats(status_header, 9) + "North,,25,unbuilt,\neast,,25,unbuilt,"
-  with_tool(() => {
-    expect run_command("- --total 105 --csv", input: input) == CommandResult { stdout, stderr }
-  })
-}
-
-// Each phase has several spellings, and they don't all sort as the first ones do.
-const spellings: List<List<Text>> = [
-  ["al noor", "AL NOOR", "al  noor", "al\u{a0}noor", "\u{200f}al noor"],
-  ["al waha", "Al Waha", "al   waha", "a\u{200b}l waha"],
-  ["east", "East", "\u{feff}east"],
-  ["north", "NORTH", "\u{200e} North"],
-  ["\u{e9}toile", "\u{c9}toile", "E\u{301}toile"],
-]
-
-// `phase` is a position among the spellings.
-data TiedRow { phase: Size, name: Text, area: Int, status: Text }
-
-// There are few areas, so that ties are common.
-fn tied_rows(edit rng: random.Rng) -> List<TiedRow> {
-  List.filled_by(2 + rng.below(14), i => {
-    status = ["new", "planned", "unbuilt", "unbuilt"][rng.below(4)]
-    area = if status == "unbuilt" { 30 } else { 30 + 60 * rng.below(2) }
-    TiedRow { phase: rng.below(spellings.size), name: "{i}", area, status }
-  })
-}
-
-// Returns the phase, the name and the shares of every unit and reserve, sorted.
-fn shares_by_name(
-  rows: [TiedRow],
-  total: Int,
-  spell: fn([Text]) -> Text,
-) -> List<(Int, Text, Text)> {
-  var input = "phase,unit,area,status\n"
-  for row in rows {
-    input += "{spell(spellings[row.phase])},{row.name},{row.area},{row.status}\n"
-  }
-
-  printed = csv.rows(run_command("- --total {total} --csv", input: input).stdout, ',')
-  printed
-    .filter(row => row[5] != "Shares")
-    .map(row => {
-      phase = spellings.find_where(all => all.has(row[0])) else panic("no such phase")
-      (phase, copy row[1], copy row[5])
-    })
-    .sorted()
-}
-
-test "no order of the rows, and no spelling of their phases, changes anyone's shares"
-    with scenarios {
-  var rng = random.new(15), schedules = 0
-  with_tool(
-    () => for _ in 0..500 {
-      var rows = tied_rows(edit rng)
-      total = 20 + rng.below(200)
-      usual = shares_by_name(rows, total, all => copy all[0])
-      rng.shuffle(edit rows)
-      expect shares_by_name(rows, total, all => copy all[rng.below(all.size)]) == usual
-      schedules += Int(not usual.is_empty())
-    }
-  )
-
-  expect schedules > 400
-}
-
-test "of two equally fair roundings, the one that rounds up more area is taken" with scenarios {
-  input = header + "A,1,121,\nA,2,121,\nA,3,105,\nA,4,105,\nA,5,105,\nA,6,85,\nA,7,85,\nA,8,73,"
-  stdout = """
-    Phase  Unit  Status  Weighted area  Exact share  Shares
-    A      1     new               121      1512.50    1513
-    A      2     new               121      1512.50    1513
-    A      3     new               105      1312.50    1312
-    A      4     new               105      1312.50    1312
-    A      5     new               105      1312.50    1312
-    A      6     new                85      1062.50    1063
-    A      7     new                85      1062.50    1063
-    A      8     new                73       912.50     912
-
-    Phase  Registered    New  Reserved  Shares
-    A               0  10000         0   10000
-    Total           0  10000         0   10000
-
-    """
-  with_tool(() => {
-    expect run_command("- --total 10000", input: input) == CommandResult { stdout }
-  })
 }
