@@ -1,4 +1,5 @@
-// These tests run the real main on a simulated machine.
+// These tests run the real main on a simulated machine, for its input, output and exit codes. Those
+// in command/ run it too, and have a file for each topic.
 import server/scenarios { CommandResult, run_command, start_command }
 import ./command/inputs { header, promise_header }
 import ./command/outputs { rest_warning, stopped, twin_warning }

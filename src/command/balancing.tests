@@ -142,6 +142,28 @@ test "a unit that can't balance gets the usual refusal, and then the reason" wit
   })
 }
 
+test "the totals that are suggested beside that reason need no balancing unit" with scenarios {
+  (rows, nearby, reason) = each(
+    (
+      "A,S1,,60,,,\nB,S1,,60,,planned,",
+      "991, 993, 1002, 1004",
+      "it has to stay equal to an identical unit",
+    ),
+    (
+      "A,S1,,59,,,\nA,PH,,61,,,",
+      "992, 993, 1002, 1003",
+      "it would pass a larger unit of its phase",
+    ),
+  )
+  with_tool(() => {
+    expect run_command(balancing(1000), input: flats(shop_header, 9) + rows) == stopped(1, [
+      "No schedule totals 1000: no rounding keeps identical units equal and each phase in order.",
+      "Nearby totals that work: {nearby}",
+      "Unit S1 of phase A can't balance the total: {reason}.",
+    ])
+  })
+}
+
 test "a balancing unit's name may begin with a dash" with scenarios {
   with_tool(() => {
     expect run_command(

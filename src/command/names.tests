@@ -3,13 +3,26 @@ import csv
 import server/scenarios { CommandResult, run_command }
 import /src/main { with_tool }
 import ./inputs { balancing, flats, flats_and_shop, header, numbered, status_header }
-import ./outputs { balance_note, csv_header, reserve_warning }
+import ./outputs { balance_note, csv_header, inversion_warning, reserve_warning, stopped }
 
 test "a direction mark doesn't put a unit in another phase" with scenarios {
   input = header + "المرسى,1,50,40\nالمرسى\u{200f},2,60,\nB,1,120,"
   with_tool(() => {
     printed = run_command("- --total 100 --csv", input: input).stdout
     expect csv.rows(printed, ',').map(row => row[5]) == ["Shares", "40", "40", "20"]
+  })
+}
+
+test "a unit can't be named twice by spacing its name differently" with scenarios {
+  with_tool(() => {
+    expect run_command("- --total 100", input: "phase,unit,area\nAl Noor,G 1,50\nal  noor,g  1,60")
+      == stopped(2, ["shares: line 3: unit g  1 is already on line 2"])
+  })
+}
+
+test "Arabic and Western digits make different names" with scenarios {
+  with_tool(() => {
+    expect run_command("- --total 10 --csv", input: header + "A,101,50,\nA,١٠١,50,").exit_code == 0
   })
 }
 
@@ -84,5 +97,23 @@ test "the note is one line, and names its unit as the table does" with scenarios
     result = run_command(balancing(1000, "a west", " s 1 "), input: input)
     expect result.stderr == balance_note("A\u{fffd}west", "S\u{fffd}1", 217, "210.53")
     expect result.stdout.contains("\nA\u{fffd}west  S\u{fffd}1  ")
+  })
+}
+
+test "the reason that a unit can't balance names it as the table does" with scenarios {
+  input = flats(header, 9) + "\"B\u{200f}\nwest\",S\t1,120,210"
+  with_tool(() => {
+    expect run_command(balancing(1000, "b west", "s 1"), input: input).stderr.lines().last()
+      == "Unit S\u{fffd}1 of phase B\u{fffd}west can't balance the total: its shares are registered."
+  })
+}
+
+test "units that are out of order, or in a conflict, are named as they were typed" with scenarios {
+  input = header + "A,1,40,20\nA,x\t2,50,\nA,y\t3,60,10".replace("A,", "\"A\nwest\",")
+  conflict = "shares: no total works: unit x\t2 of phase A\\x0awest would need at least 20 and at "
+    + "most 10 shares to stay in order with the registered units"
+  with_tool(() => {
+    expect run_command("- --total 45", input: input)
+      == stopped(1, [inversion_warning("A\nwest", "y\t3", "1") + conflict])
   })
 }

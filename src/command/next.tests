@@ -4,7 +4,7 @@ import server/scenarios { CommandResult, run_command }
 import /src/draws { partly_registered, with_plans, with_promises }
 import /src/main { with_tool }
 import /src/samples { area_of }
-import ./inputs { as_file }
+import ./inputs { as_file, shop_header }
 import ./outputs { next_header, units_of }
 
 test "the next file has each row as it was typed, with its shares carried forward" with scenarios {
@@ -37,6 +37,16 @@ test "the next file has each row as it was typed, with its shares carried forwar
       "- --total 10923 --balcony-weight 0.5 --shop-weight 1.2 --next",
       input: input,
     ) == CommandResult { stdout }
+  })
+}
+
+test "an unbuilt row stays unbuilt, however its status is spelled" with scenarios {
+  input = shop_header + "A,1,,60,,,\nB,,,100,, UNBUILT ,\nA,2,,40,,Planned,\nB,,,50,,unbuilt,\n"
+  stdout = next_header
+    + "A,1,,60,,registered,240,\r\nB,,,100,,unbuilt,,\r\n"
+    + "A,2,,40,,planned,,160\r\nB,,,50,,unbuilt,,\r\n"
+  with_tool(() => {
+    expect run_command("- --total 1000 --next", input: input) == CommandResult { stdout }
   })
 }
 

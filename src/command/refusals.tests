@@ -105,6 +105,10 @@ test "names a unit that no share fits" with scenarios {
   with_tool(() => {
     expect run_command("- --total 45", input: header + "A,1,40,20\nA,2,50,\nA,3,60,10")
       == stopped(1, [inversion_warning("A", "3", "1") + message])
+
+    // The upper limit comes from its twin's phase.
+    expect run_command("- --total 60", input: header + "A,1,40,20\nA,2,50,\nB,1,50,\nB,2,60,10")
+      == stopped(1, [message])
   })
 }
 

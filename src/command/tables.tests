@@ -2,7 +2,7 @@
 import csv
 import server/scenarios { CommandResult, run_command }
 import /src/main { with_tool }
-import ./inputs { header }
+import ./inputs { header, shop_header }
 
 test "planned units are listed with the others, and counted as reserved" with scenarios {
   input = """
@@ -67,6 +67,26 @@ test "promises are kept, and are the units' exact shares" with scenarios {
     """
   with_tool(() => {
     expect run_command("- --total 1000", input: input) == CommandResult { stdout }
+  })
+}
+
+test "a registered unit's limit is the exact share of a twin in another phase" with scenarios {
+  input = shop_header + "A,1,,100,,,200\nA,2,,99,,,\nB,1,,99,,,\nB,2,,150,,,\n"
+  stdout = """
+    Phase  Unit  Status      Weighted area  Exact share  Shares
+    A      1     registered            100                  200
+    A      2     new                    99       200.00     200
+    B      1     new                    99       200.00     200
+    B      2     new                   150       330.00     330
+
+    Phase  Registered  New  Reserved  Shares
+    A             200  200         0     400
+    B               0  530         0     530
+    Total         200  730         0     930
+
+    """
+  with_tool(() => {
+    expect run_command("- --total 930", input: input) == CommandResult { stdout }
   })
 }
 

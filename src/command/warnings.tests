@@ -7,7 +7,7 @@ import /src/draws { partly_registered, with_plans, with_promises }
 import /src/main { with_tool }
 import /src/model
 import /src/samples { area_of }
-import ./inputs { as_file, flats, header, numbered, promise_header, status_header }
+import ./inputs { as_file, flats, header, numbered, promise_header, shop_header, status_header }
 import ./outputs {
   csv_header, inversion_warning, reserve_warning, rest_warning, stale_warning, twin_warning,
 }
@@ -47,6 +47,27 @@ test "registered units that are out of order are kept, with one warning a phase"
     expect result.exit_code == 0
     expect result.stderr == inversion_warning("A", "2", "1") + rest_warning(35, "17.93")
     expect result.stdout.ends_with("Total          65   35         0     100\n")
+  })
+}
+
+test "registered units are out of order even if they're only slightly so" with scenarios {
+  input = shop_header + "A,1,,50,,,102\nA,2,,51,,,100\nB,1,,60,,,\nB,2,,90,,,\n"
+  stdout = """
+    Phase  Unit  Status      Weighted area  Exact share  Shares
+    A      1     registered             50                  102
+    A      2     registered             51                  100
+    B      1     new                    60       120.00     120
+    B      2     new                    90       180.00     180
+
+    Phase  Registered  New  Reserved  Shares
+    A             202    0         0     202
+    B               0  300         0     300
+    Total         202  300         0     502
+
+    """
+  with_tool(() => {
+    expect run_command("- --total 502", input: input)
+      == CommandResult { stdout, stderr: inversion_warning("A", "2", "1") }
   })
 }
 
