@@ -1,7 +1,8 @@
 // Gathers the lots that are rounded together, and finds the limits on their shares.
 part specs/groups, proofs/groups, proofs/limits
 
-import ./lots { Lot, Shares, WeightedArea, max_shares, name_key }
+import ./lots { Lot, Shares, WeightedArea, max_shares }
+import ./reserves
 import ./rules
 
 // Identical new units, or one unbuilt lot. `area`, `least` and `most` are for each member.
@@ -29,7 +30,7 @@ pub fn gather(lots: [Lot]) -> List<Group> {
   claim if succeeds { is_grouping(lots, result) }
   claim if fails { is_hopeless(lots) }
 
-  groups_of_twins(lots) + reserves(lots)
+  groups_of_twins(lots) + groups_of_reserves(lots)
 }
 
 fn groups_of_twins(lots: [Lot]) -> List<Group> {
@@ -197,8 +198,7 @@ fn number_phases(lots: [Lot], members: [Size], edit numbers: Map<Text, Size>) ->
   phases.keys()
 }
 
-// These are sorted, so that neither the order of the rows nor a phase's spelling decides a tie.
-fn reserves(lots: [Lot]) -> List<Group> {
+fn groups_of_reserves(lots: [Lot]) -> List<Group> {
   claim every group in result { is_group(lots, group) and is_reserve(lots, group) }
   claim every i, lot in lots {
     lot.is_unit() or any group in result { group.members.has(i) }
@@ -210,17 +210,10 @@ fn reserves(lots: [Lot]) -> List<Group> {
 
   claim member_count(result) == lots.count(lot => not lot.is_unit())
 
-  var groups = List<Group>()
-  for i, lot in lots {
-    invariant every group in groups {
-      is_group(lots, group) and is_reserve(lots, group) and group.members[0] < i
-    }
-
-    :unbuilt(least) = lot.status else continue
-    groups.push(Group { members: [i], phases: [], area: lot.area, least, most: max_shares })
-  }
-
-  groups.sorted_by(group => name_key(lots[group.members[0]].phase))
+  reserves.positions(lots).map(i => {
+    :unbuilt(rows) = lots[i].status else panic("a reserve is unbuilt")
+    Group { members: [i], phases: [], area: lots[i].area, least: rows, most: max_shares }
+  })
 }
 
 // Returns the positions of the units of each area, largest area first.

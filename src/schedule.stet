@@ -2,8 +2,9 @@
 part nearby, proofs/schedule, proofs/next
 
 import ./groups { Group }
-import ./lots { Lot, Shares, max_lots, max_shares, name_key }
+import ./lots { Lot, Shares, max_lots, max_shares }
 import ./quotas { Quota }
+import ./reserves
 import ./rounding { Rounding }
 import ./rules
 
@@ -192,7 +193,7 @@ fn Development.hand_out(self, chosen: Rounding) -> (List<Shares>, List<Quota?>) 
   claim is_spread(@groups, chosen.quotas, result.1)
 
   var (shares, exact) = @round_lots(chosen)
-  add_to_reserves(@lots, edit shares, chosen.leftover)
+  reserves.add_unplaced(@lots, edit shares, chosen.leftover)
   (shares, exact)
 }
 
@@ -235,66 +236,6 @@ fn shares_of_lots(lots: [Lot], all: [Group], each: [Shares]) -> List<Shares> {
   List.filled_by(lots.size, i => {
     lots[i].registered_shares() else given[i] else panic("a lot is registered or in a group")
   })
-}
-
-type Whole = Decimal(0)
-
-spec fn unbuilt_area(lots: [Lot]) -> Int {
-  range_list(0, lots.size).sum(i => if lots[i].is_unit() { 0 } else { lots[i].area.units })
-}
-
-spec fn is_fair_part(part: Int, shares: Int, area: Int, whole_area: Int) -> Bool {
-  (part - 1) * whole_area < shares * area < (part + 1) * whole_area
-}
-
-fn add_to_reserves(lots: [Lot], edit shares: [Shares], leftover: Size) {
-  proved require shares.size == lots.size and shares.sum() + leftover <= max_shares
-  proved require leftover == 0 or lots.any(lot => not lot.is_unit())
-  claim never panics
-  claim shares.sum() == (old shares).sum() + leftover
-  claim only_reserves_grow(lots, old shares, shares)
-
-  // Each reserve gets its part by area, to within less than one share.
-  claim every i, lot in lots {
-    lot.is_unit()
-      or is_fair_part(shares[i] - (old shares)[i], leftover, lot.area.units, unbuilt_area(lots))
-  }
-
-  prove every lot in lots { lot.is_unit() or unbuilt_area(lots) > 0 }
-  if leftover == 0 { return }
-  reserves = reserve_positions(lots)
-  areas = reserves.map(i => lots[i].area.units)
-  prove (every area in areas { area > 0 }) and areas.sum() > 0
-  parts = Whole.units(leftover).split_by_weights(areas) else panic("some lot is unbuilt")
-  prove every part in parts { part.units >= 0 }
-  prove every at, part in parts { is_fair_part(part.units, leftover, areas[at], areas.sum()) }
-  for at, i in reserves {
-    invariant shares.sum() == (old shares).sum() + parts[..at].sum(part => part.units)
-    invariant only_reserves_grow(lots, old shares, shares)
-    invariant every k, j in reserves {
-      shares[j] == (old shares)[j] + if k < at { parts[k].units } else { 0 }
-    }
-
-    prove parts[..at + 1].sum(part => part.units) <= leftover and shares[i] <= shares.sum()
-    shares[i] += parts[at].units
-  }
-}
-
-// These are sorted, so that neither the order of the rows nor a phase's spelling decides a tie.
-fn reserve_positions(lots: [Lot]) -> List<Size> {
-  claim never panics
-  claim every i in result { i < lots.size and not lots[i].is_unit() }
-  claim every i, lot in lots { lot.is_unit() or result.has(i) }
-  claim every later in 0..result.size {
-    every at in 0..later { result[at] != result[later] }
-  }
-
-  claim result.sum(i => lots[i].area.units) == unbuilt_area(lots)
-
-  List
-    .filled_by(lots.size, i => Size(i))
-    .filter(i => not lots[i].is_unit())
-    .sorted_by(i => name_key(lots[i].phase))
 }
 
 // Whether there are too many roundings for `divide` to try them all.

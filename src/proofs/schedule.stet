@@ -20,12 +20,6 @@ spec fn are_handed_out(lots: [Lot], all: [Group], each: [Shares], shares: [Share
     }
 }
 
-spec fn only_reserves_grow(lots: [Lot], before: [Shares], after: [Shares]) -> Bool {
-  before.size == lots.size and after.size == lots.size and every i, lot in lots {
-    after[i] >= before[i] and (after[i] == before[i] or not lot.is_unit())
-  }
-}
-
 // The shares of the lots that are registered, or in one of the first `count` groups.
 spec fn shares_so_far(lots: [Lot], all: [Group], shares: [Shares], count: Int, i: Int) -> Int {
   is_counted = lots.get(i)?.status is some(:registered(_))
