@@ -2,9 +2,11 @@ import cli
 import io
 import system
 import ./lots { Shares, Weight }
-import ./report
+import ./refusals
+import ./remarks
 import ./schedule { Development }
 import ./sheet { Weights }
+import ./tables
 
 // Divides a development into whole-number ownership shares that total exactly.
 //
@@ -53,18 +55,18 @@ fn main() -> u8 {
         == (if stated.next {
           sheet.next_file(read, made)
         } else if stated.csv {
-          report.as_csv(made)
+          tables.as_csv(made)
         } else {
-          report.as_table(made)
+          tables.as_table(made)
         }).bytes
   }
 
   // Nobody gets a schedule without its warnings and its note.
   claim before io.write_stdout(_) {
     last Development.divide returned some(made)
-      and last report.remarks(checked) returned remarks
+      and last remarks.on_schedule(checked) returned lines
       and identical(checked, made)
-      and every remark in remarks { io.print_error(remark) called }
+      and every remark in lines { io.print_error(remark) called }
   }
 
   // Only the unit that was named can balance the total.
@@ -108,28 +110,28 @@ fn main() -> u8 {
   }
 
   for inversion in lots.registered_inversions(all) {
-    io.print_error(report.inversion_warning(inversion))
+    io.print_error(remarks.inversion_warning(inversion))
   }
 
-  development = Development(all) catch e { return stop(no_schedule, report.conflict(e)) }
+  development = Development(all) catch e { return stop(no_schedule, refusals.of_conflict(e)) }
   divided = development.divide(options.total, balancing) else {
-    io.print_error(report.refusal(development, options.total))
+    io.print_error(refusals.of_total(development, options.total))
     if balancing is some(unit) and development.is_within_limits(options.total) {
-      io.print_error(report.why_unbalanced(development.lots, unit))
+      io.print_error(refusals.why_unbalanced(development.lots, unit))
     }
 
     return no_schedule
   }
 
   // These come before the schedule, so that they're given even if its reader stops early.
-  for remark in report.remarks(divided) { io.print_error(remark) }
+  for remark in remarks.on_schedule(divided) { io.print_error(remark) }
 
   output = if options.next {
     sheet.next_file(text, divided)
   } else if options.csv {
-    report.as_csv(divided)
+    tables.as_csv(divided)
   } else {
-    report.as_table(divided)
+    tables.as_table(divided)
   }
 
   io.write_stdout(output) catch e { return stop(output_lost, "the schedule is incomplete: {e}") }

@@ -1,4 +1,6 @@
+import unicode
 import ./samples
+import ./schedule { Development }
 
 const mark = "\u{200e}"
 

@@ -1,5 +1,5 @@
-// What the tables' cells have to say, for the claims in report.stet.
-part of report
+// What the tables' cells have to say, for the claims in tables.stet.
+part of tables
 
 spec fn shows_lot(row: [Text], lot: Lot, shares: Shares) -> Bool {
   row.size == 6
