@@ -46,7 +46,7 @@ fn main() -> u8 {
     last cli.read<Options>(_, _, _, _, _) returned stated
       and last io.Reader.read_all returned input
       and last sheet.read_lots(read, used, _) returned listed
-      and last Development.divide returned some(made)
+      and last Development.divide returned made
       and read.bytes == input
       and used == Weights { balcony: stated.balcony_weight, shop: stated.shop_weight }
       and made.lots == listed
@@ -63,7 +63,7 @@ fn main() -> u8 {
 
   // Nobody gets a schedule without its warnings and its note.
   claim before io.write_stdout(_) {
-    last Development.divide returned some(made)
+    last Development.divide returned made
       and last remarks.on_schedule(checked) returned lines
       and identical(checked, made)
       and every remark in lines { io.print_error(remark) called }
@@ -72,7 +72,7 @@ fn main() -> u8 {
   // Only the unit that was named can balance the total.
   claim before io.write_stdout(_) {
     last cli.read<Options>(_, _, _, _, _) returned stated
-      and last Development.divide returned some(made)
+      and last Development.divide returned made
       and if made.balanced_by is some(unit) {
         stated.balance_phase is some(phase)
           and stated.balance_unit is some(name)
@@ -114,11 +114,9 @@ fn main() -> u8 {
   }
 
   development = Development(all) catch e { return stop(no_schedule, refusals.of_conflict(e)) }
-  divided = development.divide(options.total, balancing) else {
+  divided = development.divide(options.total, balancing) catch refusal {
     io.print_error(refusals.of_total(development, options.total))
-    if balancing is some(unit) and development.is_within_limits(options.total) {
-      io.print_error(refusals.why_unbalanced(development.lots, unit))
-    }
+    if refusal is :cannot_balance(unit, rule) { io.print_error(refusals.of_balancing(unit, rule)) }
 
     return no_schedule
   }

@@ -5,7 +5,7 @@ import ./draws { with_plans, with_promises }
 import ./groups { Conflict }
 import ./lots { Lot, Shares }
 import ./samples { area_of, new, registered, unbuilt }
-import ./schedule { Development }
+import ./schedule { Development, Schedule }
 
 data Limits { least: Int, most: Int }
 
@@ -228,6 +228,11 @@ pub fn stale_promises(all: [Lot], total: Int) -> List<(Int, Int, Text)> {
   found.keys().sorted()
 }
 
+// Returns the program's schedule, or none if it refuses the total.
+fn Development.attempt(self, total: Shares, balancing: Size? = none) -> Schedule? {
+  @divide(total, balancing) catch _ { none }
+}
+
 // What the comparisons have met, so that a test can tell that its developments are varied.
 data Met {
   conflicts: Int = 0,
@@ -282,7 +287,7 @@ fn compare_schedule(all: [Lot], total: Shares, edit met: Met) {
     panic("no share fits some unit")
   }
 
-  found = Development(all).divide(total)
+  found = Development(all).attempt(total)
   exact = exact_shares(all, limits, total) else {
     expect found is none
     return
@@ -450,7 +455,7 @@ test "planned units get just what they would if they were new" {
     compare_schedule(mixed, total, edit met)
     compare_suggestions(mixed, total)
     development = Development(all) catch _ { continue }
-    expect Development(mixed).divide(total)?.shares == development.divide(total)?.shares
+    expect Development(mixed).attempt(total)?.shares == development.attempt(total)?.shares
   }
 
   expect met.refusals > 100 and met.limits > 100 and met.leftovers > 10
@@ -486,11 +491,11 @@ fn with_rest_balanced(all: [Lot], way: [Int], total: Int, unit: Size) -> List<In
 fn compare_balancing(all: [Lot], total: Shares, edit met: Met) {
   limits = limits_of(all) else return
   development = Development(all)
-  plain = development.divide(total)
+  plain = development.attempt(total)
   closest = exact_shares(all, limits, total).map(exact => favored_roundings(all, exact, total))
   for unit, lot in all {
     if is_reserve(lot) { continue }
-    found = development.divide(total, unit)
+    found = development.attempt(total, unit)
     if plain is none and closest is some(ways) {
       shares = found.map(it => it.shares.map(share => Int(share)))
       expect ways.any(way => with_rest_balanced(all, way, total, unit) == shares)
@@ -566,9 +571,9 @@ test "tangled developments keep the rules, whatever the order of their rows" {
     all = tangled_lots(edit rng)
     development = Development(all) catch _ { continue }
     for total in development.nearby_totals(1 + rng.below(80)) {
-      shares = (development.divide(total) else panic("a suggestion doesn't work")).shares
+      shares = (development.attempt(total) else panic("a suggestion doesn't work")).shares
       expect shares.sum() == total
-      expect Development(all.reversed()).divide(total)?.shares == shares.reversed()
+      expect Development(all.reversed()).attempt(total)?.shares == shares.reversed()
       for i, lot in all {
         if lot.status is :registered(held) { expect shares[i] == held }
         for j in 0..i { expect is_fair_pair(lot, shares[i], all[j], shares[j]) }

@@ -1,6 +1,7 @@
 // Says why there's no schedule.
 import ./groups { Conflict, Promise }
 import ./lots { Lot, Shares }
+import ./rules { Rule }
 import ./schedule { Development }
 import ./wording { name_as_shown }
 
@@ -38,19 +39,15 @@ fn fixed_shares(development: Development) -> Str {
 }
 
 // Says which rule kept the unit from taking what the closest rounding left.
-pub fn why_unbalanced(all: [Lot], unit: Size) -> Text {
-  lot = all[unit]
-  reason = if lot.status is :registered(_) {
-    "its shares are registered"
-  } else if lot.promise() is not none {
-    "its shares are promised"
-  } else if all.count(other => other.is_new() and other.area == lot.area) > 1 {
-    "it has to stay equal to an identical unit"
-  } else {
-    "it would pass a larger unit of its phase"
+pub fn of_balancing(unit: Lot, broken: Rule) -> Text {
+  reason = match broken {
+    :registered => "its shares are registered"
+    :promises => "its shares are promised"
+    :twins => "it has to stay equal to an identical unit"
+    :order => "it would pass a larger unit of its phase"
   }
 
-  (name, phase) = (name_as_shown(lot.name), name_as_shown(lot.phase))
+  (name, phase) = (name_as_shown(unit.name), name_as_shown(unit.phase))
   "Unit {name} of phase {phase} can't balance the total: {reason}."
 }
 

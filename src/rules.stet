@@ -106,12 +106,25 @@ pub fn check_near(
 pub fn check(lots: [Lot], shares: [Shares], total: Shares) -> Bool {
   claim result == follows_rules(lots, shares, total)
 
-  shares.size == lots.size
-    and shares.sum(share => i128(share)) == total
-    and check_registered(lots, shares)
-    and check_promises(lots, shares)
-    and check_twins(lots, shares)
-    and check_order(lots, shares)
+  shares.size == lots.size and check_total(shares, total) and first_broken(lots, shares) is none
+}
+
+pub fn check_total(shares: [Shares], total: Shares) -> Bool {
+  shares.sum(share => i128(share)) == total
+}
+
+// The rules that `is_fair` is made of.
+pub type Rule = registered | promises | twins | order
+
+pub fn first_broken(lots: [Lot], shares: [Shares]) -> Rule? {
+  require shares.size == lots.size
+  claim (result is none) == is_fair(lots, shares)
+
+  if not check_registered(lots, shares) { return :registered }
+  if not check_promises(lots, shares) { return :promises }
+  if not check_twins(lots, shares) { return :twins }
+  if not check_order(lots, shares) { return :order }
+  none
 }
 
 fn check_registered(lots: [Lot], shares: [Shares]) -> Bool {

@@ -6,7 +6,7 @@ import ./lots { Lot, Shares, max_lots, max_shares }
 import ./quotas { Quota }
 import ./reserves
 import ./rounding { Rounding }
-import ./rules
+import ./rules { Rule }
 
 // `shares[i]` is what `lots[i]` gets. Its exact share is `quotas[i]`, unless it's registered.
 pub type Schedule {
@@ -41,7 +41,7 @@ pub spec fn is_next(schedule: Schedule, next: [Lot]) -> Bool {
 pub proof fn next_keeps_shares(schedule: Schedule, next: List<Lot>) {
   require is_next(schedule, next), next.size <= max_lots
   claim Development.new(next) returns development
-    and development.divide(schedule.total) is some(later)
+    and development.divide(schedule.total) returns later
     and every i, lot in schedule.lots {
       lot.status is :unbuilt(_) or later.shares[i] == schedule.shares[i]
     }
@@ -77,25 +77,32 @@ pub fn Development.new(take lots: List<Lot>) -> Development {
   Development { groups: groups.gather(lots), lots, registered, has_reserve }
 }
 
-// `balancing` is a position among the lots. Returns none if no rounding hits the total, and neither
-// a reserve nor that unit can take the rest.
-pub fn Development.divide(self, total: Shares, balancing: Size? = none) -> Schedule? {
+// Why a total can't be divided.
+pub type Refusal =
+  | no_rounding                // none hits it, and no unit was tried with the rest
+  | cannot_balance(Lot, Rule)  // the unit would break this rule by taking the rest
+
+// `balancing` is a position among the lots. Fails if no rounding hits the total, and neither a
+// reserve nor that unit can take the rest.
+pub fn Development.divide(self, total: Shares, balancing: Size? = none) -> Schedule {
   proved require if balancing is some(unit) { unit < @lots.size }
   claim never panics except ["deep recursion"]
   claim terminates
-  claim if result is some(schedule) { schedule.lots == @lots and schedule.total == total }
-  claim if result is some(schedule) { @are_exact_shares(schedule.quotas, total) }
-  claim (result is some(schedule) and schedule.balanced_by is none) == @can_divide(total)
-  claim if result is some(schedule) and schedule.balanced_by is some(unit) {
-    balancing == unit and not @has_reserve
-  }
+  claim if succeeds { result.lots == @lots and result.total == total }
+  claim if succeeds { @are_exact_shares(result.quotas, total) }
+  claim (succeeds and result.balanced_by is none) == @can_divide(total)
+  claim if succeeds and result.balanced_by is some(unit) { balancing == unit and not @has_reserve }
 
   // Within the limits, a total is never refused for a unit that no rule holds back.
   claim if balancing is some(unit) and is_free(@lots, unit) and @is_within_limits(total) {
-    result is not none
+    succeeds
   }
 
-  chosen = @rounding(total) else return @balance(total, try balancing)
+  chosen = @rounding(total) else {
+    unit = balancing else fail Refusal.no_rounding
+    return @balance(total, unit)
+  }
+
   (shares, exact) = @hand_out(chosen)
 
   // These checks are proved to pass. They stay, as a second defense.
@@ -117,29 +124,31 @@ spec fn is_free(lots: [Lot], unit: Size) -> Bool {
 // A total that works without a balancing unit gets the same schedule with one.
 pub proof fn balancing_is_a_last_resort(development: Development, total: Shares, unit: Size) {
   require unit < development.lots.size
-  claim if development.divide(total) is some(usual) {
-    usual.balanced_by is none and development.divide(total, unit) == usual
+  claim if development.divide(total) returns usual {
+    usual.balanced_by is none and development.divide(total, unit) returns named and named == usual
   }
 }
 
-// Gives the unit what the closest rounding leaves. Returns none if that would break a rule.
-fn Development.balance(self, total: Shares, unit: Size) -> Schedule? {
+// Gives the unit what the closest rounding leaves. Fails if that would break a rule.
+fn Development.balance(self, total: Shares, unit: Size) -> Schedule {
   proved require unit < @lots.size
   claim never panics except ["deep recursion"]
   claim terminates
-  claim if result is some(schedule) {
-    schedule.lots == @lots
-      and schedule.total == total
-      and schedule.balanced_by == unit
-      and @are_exact_shares(schedule.quotas, total)
+  claim if succeeds {
+    result.lots == @lots
+      and result.total == total
+      and result.balanced_by == unit
+      and @are_exact_shares(result.quotas, total)
   }
 
-  closest = try @closest_rounding(total)
+  closest = @closest_rounding(total) else fail Refusal.no_rounding
   var (shares, exact) = @round_lots(closest)
   shares[unit] += closest.leftover
+  if rules.first_broken(@lots, shares) is some(rule) {
+    fail Refusal.cannot_balance(@lots[unit], rule)
+  }
 
-  // It may be registered, have a promise or a twin, or have passed a larger unit of its phase.
-  if not rules.check(@lots, shares, total) { return none }
+  if not rules.check_total(shares, total) { panic("the unit takes all that's left") }
   if not rules.check_near(@lots, shares, exact, unit) { panic("the others are only rounded") }
   Schedule { total, lots: @lots, shares, quotas: exact, balanced_by: unit }
 }
@@ -246,7 +255,7 @@ pub fn Development.skips_roundings(self, total: Shares) -> Bool {
 }
 
 // Beyond the limits there's no rounding at all, so a balancing unit can't help.
-pub fn Development.is_within_limits(self, total: Shares) -> Bool {
+spec fn Development.is_within_limits(self, total: Shares) -> Bool {
   @least_total() <= total <= @most_total()
 }
 

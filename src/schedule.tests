@@ -2,11 +2,9 @@ import ./lots { WeightedArea, max_shares }
 import ./samples { new, planned, promised, registered, unbuilt }
 
 fn divided(take all: List<Lot>, total: Shares, balancing: Size? = none) -> Text {
-  if Development(all).divide(total, balancing) is some(schedule) {
-    "{schedule.shares}"
-  } else {
-    "refused"
-  }
+  development = Development(all)
+  schedule = development.divide(total, balancing) catch _ { return "refused" }
+  "{schedule.shares}"
 }
 
 test "twins are rounded together, even if another unit has the largest remainder" {
@@ -103,6 +101,22 @@ test "a balancing unit may draw level with a larger one of its phase, but not pa
   expect divided(new("A", 40) + flats, 71, balancing: 0) == "refused"
   expect divided(new("B", 40) + flats, 71, balancing: 0) == "[11, 10, 10, 10, 10, 10, 10]"
   expect divided(new("B", 40) + flats + registered("B", 45, 10), 81, balancing: 0) == "refused"
+}
+
+test "a unit that would break several rules is refused for the first" {
+  (held, rule) = each(
+    (registered("A", 40, 8), Rule.registered),
+    (promised("A", 40, 8) + new("B", 40), Rule.promises),
+    (new("A", 40) + promised("B", 40, 8), Rule.twins),
+    (new("A", 40), Rule.order),
+  )
+  development = Development(held + new("A", 50, 9))
+  total = 90 + 8 * held.size + 5
+  expect development.divide(total, 0) fails :cannot_balance(unit, broken)
+    and unit == held[0]
+    and broken == rule
+  expect development.divide(total) fails :no_rounding
+  expect development.divide(1, 0) fails :no_rounding
 }
 
 test "a unit that's held at its least can still balance" {

@@ -7,7 +7,7 @@ const mark = "\u{200e}"
 // Returns the tables' lines for one new unit with these names, which has one share.
 fn lines_for(phase: Text, name: Text) -> List<Text> {
   lot = Lot { ..samples.new(phase, 1)[0], name }
-  divided = Development([lot]).divide(1) else panic("one unit can have one share")
+  divided = Development([lot]).divide(1)
   as_table(divided).lines().map(line => copy line)
 }
 
