@@ -1,7 +1,30 @@
 // Finds the shares that follow the rules, but that a user should hear of before filing them.
+part specs/lopsided
+
 import ./lots { Lot, Shares, WeightedArea, max_shares }
 import ./quotas { Quota, max_area }
 import ./schedule { Schedule }
+
+// Two registered units of one phase, of which the larger has fewer shares.
+pub data Inversion { smaller: Lot, larger: Lot }
+
+// Returns one example from each phase that has any.
+pub fn registered_inversions(lots: [Lot]) -> List<Inversion> {
+  ranked = lots
+    .filter_map(lot => lot.registered_shares().map(shares => (lot, shares)))
+    .sorted_by(((lot, shares)) => (lot.phase[..], lot.area.units, shares))
+  var found = List<Inversion>()
+  for i in 1..ranked.size {
+    (smaller, smaller_shares) = ranked[i - 1]
+    (larger, larger_shares) = ranked[i]
+    if smaller.phase == larger.phase and larger_shares < smaller_shares {
+      found.push(Inversion { smaller, larger })
+    }
+  }
+
+  found.dedup_by(inversion => inversion.larger.phase[..])
+  found
+}
 
 // What the registered units leave to all other lots, which would get `due / denominator` at their
 // rate.
@@ -34,25 +57,6 @@ pub fn far_rest(schedule: Schedule) -> Rest? {
   } else {
     none
   }
-}
-
-spec fn is_rest_far(schedule: Schedule) -> Bool {
-  // These three are in shares, times the registered area.
-  left = left_over(schedule) * registered_area(schedule)
-  due = open_area(schedule) * registered_shares(schedule)
-  one = registered_area(schedule)
-  (any lot in schedule.lots { lot.status is :registered(_) })
-    and (any lot in schedule.lots { lot.status is not :registered(_) })
-    and not (due - one <= left <= due + one)
-    and not (90 * due <= 100 * left <= 110 * due)
-}
-
-spec fn registered_shares(schedule: Schedule) -> Int {
-  schedule.lots.sum(lot => if lot.status is :registered(held) { held } else { 0 })
-}
-
-spec fn registered_area(schedule: Schedule) -> Int {
-  schedule.lots.sum(lot => if lot.status is :registered(_) { lot.area.units } else { 0 })
 }
 
 // The shares of a new unit, and of a registered one with the same area.
@@ -115,26 +119,6 @@ fn new_shares_by_area(schedule: Schedule) -> Map<WeightedArea, Shares> {
   by_area
 }
 
-spec fn has_new(schedule: Schedule, area: WeightedArea, shares: Shares) -> Bool {
-  any i, lot in schedule.lots {
-    lot.area == area and lot.is_new() and schedule.shares[i] == shares
-  }
-}
-
-// The schedule has the new unit, `lots` has the registered one, and they're far apart.
-spec fn Twins.are_far_in(self, schedule: Schedule, lots: [Lot]) -> Bool {
-  has_new(schedule, @area, @new)
-    and (any lot in lots { lot.area == @area and lot.status == :registered(@registered) })
-    and not (@registered - 1 <= @new <= @registered + 1)
-    and not (99 * @registered <= 100 * @new <= 101 * @registered)
-}
-
-// It's of the same area, and further apart, or as far with no more registered shares.
-spec fn Twins.stands_for(self, other: Twins) -> Bool {
-  further = (@new - @registered).abs() - (other.new - other.registered).abs()
-  @area == other.area and (further > 0 or (further == 0 and @registered <= other.registered))
-}
-
 // Returns the positions of the reserves that are far above their exact shares.
 pub fn high_reserves(schedule: Schedule) -> List<Size> {
   claim never panics
@@ -157,23 +141,10 @@ pub fn high_reserves(schedule: Schedule) -> List<Size> {
 // Multiplying the shares by the denominator, as the claim does, could overflow.
 fn is_far_above(shares: Shares, exact: Quota) -> Bool {
   claim never panics
-  claim result == is_high(shares, exact)
+  claim result == is_reserve_far(shares, exact)
 
   shares > exact.whole + 1
     and 100 * shares - 101 * exact.whole > 101 * exact.remainder / exact.denominator
-}
-
-spec fn is_high(shares: Shares, exact: Quota) -> Bool {
-  excess = shares * exact.denominator - exact.numerator()
-  excess > exact.denominator and 100 * excess > exact.numerator()
-}
-
-spec fn is_high_reserve(schedule: Schedule, i: Size) -> Bool {
-  require i < schedule.lots.size
-
-  schedule.lots[i].status is :unbuilt(_)
-    and schedule.quotas[i] is some(exact)
-    and is_high(schedule.shares[i], exact)
 }
 
 // A promise, and the due of a unit of its area, which is `due / denominator`.
@@ -184,7 +155,7 @@ pub fn stale_promises(schedule: Schedule) -> List<Stale> {
   claim never panics
   claim every found in result { found.is_in(schedule) }
   claim every lot in schedule.lots {
-    if is_stale(schedule, lot) {
+    if has_stale_promise(schedule, lot) {
       any found in result { found.area == lot.area }
     }
   }
@@ -200,7 +171,7 @@ pub fn stale_promises(schedule: Schedule) -> List<Stale> {
   for at, lot in schedule.lots {
     invariant every area, found in by_area { found.area == area and found.is_in(schedule) }
     invariant every done in schedule.lots[..at] {
-      if is_stale(schedule, done) { by_area.has(done.area) }
+      if has_stale_promise(schedule, done) { by_area.has(done.area) }
     }
 
     promise = lot.promise() else continue
@@ -221,38 +192,10 @@ fn unregistered_area(lot: Lot) -> Int {
 fn is_far_from(promise: Shares, due: i128, denominator: i128) -> Bool {
   proved require 0 <= due <= i128(max_shares) << 63 and denominator > 0
   claim never panics
-  claim result == is_far(promise, due, denominator)
+  claim result == is_promise_far(promise, due, denominator)
 
   is_above = promise - 1 > due / denominator and 100 * promise > 101 * due / denominator
   is_below =
     promise + 1 <= (due - 1) / denominator and 100 * promise <= (99 * due - 1) / denominator
   is_above or is_below
-}
-
-spec fn is_far(promise: Int, due: Int, denominator: Int) -> Bool {
-  distance = (promise * denominator - due).abs()
-  distance > denominator and 100 * distance > due
-}
-
-// The area of all the lots that aren't registered.
-spec fn open_area(schedule: Schedule) -> Int {
-  schedule.lots.sum(lot => if lot.status is :registered(_) { 0 } else { lot.area.units })
-}
-
-// What the registered units leave.
-spec fn left_over(schedule: Schedule) -> Int {
-  schedule.total - schedule.lots.sum(lot => lot.registered_shares() else 0)
-}
-
-spec fn is_stale(schedule: Schedule, lot: Lot) -> Bool {
-  lot.status is :new(some(promise)) | :planned(some(promise))
-    and is_far(promise, left_over(schedule) * lot.area.units, open_area(schedule))
-}
-
-// Some unit has this area and promise, and the promise is far from this, its due.
-spec fn Stale.is_in(self, schedule: Schedule) -> Bool {
-  (any lot in schedule.lots { lot.area == @area and lot.promise() == @promise })
-    and @due == left_over(schedule) * @area.units
-    and @denominator == open_area(schedule)
-    and is_far(@promise, @due, @denominator)
 }

@@ -53,27 +53,6 @@ pub fn Status.carried_forward(self, shares: Shares) -> Status {
   }
 }
 
-// Two registered units of one phase, of which the larger has fewer shares.
-pub data Inversion { smaller: Lot, larger: Lot }
-
-// Returns one example from each phase that has any.
-pub fn registered_inversions(lots: [Lot]) -> List<Inversion> {
-  ranked = lots
-    .filter_map(lot => lot.registered_shares().map(shares => (lot, shares)))
-    .sorted_by(((lot, shares)) => (lot.phase[..], lot.area.units, shares))
-  var found = List<Inversion>()
-  for i in 1..ranked.size {
-    (smaller, smaller_shares) = ranked[i - 1]
-    (larger, larger_shares) = ranked[i]
-    if smaller.phase == larger.phase and larger_shares < smaller_shares {
-      found.push(Inversion { smaller, larger })
-    }
-  }
-
-  found.dedup_by(inversion => inversion.larger.phase[..])
-  found
-}
-
 pub fn weighted_area(
   floor: Area,
   floor_weight: Weight,

@@ -1,6 +1,7 @@
 import cli
 import io
 import system
+import ./lopsided
 import ./lots { Shares, Weight }
 import ./refusals
 import ./remarks
@@ -109,7 +110,7 @@ fn main() -> u8 {
     }
   }
 
-  for inversion in lots.registered_inversions(all) {
+  for inversion in lopsided.registered_inversions(all) {
     io.print_error(remarks.inversion_warning(inversion))
   }
 

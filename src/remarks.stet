@@ -1,6 +1,5 @@
 // Words the warnings that lopsided.stet finds, and the note about a balancing unit.
-import ./lopsided { Rest, Stale, Twins }
-import ./lots { Inversion }
+import ./lopsided { Inversion, Rest, Stale, Twins }
 import ./schedule { Schedule }
 import ./wording { area_text, name_as_shown, quota_text, to_two_places }
 
