@@ -2,8 +2,58 @@
 part specs/lopsided
 
 import ./lots { Lot, Shares, WeightedArea, max_shares }
-import ./quotas { Quota, max_area }
+import ./quotas { Fraction, Quota, max_area }
 import ./schedule { Schedule }
+
+// A warning is given for shares that differ from some figure by more than one share, and by more
+// than one part in so many of that figure.
+table Margin | parts: Int {
+  rest       | 10
+  twin       | 100
+  reserve    | 100
+  promise    | 100
+}
+
+fn Margin.is_exceeded(self, shares: Int, figure: Fraction) -> Bool {
+  proved require 0 <= shares <= max_shares
+  claim never panics
+
+  // Multiplying the distance by the parts, as the specs do, could overflow.
+  distance = (shares * figure.denominator - figure.numerator).abs()
+  distance > figure.denominator and distance > figure.numerator / @parts
+}
+
+// How a schedule's shares and area lie between its registered units and all the other lots.
+data Sides { registered_shares: Int, registered_area: i128, rest_shares: Int, rest_area: i128 }
+
+fn Sides.of(schedule: Schedule) -> Sides {
+  claim never panics
+  claim result.registered_shares == registered_shares(schedule)
+    and result.registered_area == registered_area(schedule)
+    and result.rest_shares == rest_shares(schedule)
+    and result.rest_area == rest_area(schedule)
+  claim 0 <= result.registered_shares <= schedule.total
+    and 0 <= result.rest_shares <= schedule.total
+  claim 0 <= result.registered_area <= max_area and 0 <= result.rest_area <= max_area
+
+  var held: i128 = 0, held_area: i128 = 0, other_area: i128 = 0
+  for lot in schedule.lots {
+    if lot.status is :registered(shares) {
+      held += shares
+      held_area += lot.area.units
+    } else {
+      other_area += lot.area.units
+    }
+  }
+
+  prove held == registered_shares(schedule) and 0 <= held <= schedule.total
+  Sides {
+    registered_shares: Int(held),
+    registered_area: held_area,
+    rest_shares: schedule.total - Int(held),
+    rest_area: other_area,
+  }
+}
 
 // Two registered units of one phase, of which the larger has fewer shares.
 pub data Inversion { smaller: Lot, larger: Lot }
@@ -26,34 +76,28 @@ pub fn registered_inversions(lots: [Lot]) -> List<Inversion> {
   found
 }
 
-// What the registered units leave to all other lots, which would get `due / denominator` at their
-// rate.
-pub data Rest { left: i128, due: i128, denominator: i128 }
+// What the registered units leave to all other lots, and what those would get at their rate.
+pub data Rest { left: Int, due: Fraction }
 
 // Returns none unless there are both kinds of lot, and those two figures are far apart.
 pub fn far_rest(schedule: Schedule) -> Rest? {
   claim never panics
   claim (result is not none) == is_rest_far(schedule)
   claim if result is some(rest) {
-    rest.left == left_over(schedule)
-      and rest.due == open_area(schedule) * registered_shares(schedule)
-      and rest.denominator == registered_area(schedule)
+    rest.left == rest_shares(schedule)
+      and rest.due.numerator == rest_area(schedule) * registered_shares(schedule)
+      and rest.due.denominator == registered_area(schedule)
   }
 
-  registered = schedule.lots.sum(lot => i128(lot.registered_shares() else 0))
-  area = schedule.lots.sum(lot => i128(unregistered_area(lot)))
-  denominator = schedule.lots.sum(lot => i128(lot.area.units - unregistered_area(lot)))
-  if area == 0 or denominator == 0 { return none }
+  sides = Sides.of(schedule)
+  if sides.rest_area == 0 or sides.registered_area == 0 { return none }
+  due = Fraction {
+    numerator: sides.rest_area * sides.registered_shares,
+    denominator: sides.registered_area,
+  }
 
-  proof sum_bounds(schedule.lots, lot => unregistered_area(lot), 0, 1 << 63)
-  proof sum_bounds(schedule.lots, lot => lot.area.units - unregistered_area(lot), 0, 1 << 63)
-  prove 0 < area <= max_area and 0 < denominator <= max_area and 0 <= registered <= schedule.total
-  prove left_over(schedule) == schedule.total - registered and open_area(schedule) == area
-  prove registered_shares(schedule) == registered and registered_area(schedule) == denominator
-  (left, due) = (schedule.total - registered, area * registered)
-  distance = (left * denominator - due).abs()
-  if distance > denominator and distance > due / 10 {
-    Rest { left, due, denominator }
+  if Margin.rest.is_exceeded(sides.rest_shares, due) {
+    Rest { left: sides.rest_shares, due }
   } else {
     none
   }
@@ -63,7 +107,10 @@ pub fn far_rest(schedule: Schedule) -> Rest? {
 pub data Twins { area: WeightedArea, new: Shares, registered: Shares }
 
 fn Twins.distance(self) -> Int { (@new - @registered).abs() }
-fn Twins.are_far(self) -> Bool { @distance() > 1 and 100 * @distance() > @registered }
+
+fn Twins.are_far(self) -> Bool {
+  Margin.twin.is_exceeded(@new, Fraction { numerator: @registered, denominator: 1 })
+}
 
 // Returns one pair for each area that has any far ones, smallest area first.
 pub fn far_twins(schedule: Schedule) -> List<Twins> {
@@ -134,21 +181,13 @@ pub fn high_reserves(schedule: Schedule) -> List<Size> {
   List.filled_by(schedule.lots.size, i => Size(i)).filter(i => {
     not schedule.lots[i].is_unit()
       and schedule.quotas[i] is some(exact)
-      and is_far_above(schedule.shares[i], exact)
+      and schedule.shares[i] > exact.whole
+      and Margin.reserve.is_exceeded(schedule.shares[i], exact.fraction())
   })
 }
 
-// Multiplying the shares by the denominator, as the claim does, could overflow.
-fn is_far_above(shares: Shares, exact: Quota) -> Bool {
-  claim never panics
-  claim result == is_reserve_far(shares, exact)
-
-  shares > exact.whole + 1
-    and 100 * shares - 101 * exact.whole > 101 * exact.remainder / exact.denominator
-}
-
-// A promise, and the due of a unit of its area, which is `due / denominator`.
-pub data Stale { area: WeightedArea, promise: Shares, due: i128, denominator: i128 }
+// A promise, and the due of a unit of its area.
+pub data Stale { area: WeightedArea, promise: Shares, due: Fraction }
 
 // Returns one for each area whose promise is far from its due, smallest area first.
 pub fn stale_promises(schedule: Schedule) -> List<Stale> {
@@ -164,9 +203,7 @@ pub fn stale_promises(schedule: Schedule) -> List<Stale> {
     every at in 0..later { result[at].area < result[later].area }
   }
 
-  pool = schedule.total - schedule.lots.sum(lot => i128(lot.registered_shares() else 0))
-  denominator = schedule.lots.sum(lot => i128(unregistered_area(lot)))
-  prove pool == left_over(schedule) and denominator == open_area(schedule)
+  sides = Sides.of(schedule)
   var by_area = Map<WeightedArea, Stale>()
   for at, lot in schedule.lots {
     invariant every area, found in by_area { found.area == area and found.is_in(schedule) }
@@ -175,27 +212,15 @@ pub fn stale_promises(schedule: Schedule) -> List<Stale> {
     }
 
     promise = lot.promise() else continue
-    due = pool * lot.area.units
-    if is_far_from(promise, due, denominator) {
-      by_area[lot.area] = Stale { area: lot.area, promise, due, denominator }
+    due = Fraction {
+      numerator: i128(sides.rest_shares) * lot.area.units,
+      denominator: sides.rest_area,
+    }
+
+    if Margin.promise.is_exceeded(promise, due) {
+      by_area[lot.area] = Stale { area: lot.area, promise, due }
     }
   }
 
   by_area.values().sorted_by(found => found.area.units)
-}
-
-fn unregistered_area(lot: Lot) -> Int {
-  if lot.status is :registered(_) { 0 } else { lot.area.units }
-}
-
-// Multiplying the promise by the denominator, as the claim does, could overflow.
-fn is_far_from(promise: Shares, due: i128, denominator: i128) -> Bool {
-  proved require 0 <= due <= i128(max_shares) << 63 and denominator > 0
-  claim never panics
-  claim result == is_promise_far(promise, due, denominator)
-
-  is_above = promise - 1 > due / denominator and 100 * promise > 101 * due / denominator
-  is_below =
-    promise + 1 <= (due - 1) / denominator and 100 * promise <= (99 * due - 1) / denominator
-  is_above or is_below
 }

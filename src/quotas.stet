@@ -15,6 +15,15 @@ pub data Quota { whole: Shares, remainder: i128, denominator: i128 }
 pub spec fn Quota.numerator(self) -> Int { @whole * @denominator + @remainder }
 pub spec fn Quota.rounded_up(self) -> Int { @whole + Int(@remainder > 0) }
 
+// A number of shares that needn't be whole. Unlike a Quota, it may be less than one or more than
+// any total.
+pub data Fraction { numerator: i128, denominator: i128 }
+  where 0 <= numerator and 0 < denominator <= max_area
+
+pub fn Quota.fraction(self) -> Fraction {
+  Fraction { numerator: @denominator * @whole + @remainder, denominator: @denominator }
+}
+
 // So many shares for so much area.
 pub data Rate { shares: Int, area: i128 } where 0 <= shares <= max_shares and 0 < area <= max_area
 

@@ -1,7 +1,7 @@
 // Words the warnings that lopsided.stet finds, and the note about a balancing unit.
 import ./lopsided { Inversion, Rest, Stale, Twins }
 import ./schedule { Schedule }
-import ./wording { area_text, name_as_shown, quota_text, to_two_places }
+import ./wording { area_text, fraction_text, name_as_shown }
 
 // This is given even if there's no schedule. Unlike the other remarks, it has the names as they
 // were typed, so a line break in one splits it.
@@ -33,7 +33,7 @@ fn lopsided_warnings(schedule: Schedule) -> List<Text> {
 
 fn rest_warning(rest: Rest) -> Text {
   "Warning: the registered units leave {rest.left} for the rest, which would get "
-    + "{to_two_places(rest.due, rest.denominator)} at their rate. Check the total and the unbuilt "
+    + "{fraction_text(rest.due)} at their rate. Check the total and the unbuilt "
     + "areas."
 }
 
@@ -46,12 +46,12 @@ fn reserve_warning(schedule: Schedule, i: Size) -> Text {
   phase = name_as_shown(schedule.lots[i].phase)
   exact = schedule.quotas[i] else panic("a reserve has an exact share")
   "Warning: the reserve for phase {phase} gets {schedule.shares[i]}, but its exact "
-    + "share is {quota_text(exact)}. Another total may be fairer."
+    + "share is {fraction_text(exact.fraction())}. Another total may be fairer."
 }
 
 fn stale_warning(stale: Stale) -> Text {
   "Warning: weighted area {area_text(stale.area)} is promised {stale.promise}, but is due "
-    + "{to_two_places(stale.due, stale.denominator)}. Check its area and its promise."
+    + "{fraction_text(stale.due)}. Check its area and its promise."
 }
 
 fn balance_note(schedule: Schedule, unit: Size) -> Text {
@@ -59,5 +59,5 @@ fn balance_note(schedule: Schedule, unit: Size) -> Text {
   exact = schedule.quotas[unit] else panic("a registered unit never balances")
   (name, phase) = (name_as_shown(lot.name), name_as_shown(lot.phase))
   "Note: unit {name} of phase {phase} balances the total with {schedule.shares[unit]}, against an "
-    + "exact share of {quota_text(exact)}."
+    + "exact share of {fraction_text(exact.fraction())}."
 }

@@ -6,7 +6,7 @@ import ./layout { lay_out }
 import ./lots { Lot, Shares }
 import ./quotas { Quota }
 import ./schedule { Schedule }
-import ./wording { area_text, quota_text }
+import ./wording { area_text, fraction_text }
 
 const header: List<Text> = ["Phase", "Unit", "Status", "Weighted area", "Exact share", "Shares"]
 const summary_header: List<Text> = ["Phase", "Registered", "New", "Reserved", "Shares"]
@@ -45,7 +45,7 @@ fn lot_row(lot: Lot, quota: Quota?, shares: Shares) -> List<Text> {
     :unbuilt(_) => "reserved"
   }
 
-  exact: Text = if quota is some(due) { quota_text(due) } else { "" }
+  exact: Text = if quota is some(due) { fraction_text(due.fraction()) } else { "" }
   [lot.phase, lot.name, status, area_text(lot.area), exact, "{shares}"]
 }
 

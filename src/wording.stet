@@ -1,16 +1,13 @@
 // Writes the figures and the names that go into tables and messages.
 import ./layout
 import ./lots { WeightedArea }
-import ./quotas { Quota }
+import ./quotas { Fraction }
 
 pub fn area_text(area: WeightedArea) -> Text { area.text().without_trailing_zeros() }
 
-pub fn quota_text(quota: Quota) -> Text {
-  to_two_places(quota.denominator * quota.whole + quota.remainder, quota.denominator)
-}
-
-// The figure may be too large for a Decimal, or to multiply by 100.
-pub fn to_two_places(numerator: i128, denominator: i128) -> Text {
+// Writes two decimal places. The figure may be too large for a Decimal, or to multiply by 100.
+pub fn fraction_text(fraction: Fraction) -> Text {
+  Fraction { numerator, denominator } = fraction
   hundredths = (numerator % denominator * 100).div_round(denominator, :half_up)
     else panic("the denominator is positive")
   "{numerator / denominator + hundredths / 100}.{Int(hundredths % 100).zero_pad(2)}"

@@ -10,19 +10,19 @@ spec fn registered_area(schedule: Schedule) -> Int {
 }
 
 // The area of all the lots that aren't registered.
-spec fn open_area(schedule: Schedule) -> Int {
+spec fn rest_area(schedule: Schedule) -> Int {
   schedule.lots.sum(lot => if lot.status is :registered(_) { 0 } else { lot.area.units })
 }
 
 // What the registered units leave.
-spec fn left_over(schedule: Schedule) -> Int {
+spec fn rest_shares(schedule: Schedule) -> Int {
   schedule.total - schedule.lots.sum(lot => lot.registered_shares() else 0)
 }
 
 spec fn is_rest_far(schedule: Schedule) -> Bool {
   // These three are in shares, times the registered area.
-  left = left_over(schedule) * registered_area(schedule)
-  due = open_area(schedule) * registered_shares(schedule)
+  left = rest_shares(schedule) * registered_area(schedule)
+  due = rest_area(schedule) * registered_shares(schedule)
   one = registered_area(schedule)
   (any lot in schedule.lots { lot.status is :registered(_) })
     and (any lot in schedule.lots { lot.status is not :registered(_) })
@@ -70,13 +70,13 @@ spec fn is_promise_far(promise: Int, due: Int, denominator: Int) -> Bool {
 
 spec fn has_stale_promise(schedule: Schedule, lot: Lot) -> Bool {
   lot.status is :new(some(promise)) | :planned(some(promise))
-    and is_promise_far(promise, left_over(schedule) * lot.area.units, open_area(schedule))
+    and is_promise_far(promise, rest_shares(schedule) * lot.area.units, rest_area(schedule))
 }
 
 // Some unit has this area and promise, and the promise is far from this, its due.
 spec fn Stale.is_in(self, schedule: Schedule) -> Bool {
   (any lot in schedule.lots { lot.area == @area and lot.promise() == @promise })
-    and @due == left_over(schedule) * @area.units
-    and @denominator == open_area(schedule)
-    and is_promise_far(@promise, @due, @denominator)
+    and @due.numerator == rest_shares(schedule) * @area.units
+    and @due.denominator == rest_area(schedule)
+    and is_promise_far(@promise, @due.numerator, @due.denominator)
 }
