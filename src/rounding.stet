@@ -98,7 +98,7 @@ pub fn Rounding.of(groups: [Group], pool: Int) -> Rounding? {
   options = options_of(groups, exact, queues)
 
   // The number of lots to round up is fixed, so the rounding errors are least in all when those
-  // lots have the largest remainders in all. That's what the rungs gain first.
+  // lots have the largest remainders in all. So that's what a Gain counts first.
   ladders = options.map(listed => listed.map(way => way.rung))
   proof ladders_are_small(groups, queues, options, ladders)
   spare = spare_shares(groups, pool, exact)

@@ -6,22 +6,25 @@ part proofs/search
 pub const max_size = 1 << 40
 const max_gain_per_size: i128 = (1 << 87) - 1
 
-// The more `first` the better, and `second` settles a tie.
-pub data Gain { first: i128 = 0, second: i128 = 0 }
+// What speaks for rounding some lots up. The more their `remainders` add up to, the fairer it is,
+// and the `area` of the units among them settles a tie. Gains are compared in that order.
+pub data Gain { remainders: i128 = 0, area: i128 = 0 }
 
 Gain is Ordered
 
 pub fn Gain.plus(self, other: Gain) -> Gain {
-  Gain { first: @first + other.first, second: @second + other.second }
+  Gain { remainders: @remainders + other.remainders, area: @area + other.area }
 }
 
-pub fn Gain.suits(self, size: Size) -> Bool {
+// A gain is limited in proportion to its size, so that the gains of any combination can be added up
+// without overflow.
+pub fn Gain.is_in_range_for(self, size: Size) -> Bool {
   size <= max_size
-    and 0 <= @first <= max_gain_per_size * size
-    and 0 <= @second <= max_gain_per_size * size
+    and 0 <= @remainders <= max_gain_per_size * size
+    and 0 <= @area <= max_gain_per_size * size
 }
 
-pub data Rung { size: Size, gain: Gain = Gain {} } where gain.suits(size)
+pub data Rung { size: Size, gain: Gain = Gain {} } where gain.is_in_range_for(size)
 
 // A combination takes at most one rung of each ladder: the one that it climbs to.
 pub type Ladder = List<Rung>
@@ -219,11 +222,11 @@ pub fn best_climb(ladders: [Ladder], size: Size) -> List<Size> {
 
   // Halving saves keeping a table of choices, which would take gigabytes for a city.
   half = ladders.size / 2
-  first_size = best_split(ladders[..half], ladders[half..], size)
-  first = best_climb(ladders[..half], first_size)
-  second = best_climb(ladders[half..], size - first_size)
-  proof climbs_join(ladders[..half], first, ladders[half..], second)
-  first + second
+  earlier_size = best_split(ladders[..half], ladders[half..], size)
+  earlier = best_climb(ladders[..half], earlier_size)
+  later = best_climb(ladders[half..], size - earlier_size)
+  proof climbs_join(ladders[..half], earlier, ladders[half..], later)
+  earlier + later
 }
 
 fn rungs_to_reach(ladder: Ladder, size: Size) -> Size {
@@ -248,27 +251,27 @@ fn rungs_to_reach(ladder: Ladder, size: Size) -> Size {
   best
 }
 
-// Returns how much of `size` should come from the first ladders.
-fn best_split(first: [Ladder], second: [Ladder], size: Size) -> Size {
-  proved require are_small(first + second) and can_reach(first + second, size)
+// Returns how much of `size` should come from the earlier ladders.
+fn best_split(earlier: [Ladder], later: [Ladder], size: Size) -> Size {
+  proved require are_small(earlier + later) and can_reach(earlier + later, size)
   claim never panics
-  claim result <= size and can_reach(first, result) and can_reach(second, size - result)
+  claim result <= size and can_reach(earlier, result) and can_reach(later, size - result)
 
-  proof splits(first, second, size)
-  second_gains = best_gains(second, size)
+  proof splits(earlier, later, size)
+  later_gains = best_gains(later, size)
   var best: Size? = none, best_gain = Gain {}
-  for part, first_gain in best_gains(first, size) {
+  for part, earlier_gain in best_gains(earlier, size) {
     invariant if best is some(found) {
-      found <= size and can_reach(first, found) and can_reach(second, size - found)
+      found <= size and can_reach(earlier, found) and can_reach(later, size - found)
     } else {
       best_gain == Gain {} and every tried in 0..part {
-        not (can_reach(first, tried) and can_reach(second, size - tried))
+        not (can_reach(earlier, tried) and can_reach(later, size - tried))
       }
     }
 
-    second_gain = second_gains.get(size - part) else unreachable
-    if first_gain == unreachable or second_gain == unreachable { continue }
-    gain = first_gain.plus(second_gain)
+    later_gain = later_gains.get(size - part) else unreachable
+    if earlier_gain == unreachable or later_gain == unreachable { continue }
+    gain = earlier_gain.plus(later_gain)
     if gain >= best_gain {
       best = part
       best_gain = gain
@@ -278,14 +281,14 @@ fn best_split(first: [Ladder], second: [Ladder], size: Size) -> Size {
   best else panic("some combination has this size")
 }
 
-const unreachable = Gain { first: -1 }
+const unreachable = Gain { remainders: -1 }
 
 spec fn has_gain(gains: [Gain], size: Int) -> Bool {
   0 <= size < gains.size and gains[size] != unreachable
 }
 
 spec fn are_in_range(gains: [Gain]) -> Bool {
-  every size, gain in gains { gain == unreachable or gain.suits(size) }
+  every size, gain in gains { gain == unreachable or gain.is_in_range_for(size) }
 }
 
 // Returns the most gain for each size, as far as `limit` or the largest combination.
@@ -349,11 +352,11 @@ inline fn climb_from(edit gains: [Gain], ladder: Ladder, from: Int) {
 
     // This is `max(best, start.plus(rung.gain))`, but quicker, since ties are rare.
     edit best = gains[to]
-    first = start.first + rung.gain.first
-    if first > best.first {
-      best = Gain { first, second: start.second + rung.gain.second }
-    } else if first == best.first {
-      best.second = max(best.second, start.second + rung.gain.second)
+    remainders = start.remainders + rung.gain.remainders
+    if remainders > best.remainders {
+      best = Gain { remainders, area: start.area + rung.gain.area }
+    } else if remainders == best.remainders {
+      best.area = max(best.area, start.area + rung.gain.area)
     }
   }
 }

@@ -4,12 +4,12 @@ type DrawnLadder = List<(DrawnSize, u8, u8)> where it.size <= 3
 type DrawnLadders = List<DrawnLadder> where it.size <= 5
 
 fn combined(rungs: [Rung]) -> Rung {
-  (first, second) = (rungs.sum(rung => rung.gain.first), rungs.sum(rung => rung.gain.second))
-  Rung { size: rungs.sum(rung => rung.size), gain: Gain { first, second } }
+  (remainders, area) = (rungs.sum(rung => rung.gain.remainders), rungs.sum(rung => rung.gain.area))
+  Rung { size: rungs.sum(rung => rung.size), gain: Gain { remainders, area } }
 }
 
-fn rung_of(size: Size, first: Int, second: Int = 0) -> Rung {
-  Rung { size, gain: Gain { first, second } }
+fn rung_of(size: Size, remainders: Int, area: Int = 0) -> Rung {
+  Rung { size, gain: Gain { remainders, area } }
 }
 
 fn every_combination(ladders: [Ladder]) -> List<Rung> {
@@ -19,10 +19,11 @@ fn every_combination(ladders: [Ladder]) -> List<Rung> {
 }
 
 test "the search agrees with trying every combination" (drawn: DrawnLadders, target: u16) {
-  ladders = drawn.map(ladder => ladder.map(((size, first, second)) => rung_of(size, first, second)))
+  ladders =
+    drawn.map(ladder => ladder.map(((size, remainders, area)) => rung_of(size, remainders, area)))
   limit = Int(target) % 700
   fitting = every_combination(ladders).filter(it => it.size <= limit)
-  best = fitting.max_by(it => (it.size, it.gain.first, it.gain.second))
+  best = fitting.max_by(it => (it.size, it.gain.remainders, it.gain.area))
     else panic("taking no rungs always fits")
 
   expect largest_fit(ladders, limit) == best.size
@@ -38,7 +39,7 @@ test "the best rung is passed over if it can't lead to the size" {
   expect largest_fit(ladders, 6) == 5
 }
 
-test "the second gain settles only a tie in the first" {
+test "area settles only a tie in the remainders" {
   expect best_climb([[rung_of(1, 5, 1)], [rung_of(1, 5, 2)], [rung_of(1, 4, 9)]], 1) == [0, 1, 0]
   expect best_climb([[rung_of(1, 5, 1), rung_of(1, 5, 2), rung_of(1, 4, 9)]], 1) == [2]
 }

@@ -10,18 +10,19 @@ import ./search { Gain, Rung }
 // The number of ways can double with each group, so a longer queue is only rounded in its order.
 pub const max_searched = 16
 
-// It rounds up the queue's `first` few groups, and these `others`.
-// The rung's size is the number of their members. Its gain is first the sum of their remainders,
-// and then the area of those that are units.
-pub data Way { first: Size = 0, others: List<Size> = [], rung: Rung }
+pub fn is_too_long_to_search(queue: [Size]) -> Bool { queue.size > max_searched }
+
+// It rounds up the first `prefix_size` groups of the queue, and these `others`. The rung's size is
+// the number of their members.
+pub data Way { prefix_size: Size = 0, others: List<Size> = [], rung: Rung }
 
 const ground = Rung { size: 0 }
 
-pub fn Way.chosen(self, queue: [Size]) -> List<Size> { queue[..@first] + @others }
+pub fn Way.chosen(self, queue: [Size]) -> List<Size> { queue[..@prefix_size] + @others }
 
 // Whether `of` leaves out no size that some way has.
 pub fn is_exhaustive(groups: [Group], queue: [Size]) -> Bool {
-  queue.size <= max_searched or is_one_phase(groups, queue)
+  not is_too_long_to_search(queue) or is_one_phase(groups, queue)
 }
 
 pub fn of(groups: [Group], exact: [Quota], queue: [Size]) -> List<Way> {
@@ -30,7 +31,7 @@ pub fn of(groups: [Group], exact: [Quota], queue: [Size]) -> List<Way> {
   claim every way in result { is_way(groups, queue, way) }
   claim queue.size <= max_searched or every way in result { way.others.is_empty() }
 
-  if queue.size > max_searched or is_one_phase(groups, queue) {
+  if is_too_long_to_search(queue) or is_one_phase(groups, queue) {
     largest_first(groups, exact, queue)
   } else {
     best_of_each_size(groups, exact, queue)
@@ -52,7 +53,7 @@ fn largest_first(groups: [Group], exact: [Quota], queue: [Size]) -> List<Way> {
     invariant rung.size == queued_size(groups, queue[..at])
 
     rung = raised(rung, groups[i], exact[i])
-    ways.push(Way { first: at + 1, rung })
+    ways.push(Way { prefix_size: at + 1, rung })
   }
 
   ways
@@ -120,7 +121,7 @@ fn raised(rung: Rung, group: Group, quota: Quota) -> Rung {
 
   count = group.members.size
   unit_area: i128 = if group.is_unbuilt() { 0 } else { group.area.units }
-  gain = Gain { first: quota.remainder * count, second: unit_area * count }
+  gain = Gain { remainders: quota.remainder * count, area: unit_area * count }
   Rung { size: rung.size + count, gain: rung.gain.plus(gain) }
 }
 
@@ -132,7 +133,7 @@ fn best_of_each_kind(take drafts: List<Draft>) -> List<Draft> {
 
   drafts.sort_by(it => {
     Rung { size, gain } = it.way.rung
-    (size, it.barred[..], -gain.first, -gain.second, it.way.others[..])
+    (size, it.barred[..], -gain.remainders, -gain.area, it.way.others[..])
   })
 
   drafts.dedup_by(it => (it.way.rung.size, it.barred[..]))

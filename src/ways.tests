@@ -20,9 +20,9 @@ test "the ways have the most gain of any set that keeps each phase in order" (se
       up.any(i => down.any(j => j < i and groups[i].phases.any(it => groups[j].phases.has(it))))
     if overtakes { continue }
     edit gain = best.get_or_insert(up.sum(i => groups[i].members.size), Gain {})
-    first = up.sum(i => exact[i].remainder * groups[i].members.size)
-    second = up.sum(i => groups[i].area.units * groups[i].members.size)
-    if (first, second) > (gain.first, gain.second) { gain = Gain { first, second } }
+    remainders = up.sum(i => exact[i].remainder * groups[i].members.size)
+    area = up.sum(i => groups[i].area.units * groups[i].members.size)
+    if (remainders, area) > (gain.remainders, gain.area) { gain = Gain { remainders, area } }
   }
 
   listed = of(groups, exact, queue)

@@ -19,8 +19,8 @@ spec fn risen(groups: [Group], lowest: [Quota], shares: [Shares], i: Int) -> Int
   (shares[i] - lowest[i].whole) * groups[i].members.size
 }
 
-spec fn total_rise(groups: [Group], lowest: [Quota], highest: [Quota], line: [Size]) -> Int {
-  line.sum(i => rise(groups, lowest, highest, i))
+spec fn total_rise(groups: [Group], lowest: [Quota], highest: [Quota], chain: [Size]) -> Int {
+  chain.sum(i => rise(groups, lowest, highest, i))
 }
 
 spec fn first_rises(groups: [Group], lowest: [Quota], highest: [Quota], count: Int) -> Int {
@@ -55,20 +55,13 @@ spec fn has_waited(
     and (shares[later] == lowest[later].whole or shares[first] == highest[first].rounded_up())
 }
 
-spec fn are_line_numbers(
-  groups: [Group],
-  lowest: [Quota],
-  highest: [Quota],
-  numbers: [Int],
-) -> Bool {
-  numbers.size == groups.size and every exact: List<Quota> {
+spec fn are_chain_keys(groups: [Group], lowest: [Quota], highest: [Quota], keys: [Int]) -> Bool {
+  keys.size == groups.size and every exact: List<Quota> {
     every shares: List<Shares> {
       if is_rounding_between(groups, lowest, highest, exact, shares) {
         every later in 0..groups.size {
           every first in 0..later {
-            if numbers[first] == numbers[later] {
-              has_waited(lowest, highest, shares, first, later)
-            }
+            if keys[first] == keys[later] { has_waited(lowest, highest, shares, first, later) }
           }
         }
       }
@@ -76,24 +69,24 @@ spec fn are_line_numbers(
   }
 }
 
-// There's a line for each number, with the groups that have it.
-spec fn are_lines(all: [Size], numbers: [Int], lines: Map<Int, List<Size>>) -> Bool {
-  all.size == numbers.size
-    and (every at, i in all { i == at and lines.has(numbers[i]) })
-    and every number, line in lines {
-      identical(line, all.filter(i => (numbers.get(i) else 0) == number))
+// There's a chain for each key, with the groups that have it.
+spec fn are_chains(all: [Size], keys: [Int], chains: Map<Int, List<Size>>) -> Bool {
+  all.size == keys.size
+    and (every at, i in all { i == at and chains.has(keys[i]) })
+    and every key, chain in chains {
+      identical(chain, all.filter(i => (keys.get(i) else 0) == key))
     }
 }
 
-// The shares are between the two ends, and go to the line's groups in turn.
-spec fn is_served(lowest: [Quota], highest: [Quota], line: [Size], shares: [Shares]) -> Bool {
+// The shares are between the two ends, and go to the chain's groups in turn.
+spec fn is_served(lowest: [Quota], highest: [Quota], chain: [Size], shares: [Shares]) -> Bool {
   shares.size == lowest.size
     and shares.size == highest.size
-    and (every i in line {
+    and (every i in chain {
       i < shares.size and lowest[i].whole <= shares[i] <= highest[i].rounded_up()
     })
-    and every later in 0..line.size {
-      every at in 0..later { has_waited(lowest, highest, shares, line[at], line[later]) }
+    and every later in 0..chain.size {
+      every at in 0..later { has_waited(lowest, highest, shares, chain[at], chain[later]) }
     }
 }
 
@@ -101,18 +94,18 @@ spec fn is_height(ladder: [Rung], size: Int) -> Bool {
   size == 0 or any rung in ladder { rung.size == size }
 }
 
-// The ladder reaches whatever the line can get beyond its least.
+// The ladder reaches whatever the chain can get beyond its least.
 spec fn is_between(
   groups: [Group],
   lowest: [Quota],
   highest: [Quota],
-  line: [Size],
+  chain: [Size],
   ladder: [Rung],
 ) -> Bool {
-  (every rung in ladder { rung.size <= total_rise(groups, lowest, highest, line) })
+  (every rung in ladder { rung.size <= total_rise(groups, lowest, highest, chain) })
     and every shares: List<Shares> {
-      if is_served(lowest, highest, line, shares) {
-        is_height(ladder, line.sum(i => risen(groups, lowest, shares, i)))
+      if is_served(lowest, highest, chain, shares) {
+        is_height(ladder, chain.sum(i => risen(groups, lowest, shares, i)))
       }
     }
 }
@@ -121,11 +114,11 @@ spec fn are_between(
   groups: [Group],
   lowest: [Quota],
   highest: [Quota],
-  lines: [List<Size>],
+  chains: [List<Size>],
   ladders: [Ladder],
 ) -> Bool {
-  ladders.size == lines.size
-    and every at, ladder in ladders { is_between(groups, lowest, highest, lines[at], ladder) }
+  ladders.size == chains.size
+    and every at, ladder in ladders { is_between(groups, lowest, highest, chains[at], ladder) }
 }
 
 spec fn is_at_most(a: Quota, b: Quota) -> Bool {
@@ -292,38 +285,38 @@ proof fn long_queue_lasts(
   }
 }
 
-proof fn long_queues_make_lines(
+proof fn long_queues_make_chains(
   groups: [Group],
   lowest: [Quota],
   highest: [Quota],
   steady: [Size],
   labels: [Size],
   queues: Map<Size, List<Size>>,
-  numbers: [Int],
+  keys: [Int],
 ) {
-  require are_ends(groups, lowest, highest), numbers.size == groups.size, is_rising(steady)
+  require are_ends(groups, lowest, highest), keys.size == groups.size, is_rising(steady)
   require every i in steady { i < groups.size and is_steady(lowest[i], highest[i]) }
   require rounding.joins_only_rivals(groups, lowest, steady, labels)
   require every label, queue in queues {
     identical(queue, steady.filter(i => (labels.get(i) else 0) == label))
   }
 
-  require every i, number in numbers {
-    number == -1 - i
-      or (number == labels[i]
+  require every i, key in keys {
+    key == lone_key(i)
+      or (key == labels[i]
         and steady.has(i)
         and queues.get(labels[i]) is some(queue)
         and queue.size > max_searched)
   }
 
-  claim are_line_numbers(groups, lowest, highest, numbers)
+  claim are_chain_keys(groups, lowest, highest, keys)
 
   prove every exact: List<Quota> {
     every shares: List<Shares> {
       every later in 0..groups.size {
         every first in 0..later {
           if is_rounding_between(groups, lowest, highest, exact, shares)
-              and numbers[first] == numbers[later] {
+              and keys[first] == keys[later] {
             has_waited(lowest, highest, shares, first, later)
           }
         }
@@ -342,21 +335,22 @@ proof fn ladder_grows(
   groups: [Group],
   lowest: [Quota],
   highest: [Quota],
-  line: [Size],
+  chain: [Size],
   ladder: [Rung],
   next: Size,
   rungs: [Rung],
 ) {
   require are_ends(groups, lowest, highest), next < groups.size
-  require is_between(groups, lowest, highest, line, ladder)
+  require is_between(groups, lowest, highest, chain, ladder)
   require rungs.size == highest[next].rounded_up() - lowest[next].whole
   require every below, rung in rungs {
-    rung.size == total_rise(groups, lowest, highest, line) + (below + 1) * groups[next].members.size
+    rung.size
+      == total_rise(groups, lowest, highest, chain) + (below + 1) * groups[next].members.size
   }
 
-  claim is_between(groups, lowest, highest, line + [next], ladder + rungs)
+  claim is_between(groups, lowest, highest, chain + [next], ladder + rungs)
 
-  longer = line + [next]
+  longer = chain + [next]
   prove every shares: List<Shares> {
     if is_served(lowest, highest, longer, shares) {
       is_height(ladder + rungs, longer.sum(i => risen(groups, lowest, shares, i)))
@@ -364,44 +358,45 @@ proof fn ladder_grows(
   } by {
     extra = shares[next] - lowest[next].whole
     if extra > 0 {
-      sum_same(line, i => risen(groups, lowest, shares, i), i => rise(groups, lowest, highest, i))
+      sum_same(chain, i => risen(groups, lowest, shares, i), i => rise(groups, lowest, highest, i))
       prove (ladder + rungs)[ladder.size + extra - 1].size
         == longer.sum(i => risen(groups, lowest, shares, i))
     }
   }
 }
 
-proof fn lines_are_small(
+proof fn chains_are_small(
   groups: [Group],
   lowest: [Quota],
   highest: [Quota],
   all: [Size],
-  numbers: [Int],
-  lines: Map<Int, List<Size>>,
+  keys: [Int],
+  chains: Map<Int, List<Size>>,
 ) {
-  require are_ends(groups, lowest, highest), all.size == groups.size, are_lines(all, numbers, lines)
+  require are_ends(groups, lowest, highest), all.size == groups.size, are_chains(all, keys, chains)
 
   spec most = first_rises(groups, lowest, highest, groups.size)
-  claim lines.values().sum(line => total_rise(groups, lowest, highest, line)) == most
-  claim every line in lines.values() {
-    total_rise(groups, lowest, highest, line) <= most and every i in line { i < groups.size }
+  claim chains.values().sum(chain => total_rise(groups, lowest, highest, chain)) == most
+  claim every chain in chains.values() {
+    total_rise(groups, lowest, highest, chain) <= most and every i in chain { i < groups.size }
   }
 
-  sum_by_groups(all, i => numbers.get(i) else 0, lines, i => rise(groups, lowest, highest, i))
+  sum_by_groups(all, i => keys.get(i) else 0, chains, i => rise(groups, lowest, highest, i))
   prove all.map(i => rise(groups, lowest, highest, i))
     == range_list(0, groups.size).map(i => rise(groups, lowest, highest, i))
-  prove every line in lines.values() { total_rise(groups, lowest, highest, line) >= 0 }
+  prove every chain in chains.values() { total_rise(groups, lowest, highest, chain) >= 0 }
 }
 
 proof fn ladders_rise(
   groups: [Group],
   lowest: [Quota],
   highest: [Quota],
-  lines: [List<Size>],
+  chains: [List<Size>],
   ladders: [Ladder],
 ) {
-  require are_ends(groups, lowest, highest), are_between(groups, lowest, highest, lines, ladders)
-  claim search.total_size(ladders) <= lines.sum(line => total_rise(groups, lowest, highest, line))
+  require are_ends(groups, lowest, highest), are_between(groups, lowest, highest, chains, ladders)
+  claim search.total_size(ladders)
+    <= chains.sum(chain => total_rise(groups, lowest, highest, chain))
 
   prove every i: Int { rise(groups, lowest, highest, i) >= 0 }
 }
@@ -410,23 +405,23 @@ proof fn shares_are_reached(
   groups: [Group],
   lowest: [Quota],
   highest: [Quota],
-  lines: [List<Size>],
+  chains: [List<Size>],
   ladders: [Ladder],
   shares: [Shares],
   count: Int,
 ) {
-  require are_between(groups, lowest, highest, lines, ladders), 0 <= count <= lines.size
-  require every line in lines { is_served(lowest, highest, line, shares) }
+  require are_between(groups, lowest, highest, chains, ladders), 0 <= count <= chains.size
+  require every chain in chains { is_served(lowest, highest, chain, shares) }
   claim search.can_reach(
     ladders[..count],
-    lines[..count].sum(line => line.sum(i => risen(groups, lowest, shares, i))),
+    chains[..count].sum(chain => chain.sum(i => risen(groups, lowest, shares, i))),
   )
   decreases count
 
   if count == 0 { return }
   at = count - 1
-  shares_are_reached(groups, lowest, highest, lines, ladders, shares, at)
-  size = lines[at].sum(i => risen(groups, lowest, shares, i))
+  shares_are_reached(groups, lowest, highest, chains, ladders, shares, at)
+  size = chains[at].sum(i => risen(groups, lowest, shares, i))
   climbed = (ladders[at].find_where(rung => rung.size == size) else -1) + 1
   prove search.height(ladders[at], climbed) == size
 }
@@ -451,15 +446,15 @@ proof fn pool_is_reached(
   high: Int,
   highest: [Quota],
   all: [Size],
-  numbers: [Int],
-  lines: Map<Int, List<Size>>,
+  keys: [Int],
+  chains: Map<Int, List<Size>>,
   ladders: [Ladder],
   pool: Int,
 ) {
   require quotas.are_valid(groups), low <= pool <= high, can_use_up(groups, pool)
   require quotas.are_exact(groups, low, lowest), quotas.are_exact(groups, high, highest)
-  require are_line_numbers(groups, lowest, highest, numbers), are_lines(all, numbers, lines)
-  require are_between(groups, lowest, highest, lines.values(), ladders)
+  require are_chain_keys(groups, lowest, highest, keys), are_chains(all, keys, chains)
+  require are_between(groups, lowest, highest, chains.values(), ladders)
 
   spec least = handed_out(groups, lowest.map(quota => quota.whole))
   claim search.can_reach(ladders, pool - least)
@@ -476,12 +471,12 @@ proof fn pool_is_reached(
     quotas_rise(groups, low, lowest, pool, exact)
     quotas_rise(groups, pool, exact, high, highest)
     prove is_rounding_between(groups, lowest, highest, exact, shares)
-    prove every number, line in lines { is_served(lowest, highest, line, shares) } by {
-      prove is_rising(line) and every i in line { i < groups.size and numbers[i] == number }
+    prove every key, chain in chains { is_served(lowest, highest, chain, shares) } by {
+      prove is_rising(chain) and every i in chain { i < groups.size and keys[i] == key }
     }
 
-    shares_are_reached(groups, lowest, highest, lines.values(), ladders, shares, ladders.size)
-    sum_by_groups(all, i => numbers.get(i) else 0, lines, i => risen(groups, lowest, shares, i))
+    shares_are_reached(groups, lowest, highest, chains.values(), ladders, shares, ladders.size)
+    sum_by_groups(all, i => keys.get(i) else 0, chains, i => risen(groups, lowest, shares, i))
     prove all.map(i => risen(groups, lowest, shares, i))
       == range_list(0, groups.size).map(i => risen(groups, lowest, shares, i))
     risen_adds_up(groups, lowest, shares, groups.size)

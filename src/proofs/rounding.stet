@@ -341,7 +341,7 @@ proof fn climbing_adds(rounding: Rounding, at: Int, count: Int, size: Int) {
   claim rounding.has_partial(at + 1, [], higher)
 
   picked = if rounding.options[at].get(count - 1) is some(way) {
-    rounding.queues[at][..way.first] + way.others
+    rounding.queues[at][..way.prefix_size] + way.others
   } else {
     []
   }

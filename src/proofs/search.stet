@@ -41,37 +41,37 @@ proof fn order_is_ignored(a: [Ladder], b: [Ladder], size: Int) {
   }
 }
 
-proof fn splits(first: [Ladder], second: [Ladder], size: Int) {
-  require can_reach(first + second, size)
-  claim any part in 0..size + 1 { can_reach(first, part) and can_reach(second, size - part) }
-  decreases second.size
+proof fn splits(earlier: [Ladder], later: [Ladder], size: Int) {
+  require can_reach(earlier + later, size)
+  claim any part in 0..size + 1 { can_reach(earlier, part) and can_reach(later, size - part) }
+  decreases later.size
 
-  last = second.last() else {
-    prove first + second == first
-    prove can_reach(first, size) and can_reach(second, size - size)
+  last = later.last() else {
+    prove earlier + later == earlier
+    prove can_reach(earlier, size) and can_reach(later, size - size)
     return
   }
 
-  rest = second[..second.size - 1]
+  rest = later[..later.size - 1]
   prove every count in 0..last.size + 1 {
-    if can_reach(first + rest, size - height(last, count)) {
-      any part in 0..size + 1 { can_reach(first, part) and can_reach(second, size - part) }
+    if can_reach(earlier + rest, size - height(last, count)) {
+      any part in 0..size + 1 { can_reach(earlier, part) and can_reach(later, size - part) }
     }
   } by {
-    splits(first, rest, size - height(last, count))
+    splits(earlier, rest, size - height(last, count))
   }
 }
 
 proof fn climbs_join(
-  first: [Ladder],
-  first_counts: [Size],
-  second: [Ladder],
-  second_counts: [Size],
+  earlier: [Ladder],
+  earlier_counts: [Size],
+  later: [Ladder],
+  later_counts: [Size],
 ) {
-  require is_climb(first, first_counts), is_climb(second, second_counts)
-  claim is_climb(first + second, first_counts + second_counts)
-  claim heights(first + second, first_counts + second_counts)
-    == heights(first, first_counts) + heights(second, second_counts)
+  require is_climb(earlier, earlier_counts), is_climb(later, later_counts)
+  claim is_climb(earlier + later, earlier_counts + later_counts)
+  claim heights(earlier + later, earlier_counts + later_counts)
+    == heights(earlier, earlier_counts) + heights(later, later_counts)
 }
 
 proof fn highest_bit(word: u64) {

@@ -32,15 +32,15 @@ pub spec fn keeps_order(groups: [Group], queue: [Size], chosen: [Size]) -> Bool 
 }
 
 pub spec fn is_way(groups: [Group], queue: [Size], way: Way) -> Bool {
-  way.first <= queue.size
-    and keeps_order(groups, queue, queue[..way.first] + way.others)
-    and way.rung.size == queued_size(groups, queue[..way.first] + way.others)
+  way.prefix_size <= queue.size
+    and keeps_order(groups, queue, queue[..way.prefix_size] + way.others)
+    and way.rung.size == queued_size(groups, queue[..way.prefix_size] + way.others)
 }
 
 spec fn is_draft(groups: [Group], queue: [Size], done: Int, draft: Draft) -> Bool {
   require 0 <= done <= queue.size, every i in queue { i < groups.size }
 
-  draft.way.first == 0
+  draft.way.prefix_size == 0
     and is_way(groups, queue[..done], draft.way)
     and every later in queue[done..] {
       draft.barred.has(later) or every i in queue[..done] {
