@@ -62,7 +62,7 @@ fn groups_of_twins(lots: [Lot]) -> List<Group> {
     crossed_limits_are_hopeless(lots, tier, floors[at], ceilings[at])
   }
 
-  check_promises(lots, tiers, floors, ceilings)
+  refuse_conflicting_promises(lots, tiers, floors, ceilings)
 
   var groups = List<Group>(), phase_numbers = Map<Text, Size>()
   spec var sources = range_list(0, 0)  // the tier that each group came from
@@ -124,7 +124,12 @@ fn groups_of_twins(lots: [Lot]) -> List<Group> {
 
 // Fails if a promise has a part in any conflict, so that the registered units aren't blamed for it.
 // Limits are passed both up and down, so such a conflict shows in the promise's own tier.
-fn check_promises(lots: [Lot], tiers: [List<Size>], floors: [Shares], ceilings: [Shares]) {
+fn refuse_conflicting_promises(
+  lots: [Lot],
+  tiers: [List<Size>],
+  floors: [Shares],
+  ceilings: [Shares],
+) {
   proved require are_tiers(lots, tiers) and are_limits(lots, tiers, floors, ceilings)
   claim if fails {
     any at, tier in tiers {

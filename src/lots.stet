@@ -1,4 +1,5 @@
 // The things that hold shares, and how their areas are weighted.
+part specs/lots
 
 import unicode
 
@@ -7,6 +8,7 @@ pub const max_shares = 1_000_000_000_000
 pub const max_lots = 10_000_000
 
 pub type Shares = Int where 1 <= it <= max_shares
+pub type RowCount = Int where 1 <= it <= max_lots
 pub type Measure = Decimal(3)
 pub type Area = Measure where 0 <= it <= 100_000_000
 pub type Factor = Decimal(4)
@@ -19,7 +21,7 @@ pub type Status =
   | new(promise: Shares?)
   | planned(promise: Shares?)
   | registered(Shares)
-  | unbuilt(rows: Shares)
+  | unbuilt(rows: RowCount)
 
 // A unit, or all that's still unbuilt of one phase.
 pub data Lot { phase: Text, name: Text, area: WeightedArea, status: Status } where area > 0
@@ -51,6 +53,20 @@ pub fn Status.carried_forward(self, shares: Shares) -> Status {
     :planned(_) => :planned(shares)
     :unbuilt(_) => self
   }
+}
+
+// Returns the unit's position among the lots. An unbuilt row isn't a unit.
+pub fn find_unit(lots: [Lot], phase: Str, name: Str) -> Size? {
+  claim if result is some(i) {
+    i < lots.size and is_named(lots[i], phase, name)
+  } else {
+    every lot in lots { not is_named(lot, phase, name) }
+  }
+
+  (phase_key, unit_key) = (name_key(phase), name_key(name))
+  lots.find_where(lot => {
+    lot.is_unit() and name_key(lot.name) == unit_key and name_key(lot.phase) == phase_key
+  })
 }
 
 pub fn weighted_area(

@@ -77,7 +77,7 @@ fn main() -> u8 {
       and if made.balanced_by is some(unit) {
         stated.balance_phase is some(phase)
           and stated.balance_unit is some(name)
-          and last sheet.find_unit(searched, in_phase, named) returned some(found)
+          and last lots.find_unit(searched, in_phase, named) returned some(found)
           and searched == made.lots
           and in_phase == phase.text()
           and named == name.text()
@@ -104,7 +104,7 @@ fn main() -> u8 {
 
   var balancing: Size? = none
   if options.balance_phase?.text() is some(phase) and options.balance_unit?.text() is some(name) {
-    balancing = sheet.find_unit(all, phase, name)
+    balancing = lots.find_unit(all, phase, name)
     if balancing is none {
       return stop(bad_input, "no such unit: '{name}' of phase '{phase}'")
     }

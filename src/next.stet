@@ -22,9 +22,9 @@ pub fn next_file(text: Str, schedule: Schedule) -> Text {
   // The schedule's lots begin with the units, in the order of their rows.
   var unit = 0
   for row in rows {
-    var status: Status = :unbuilt(1)
-    if row.cell(:status).lower_ascii() != "unbuilt" {
-      status = schedule.lots[unit].status.carried_forward(schedule.shares[unit])
+    var status = row.status() catch _ { panic("the row has been read before") }
+    if status is not :unbuilt(_) {
+      status = status.carried_forward(schedule.shares[unit])
       unit += 1
     }
 

@@ -1,5 +1,5 @@
 // Short ways to make lots in tests. Each is named after its area.
-import ./lots { Lot, Shares, Status, WeightedArea }
+import ./lots { Lot, RowCount, Shares, Status, WeightedArea }
 
 pub fn lot(phase: Str, area: Int, status: Status) -> Lot {
   Lot { phase, name: "{area}", area: WeightedArea.units(area * 10_000_000), status }
@@ -21,7 +21,7 @@ pub fn registered(phase: Str, area: Int, shares: Shares) -> List<Lot> {
   [lot(phase, area, :registered(shares))]
 }
 
-pub fn unbuilt(phase: Str, area: Int, rows: Shares = 1) -> List<Lot> {
+pub fn unbuilt(phase: Str, area: Int, rows: RowCount = 1) -> List<Lot> {
   [lot(phase, area, :unbuilt(rows))]
 }
 

@@ -3,7 +3,9 @@ part next, specs/sheet, proofs/sheet
 
 import csv
 import unicode
-import ./lots { Area, Lot, Measure, Shares, Status, Weight, WeightedArea, max_shares, name_key }
+import ./lots {
+  Area, Lot, Measure, RowCount, Shares, Status, Weight, WeightedArea, max_shares, name_key,
+}
 import ./schedule { Schedule }
 
 // There are no defaults, since a weight that nobody chose would change everyone's shares.
@@ -23,7 +25,7 @@ table Column | is_required: Bool {
 }
 
 // Returns the units in the order of their rows, and then a lot for each unbuilt phase.
-pub fn read_lots(text: Str, weights: Weights, max_rows: Size = lots.max_lots) -> List<Lot> {
+pub fn read_lots(text: Str, weights: Weights, max_rows: RowCount = lots.max_lots) -> List<Lot> {
   claim if succeeds { result.size <= max_rows }
 
   // Each row of the file is counted once, with its own area. The three steps' claims say how.
@@ -228,20 +230,6 @@ fn Row.invalid(self, reason: Str) -> Invalid { Invalid { line: @line, reason } }
 fn Row.blank(self, column: Column) -> Invalid { @invalid("{column.name} is blank") }
 fn Row.cell(self, column: Column) -> Str { @cells[Int(column)] }
 fn Row.key(self, column: Column) -> Text { name_key(@cell(column)) }
-
-// Returns the unit's position among the lots. An unbuilt row isn't a unit.
-pub fn find_unit(all: [Lot], phase: Str, name: Str) -> Size? {
-  claim if result is some(i) {
-    i < all.size and is_named(all[i], phase, name)
-  } else {
-    every lot in all { not is_named(lot, phase, name) }
-  }
-
-  (phase_key, unit_key) = (name_key(phase), name_key(name))
-  all.find_where(lot => {
-    lot.is_unit() and name_key(lot.name) == unit_key and name_key(lot.phase) == phase_key
-  })
-}
 
 fn Row.required(self, column: Column) -> Str {
   if @cell(column).is_empty() { fail @blank(column) }

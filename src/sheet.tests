@@ -126,8 +126,8 @@ test "names match just if they read alike" (a: Spelling, b: Spelling) {
 
   neighbors = read_lots(first + "{b.of(word, 1)},{b.of("G", 2)},,50,,,", usual)
   expect neighbors[0].phase == neighbors[1].phase
-  expect find_unit(neighbors, b.of(word, 1), a.of("g", 2)) == 1
-  expect find_unit(neighbors, b.of(word, 2), a.of("g", 2)) is none
+  expect lots.find_unit(neighbors, b.of(word, 1), a.of("g", 2)) == 1
+  expect lots.find_unit(neighbors, b.of(word, 2), a.of("g", 2)) is none
   strangers = read_lots(first + "{b.of(word, 2)},{b.of("G", 1)},,50,,,", usual)
   expect strangers[0].phase != strangers[1].phase
 }

@@ -52,7 +52,8 @@ pub spec fn allows(lot: Lot, phase: Text, group: Group) -> Bool {
 pub spec fn is_reserve(lots: [Lot], group: Group) -> Bool {
   group.members.size == 1
     and lots.get(group.members[0]) is some(lot)
-    and lot.status == :unbuilt(group.least)
+    and lot.status is :unbuilt(rows)
+    and group.least == rows
     and group.most == max_shares
 }
 

@@ -13,12 +13,6 @@ spec fn Row.names_same_unit(self, other: Row) -> Bool {
     and @key(:phase) == other.key(:phase)
 }
 
-spec fn is_named(lot: Lot, phase: Str, name: Str) -> Bool {
-  lot.status is not :unbuilt(_)
-    and name_key(lot.phase) == name_key(phase)
-    and name_key(lot.name) == name_key(name)
-}
-
 // The weighted area, in units of a WeightedArea's last place.
 spec fn Row.weighted_units(self, weights: Weights) -> Int {
   floor_weight = if @says(:kind, "shop") { weights.shop?.units else 0 } else { 10_000 }
