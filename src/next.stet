@@ -21,7 +21,7 @@ pub fn next_file(text: Str, schedule: Schedule) -> Text {
 
   // The schedule's lots begin with the units, in the order of their rows.
   var unit = 0
-  for row in rows {
+  for row in take rows {
     var status = row.status() catch _ { panic("the row has been read before") }
     if status is not :unbuilt(_) {
       status = status.carried_forward(schedule.shares[unit])
@@ -50,11 +50,11 @@ fn csv_line(cells: [Str]) -> Text {
   written.join(",") + "\r\n"
 }
 
-fn Row.with_status(self, status: Status) -> Row {
+fn Row.with_status(take self, status: Status) -> Row {
   // It reads back with that status, and is otherwise as it was typed.
   claim status is :unbuilt(_) or result.has_status(status)
   claim every column: Column {
-    column is :status | :shares | :promised or result.cell(column) == @cell(column)
+    column is :status | :shares | :promised or result.cell(column) == (old self).cell(column)
   }
 
   (word, shares, promise): (Str, Shares?, Shares?) = match status {
