@@ -271,6 +271,7 @@ proof fn long_queue_lasts(
       has_waited(lowest, highest, shares, first, later)
     }
   } by {
+    // Steady groups that are rivals at the lowest pool are rivals at this one too.
     prove every i in steady {
       every j in steady {
         if rounding.are_rivals(groups, lowest, i, j) {
